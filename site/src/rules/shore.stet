@@ -1,0 +1,57 @@
+// The sand, and how it drifts from west to east. What leaves the east end settles on a bank
+// offshore, and that bank feeds the west end.
+import ./grid { Marks, Stretch, stretch_count }
+
+pub const total_sand = 48
+
+// A barrier holds this many loads, and any more spill round its tip.
+pub const barrier_capacity = 6
+
+pub type Loads = Int where 0 <= it <= total_sand
+pub type Beaches = [Loads; stretch_count]
+
+pub type Shore { pub readonly beaches: Beaches, pub readonly bank: Loads }
+  // Sand is never made or lost.
+  claim @beaches.sum() + @bank == total_sand
+
+pub fn Shore.new() -> Shore { Shore { beaches: [4, 5, 2, 3, 5, 2, 4, 5, 4, 4], bank: 10 } }
+
+// Whether the stretch lies just east of a barrier, where no sand can land.
+pub fn is_starved(barriers: Marks, stretch: Stretch) -> Bool {
+  stretch > 0 and barriers[stretch - 1]
+}
+
+// Moves the sand for one season, in which the bank gives up to `supply` loads. An open beach passes
+// on half of what it had, rounded up. Sand that can't land on a starved beach goes on to the next.
+pub fn Shore.drift(edit self, barriers: Marks, supply: Loads) {
+  // A barrier keeps its own beach's sand, as far as it can hold it.
+  claim every stretch in 0..stretch_count {
+    if barriers[stretch] {
+      @beaches[stretch] >= min(old @beaches[stretch], barrier_capacity)
+    }
+  }
+
+  // The next beach gets nothing, and loses half of what it has unless it has a barrier too.
+  claim every stretch in 1..stretch_count {
+    if barriers[stretch - 1] {
+      @beaches[stretch]
+        == if barriers[stretch] {
+          min(old @beaches[stretch], barrier_capacity)
+        } else {
+          old @beaches[stretch] / 2
+        }
+    }
+  }
+
+  var afloat: Int = min(supply, @bank)
+  @bank -= afloat
+  for stretch in 0..stretch_count {
+    had = @beaches[stretch]
+    landing = if is_starved(barriers, stretch) { 0 } else { afloat }
+    kept = if barriers[stretch] { min(had + landing, barrier_capacity) } else { had / 2 + landing }
+    @beaches[stretch] = kept
+    afloat += had - kept
+  }
+
+  @bank += afloat
+}
