@@ -1,0 +1,112 @@
+// What has been built, on the clifftop and on the shore. What it costs is in game.stet.
+import ./cliff { Cliff }
+import ./grid { Marks, Plot, Stretch, no_marks, stretch_count }
+
+// A cottage's number gives it its name and its colors, which it keeps when it's moved.
+pub type Building = cottage(number: Size) | museum
+
+pub table Refusal | reason: Str {
+  in_the_sea      | "The sea has taken that ground."
+  cracked         | "That ground is cracked, and falls when the season ends."
+  occupied        | "Something stands there already."
+  empty           | "There's no building there to move."
+  has_museum      | "The village has its museum. You can move it."
+  has_steps       | "There are steps here already."
+  has_barrier     | "There's a barrier here already."
+  no_barrier      | "There's no barrier here."
+  too_dear        | "The village can't afford that yet."
+  game_is_over    | "This village's story is over."
+}
+
+pub type Village {
+  pub readonly buildings: Map<Plot, Building>,
+  pub readonly steps: Marks,
+  pub readonly barriers: Marks,
+}
+
+// The first cottage stands on Seal Point's cracked ground, so the game opens with a warning.
+pub fn Village.new() -> Village {
+  var buildings = Map<Plot, Building>(), steps = no_marks
+  buildings[Plot { stretch: 2, row: 0 }] = :cottage(0)
+  buildings[Plot { stretch: 4, row: 3 }] = :cottage(1)
+  buildings[Plot { stretch: 6, row: 4 }] = :cottage(2)
+  buildings[Plot { stretch: 8, row: 4 }] = :cottage(3)
+  steps[4] = true
+  Village { buildings, steps, barriers: no_marks }
+}
+
+pub fn Village.homes(self) -> Int { @buildings.count((_, building) => building != :museum) }
+
+pub fn Village.has_museum(self) -> Bool { @buildings.any((_, building) => building == :museum) }
+
+// Steps let people onto their own stretch of the shore, and the one on each side.
+pub fn Village.reach(self) -> Marks {
+  var reach = no_marks
+  for stretch in 0..stretch_count {
+    reach[stretch] = @steps[stretch]
+      or (stretch > 0 and @steps[stretch - 1])
+      or (stretch < stretch_count - 1 and @steps[stretch + 1])
+  }
+
+  reach
+}
+
+// Nothing may go on cracked ground, since it would then fall without a full turn's warning.
+fn Village.check_site(self, cliff: Cliff, plot: Plot) {
+  if not cliff.has_land(plot) { fail Refusal.in_the_sea }
+  if @buildings.has(plot) { fail Refusal.occupied }
+  if cliff.is_cracked(plot) { fail Refusal.cracked }
+}
+
+pub fn Village.build(edit self, cliff: Cliff, plot: Plot, building: Building) {
+  if building == :museum and @has_museum() { fail Refusal.has_museum }
+  @check_site(cliff, plot)
+  @buildings[plot] = building
+}
+
+pub fn Village.relocate(edit self, cliff: Cliff, from: Plot, to: Plot) {
+  if not @buildings.has(from) { fail Refusal.empty }
+  @check_site(cliff, to)
+  if @buildings.swap_remove(from) is some(building) { @buildings[to] = building }
+}
+
+pub fn Village.build_steps(edit self, cliff: Cliff, stretch: Stretch) {
+  if @steps[stretch] { fail Refusal.has_steps }
+  if cliff.cracks[stretch] { fail Refusal.cracked }
+  @steps[stretch] = true
+}
+
+pub fn Village.build_barrier(edit self, stretch: Stretch) {
+  if @barriers[stretch] { fail Refusal.has_barrier }
+  @barriers[stretch] = true
+}
+
+pub fn Village.remove_barrier(edit self, stretch: Stretch) {
+  if not @barriers[stretch] { fail Refusal.no_barrier }
+  @barriers[stretch] = false
+}
+
+// The buildings that will fall when the season ends, unless they're moved.
+pub fn Village.threatened(self, cliff: Cliff) -> List<Building> {
+  @buildings.keys().filter(plot => cliff.is_cracked(plot)).map(plot => @buildings[plot])
+}
+
+// Removes the buildings and the steps that are on cracked ground, as it falls.
+pub fn Village.lose_cracked(edit self, cliff: Cliff) {
+  @buildings.retain((plot, _) => not cliff.is_cracked(plot))
+  for stretch in 0..stretch_count {
+    if cliff.cracks[stretch] { @steps[stretch] = false }
+  }
+}
+
+const cottage_names: List<Text> = [
+  "Samphire", "Thrift", "Kittiwake", "Limpet", "Tamarisk", "Curlew", "Driftwood", "Sea Holly",
+  "Ammonite", "Fulmar", "Periwinkle", "Spindrift", "Puffin", "Campion", "Razorbill", "Cockle",
+]
+
+pub fn Building.title(self) -> Text {
+  match self {
+    :cottage(number) => "{cottage_names[number % cottage_names.size]} Cottage"
+    :museum => "The museum"
+  }
+}
