@@ -1,0 +1,171 @@
+// A whole game. `Game.play` is the only way to change one, so its claims cover all that can happen.
+import ./cliff { Cliff, wide_beach }
+import ./grid { Plot, Stretch, row_count, stretch_count }
+import ./shore { Shore }
+import ./skeleton { Bone, Collection, bone_count }
+import ./tourism { Trade }
+import ./village { Refusal, Village }
+import ./weather { Season, season_count, weather_in }
+
+pub const homes_wanted = 12
+
+// The villagers leave once they've lost this many homes.
+pub const losses_to_abandon = 3
+
+pub const cottage_price = 20
+pub const museum_price = 24
+pub const steps_price = 6
+pub const barrier_price = 8
+pub const moving_price = 8
+
+pub type Move =
+  | build_cottage(Plot)
+  | build_museum(Plot)
+  | relocate(from: Plot, to: Plot)
+  | build_steps(Stretch)
+  | build_barrier(Stretch)
+  | remove_barrier(Stretch)
+  | end_season
+
+pub type Ending = won | abandoned | out_of_time
+
+pub fn Move.price(self) -> Int {
+  match self {
+    :build_cottage(_) => cottage_price
+    :build_museum(_) => museum_price
+    :relocate(_, _) => moving_price
+    :build_steps(_) => steps_price
+    :build_barrier(_) => barrier_price
+    :remove_barrier(_) | :end_season => 0
+  }
+}
+
+pub type Game {
+  pub readonly season: Season = 0,
+  pub readonly coins: Int = 30,
+  pub readonly shore: Shore = Shore(),
+  pub readonly cliff: Cliff = Cliff(),
+  pub readonly village: Village = Village(),
+  pub readonly collection: Collection = Collection(),
+  pub readonly cottages_built: Size = 4,
+  pub readonly homes_lost: Int = 0,
+}
+  claim @coins >= 0
+  // No building hangs over the sea.
+  claim every plot, _ in @village.buildings { @cliff.has_land(plot) }
+  // The museum has no bone that's still in the cliff.
+  claim every bone: Bone {
+    if @collection.has(bone) { bone.is_found(@cliff) }
+  }
+
+pub fn Game.new() -> Game { Game {} }
+
+pub fn Game.trade(self) -> Trade { Trade.of(@village, @cliff, @shore, @collection) }
+
+pub fn Game.is_skeleton_on_show(self) -> Bool {
+  @village.has_museum() and @collection.bones().size == bone_count
+}
+
+pub fn Game.ending(self) -> Ending? {
+  if @homes_lost >= losses_to_abandon { return :abandoned }
+  if @is_skeleton_on_show() and @village.homes() >= homes_wanted { return :won }
+  if @season == season_count { return :out_of_time }
+  none
+}
+
+// Fails with a Refusal if the move isn't allowed.
+pub fn Game.play(edit self, move: Move) {
+  claim if fails { identical(self, old self) }
+
+  // Only the end of a season moves sand, or cracks or fells the cliff.
+  claim if move != :end_season { @shore == old @shore and @cliff == old @cliff }
+
+  // A building stays where it is, unless the player moves it or its cracked ground falls.
+  claim every plot, building in old @village.buildings {
+    @village.buildings.get(plot) == building or match move {
+      :relocate(from, to) => from == plot and @village.buildings.get(to) == building
+      :end_season => (old @cliff).is_cracked(plot)
+      else => false
+    }
+  }
+
+  // No building comes under threat during a turn, so one that falls was warned for a whole turn.
+  claim every plot, building in @village.buildings {
+    if move != :end_season and @cliff.is_cracked(plot) {
+      (old @village.buildings).get(plot) == building
+    }
+  }
+
+  // A bone that has been found stays found, and one that's in the museum stays there.
+  claim every bone: Bone {
+    if bone.is_found(old @cliff) { bone.is_found(@cliff) }
+  }
+
+  claim every bone: Bone {
+    if (old @collection).has(bone) { @collection.has(bone) }
+  }
+
+  if @ending() is not none { fail Refusal.game_is_over }
+  if move == :end_season { return @end_season() }
+
+  // The move is tried on a copy, so that a bad site is reported before a lack of coins.
+  var village = @village
+  match move {
+    :build_cottage(plot) => village.build(@cliff, plot, :cottage(@cottages_built))
+    :build_museum(plot) => village.build(@cliff, plot, :museum)
+    :relocate(from, to) => village.relocate(@cliff, from, to)
+    :build_steps(stretch) => village.build_steps(@cliff, stretch)
+    :build_barrier(stretch) => village.build_barrier(stretch)
+    :remove_barrier(stretch) => village.remove_barrier(stretch)
+    :end_season => {}
+  }
+
+  if move.price() > @coins { fail Refusal.too_dear }
+  @village = village
+  @coins -= move.price()
+  if move is :build_cottage(_) { @cottages_built += 1 }
+}
+
+fn Game.end_season(edit self) {
+  proved require @season < season_count
+
+  // The storm is judged by the beaches that the drift has left, which are the ones on show.
+  claim every cut in 0..stretch_count {
+    if @cliff.cracks[cut] {
+      @shore.beaches[cut] < wide_beach and every spared in 0..stretch_count {
+        if not @cliff.cracks[spared] and @cliff.edges[spared] < row_count {
+          @shore.beaches[cut] <= @shore.beaches[spared]
+        }
+      }
+    }
+  }
+
+  weather = weather_in(@season)
+  @coins += @trade().visitors()
+  if @village.has_museum() { @collection.gather(@cliff, @village.reach()) }
+  @shore.drift(@village.barriers, weather.supply)
+
+  @homes_lost += @village.threatened(@cliff).count(building => building != :museum)
+  @village.lose_cracked(@cliff)
+  @cliff.fall()
+
+  @cliff.suffer_storm(@shore.beaches, weather.force)
+  @season += 1
+}
+
+// The game as it would be after a move, or none if that isn't allowed.
+pub fn Game.after(self, move: Move) -> Game? {
+  var game = self
+  game.play(move) catch _ { return none }
+  game
+}
+
+// Plays moves from the start, and passes over any that are refused.
+pub fn replay(moves: [Move]) -> Game {
+  var game = Game()
+  for move in moves {
+    game.play(move) catch _ { continue }
+  }
+
+  game
+}

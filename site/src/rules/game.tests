@@ -1,0 +1,73 @@
+import ./grid { Row }
+
+fn at(stretch: Stretch, row: Row) -> Plot { Plot { stretch, row } }
+
+fn idle(seasons: Size) -> List<Move> { List.filled(seasons, Move.end_season) }
+
+test "a move costs its price, and is refused without it" {
+  var game = Game()
+  game.play(:build_cottage(at(0, 6)))
+  game.play(:build_barrier(4))
+  expect game.coins == 2
+  expect game.play(:build_steps(0)) fails Refusal.too_dear
+  expect game.play(:build_cottage(at(0, 0))) fails Refusal.in_the_sea
+  game.play(:remove_barrier(4))
+  expect game.coins == 2 and game.village.homes() == 5
+}
+
+test "a season pays, drifts the sand, fells what's cracked and cuts again" {
+  game = replay(idle(1))
+  expect game.coins == 36 and game.season == 1
+  expect game.shore.beaches == [5, 4, 4, 2, 4, 4, 3, 4, 5, 4]
+  expect game.collection.waiting(game.cliff) == [:right_hind_paddle, :right_fore_paddle]
+  expect game.homes_lost == 1 and game.village.homes() == 3
+  expect game.cliff.is_cracked(at(3, 1)) and game.cliff.cracks.count(it => it) == 1
+}
+
+test "a home that's moved in time is saved" {
+  game = replay([:relocate(at(2, 0), at(2, 5)), :end_season])
+  expect game.homes_lost == 0 and game.village.buildings.get(at(2, 5)) == :cottage(0)
+}
+
+test "a bone is brought in once there's a museum, if steps reach it" {
+  game = replay([:build_museum(at(0, 6)), :end_season, :end_season])
+  expect game.collection.bones() == [:right_fore_paddle]
+  expect game.collection.waiting(game.cliff) == [:right_hind_paddle, :right_rear_ribs]
+}
+
+test "a museum that falls keeps its bones for the next one, and isn't counted as a home" {
+  var game = replay([:build_museum(at(3, 1)), :end_season, :end_season])
+  expect not game.village.has_museum() and game.homes_lost == 1
+  expect game.collection.bones() == [:right_fore_paddle]
+}
+
+test "left alone, the sea doesn't dig up the giant" {
+  // Black Ven's cottage is moved back, or the village wouldn't last.
+  var game = replay([:relocate(at(4, 3), at(4, 6))] + idle(season_count))
+  expect game.ending() == :out_of_time
+  expect game.collection.waiting(game.cliff).size == 9
+  expect game.play(:end_season) fails Refusal.game_is_over
+}
+
+test "the third lost home empties the village" {
+  game = replay([:build_cottage(at(3, 1))] + idle(season_count))
+  expect game.ending() == :abandoned and game.homes_lost == 3 and game.season == 6
+}
+
+// This follows each home by its number, and knows nothing of how the cliff works.
+test "a home that's lost was listed as threatened all through that turn" (moves: List<Move>) {
+  var game = Game(), warned = game.village.threatened(game.cliff)
+  for move in moves.flat_map(move => [move, Move.end_season, move]) {
+    next = game.after(move) else continue
+    standing = next.village.buildings.values()
+    for _, building in game.village.buildings {
+      expect standing.has(building) or warned.has(building)
+    }
+
+    expect next.village.homes() + next.homes_lost == next.cottages_built
+
+    threatened = next.village.threatened(next.cliff)
+    warned = if move == :end_season { threatened } else { warned.filter(it => threatened.has(it)) }
+    game = next
+  }
+}
