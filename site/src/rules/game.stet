@@ -8,6 +8,7 @@ import ./village { Refusal, Village }
 import ./weather { Season, season_count, weather_in }
 
 pub const homes_wanted = 12
+pub const quick_seasons = 20
 
 // The villagers leave once they've lost this many homes.
 pub const losses_to_abandon = 3
@@ -42,7 +43,7 @@ pub fn Move.price(self) -> Int {
 
 pub type Game {
   pub readonly season: Season = 0,
-  pub readonly coins: Int = 30,
+  pub readonly coins: Int = 40,
   pub readonly shore: Shore = Shore(),
   pub readonly cliff: Cliff = Cliff(),
   pub readonly village: Village = Village(),
@@ -71,6 +72,12 @@ pub fn Game.ending(self) -> Ending? {
   if @is_skeleton_on_show() and @village.homes() >= homes_wanted { return :won }
   if @season == season_count { return :out_of_time }
   none
+}
+
+// A win earns one star, with another for losing no home and another for being quick.
+pub fn Game.stars(self) -> Int {
+  if @ending() != :won { return 0 }
+  1 + (if @homes_lost == 0 { 1 } else { 0 }) + (if @season <= quick_seasons { 1 } else { 0 })
 }
 
 // Fails with a Refusal if the move isn't allowed.

@@ -1,23 +1,20 @@
-import ./grid { Row }
-
-fn at(stretch: Stretch, row: Row) -> Plot { Plot { stretch, row } }
-
-fn idle(seasons: Size) -> List<Move> { List.filled(seasons, Move.end_season) }
+import ./examples { at, idle, winning_moves }
 
 test "a move costs its price, and is refused without it" {
   var game = Game()
   game.play(:build_cottage(at(0, 6)))
   game.play(:build_barrier(4))
-  expect game.coins == 2
+  game.play(:build_barrier(6))
+  expect game.coins == 4
   expect game.play(:build_steps(0)) fails Refusal.too_dear
   expect game.play(:build_cottage(at(0, 0))) fails Refusal.in_the_sea
   game.play(:remove_barrier(4))
-  expect game.coins == 2 and game.village.homes() == 5
+  expect game.coins == 4 and game.village.homes() == 5
 }
 
 test "a season pays, drifts the sand, fells what's cracked and cuts again" {
   game = replay(idle(1))
-  expect game.coins == 36 and game.season == 1
+  expect game.coins == 46 and game.season == 1
   expect game.shore.beaches == [5, 4, 4, 2, 4, 4, 3, 4, 5, 4]
   expect game.collection.waiting(game.cliff) == [:right_hind_paddle, :right_fore_paddle]
   expect game.homes_lost == 1 and game.village.homes() == 3
@@ -52,6 +49,28 @@ test "left alone, the sea doesn't dig up the giant" {
 test "the third lost home empties the village" {
   game = replay([:build_cottage(at(3, 1))] + idle(season_count))
   expect game.ending() == :abandoned and game.homes_lost == 3 and game.season == 6
+}
+
+test "the game can be won with three stars, and only by its last move" {
+  var game = Game()
+  for move in winning_moves() {
+    expect game.ending() is none and game.stars() == 0
+    game.play(move)
+  }
+
+  expect game.ending() == :won and game.stars() == 3 and game.season == 17
+}
+
+test "a win loses a star for a lost home, and another for taking over five years" {
+  won = replay(winning_moves())
+  expect Game { ..won, homes_lost: 1, season: 20 }.stars() == 2
+  expect Game { ..won, homes_lost: 1, season: 21 }.stars() == 1
+  expect Game { ..won, season: 24 }.ending() == :won
+}
+
+test "twelve homes don't win without the skeleton on show" {
+  won = replay(winning_moves())
+  expect Game { ..won, collection: Collection() }.ending() is none
 }
 
 // This follows each home by its number, and knows nothing of how the cliff works.

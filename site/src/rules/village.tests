@@ -1,6 +1,4 @@
-import ./grid { Row }
-
-fn at(stretch: Stretch, row: Row) -> Plot { Plot { stretch, row } }
+import ./examples { at }
 
 test "a building needs sound, empty land" {
   var village = Village()

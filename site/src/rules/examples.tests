@@ -1,0 +1,33 @@
+// Games that several tests share.
+import ./game { Move }
+import ./grid { Plot, Row, Stretch }
+
+pub fn at(stretch: Stretch, row: Row) -> Plot { Plot { stretch, row } }
+
+pub fn idle(seasons: Size) -> List<Move> { List.filled(seasons, Move.end_season) }
+
+// A game that's won in the spring of year 5, with no home lost. Each line is a season.
+pub fn winning_moves() -> List<Move> {
+  seasons: List<List<Move>> = [
+    [:relocate(at(2, 0), at(9, 6))],
+    [:build_museum(at(6, 3))],
+    [:build_steps(1)],
+    [],
+    [:build_steps(3)],
+    [:relocate(at(4, 3), at(4, 6)), :build_steps(5)],
+    [:build_barrier(4), :build_barrier(8)],
+    [:build_barrier(0)],
+    [:remove_barrier(8), :build_steps(4), :build_steps(8)],
+    [:remove_barrier(0), :remove_barrier(4), :build_steps(0)],
+    [:build_cottage(at(1, 5))],
+    [:build_barrier(1), :build_barrier(4)],
+    [:remove_barrier(4), :build_cottage(at(7, 4))],
+    [:build_cottage(at(9, 5))],
+    [:remove_barrier(1), :build_barrier(7), :build_cottage(at(5, 6))],
+    [:remove_barrier(7), :build_cottage(at(4, 5))],
+    [:build_steps(1), :build_steps(7), :build_cottage(at(8, 5))],
+  ]
+
+  seasons.flat_map(moves => moves + [Move.end_season])
+    + [:build_cottage(at(7, 5)), :build_cottage(at(3, 6))]
+}
