@@ -1,0 +1,13 @@
+import test_tabs
+import ./player { color, is_sand, is_sea, is_turf, open_game }
+
+with test_tabs
+
+// A cliff's top is at 404, less 44 for each lost row. Its foot is 76 lower, and a load adds 10.
+test "each cliff and beach is drawn as far out as it reaches" {
+  tab = open_game()
+  expect is_turf(color(tab, 20.0, 264.0)) and not is_turf(color(tab, 20.0, 284.0))
+  expect is_sand(color(tab, 20.0, 380.0)) and is_sea(color(tab, 20.0, 402.0))
+  expect is_turf(color(tab, 425.0, 350.0)) and not is_turf(color(tab, 425.0, 372.0))
+  expect is_sand(color(tab, 450.0, 478.0)) and is_sea(color(tab, 550.0, 478.0))
+}

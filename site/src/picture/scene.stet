@@ -1,0 +1,26 @@
+// Puts the picture together, from the back to the front.
+import browser
+import ../rules/game { Game }
+import ../rules/grid { stretch_count }
+import ../rules/weather { quarter_of }
+import ./land
+import ./layout { Outline, Profile }
+import ./pen { Pen, region_above }
+import ./sea
+
+// `time` is in seconds, and moves the waves and the clouds.
+pub fn draw(pen: Pen, game: Game, time: F64) {
+  outline = Outline.of(List.filled_by(stretch_count, stretch => Profile {
+    edge: F64(game.cliff.edges[stretch]),
+    sand: F64(game.shore.beaches[stretch]),
+  }))
+
+  ground = region_above(outline.brink)
+  quarter = quarter_of(game.season)
+
+  sea.draw_water(pen, time, 0.0)
+  sea.draw_beaches(pen, outline, time, 0.0)
+  land.draw_cliff(pen, outline, ground)
+  land.draw_turf(pen, ground, quarter)
+  land.draw_hills(pen, quarter, time)
+}

@@ -1,0 +1,22 @@
+// What the page tests do with a tab. Points are in the picture's own units.
+import test_tabs { BrowserTab, TestColor, css, open_blank_tab, wait }
+
+pub fn open_game() -> BrowserTab {
+  tab = open_blank_tab()
+  tab.set_frame_rate(4)
+  tab.visit("/")
+  tab
+}
+
+fn scale(tab: BrowserTab) -> F64 { tab.bounding_box(css("#coast")).width / 1000.0 }
+
+pub fn color(tab: BrowserTab, x: F64, y: F64) -> TestColor {
+  wait(300ms)
+  tab.color_at(css("#coast"), x * scale(tab), y * scale(tab))
+}
+
+pub fn is_turf(color: TestColor) -> Bool { color.g > color.r and color.g > color.b + 20 }
+
+pub fn is_sand(color: TestColor) -> Bool { color.r > 200 and color.r > color.g > color.b + 30 }
+
+pub fn is_sea(color: TestColor) -> Bool { color.b > color.r + 20 and color.g > color.r + 20 }
