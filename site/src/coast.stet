@@ -1,5 +1,6 @@
 // The canvas, and the loop that paints it.
 import browser
+import ./picture/bones { Casts }
 import ./picture/layout
 import ./picture/pen { Pen }
 import ./picture/scene
@@ -7,10 +8,11 @@ import ./rules/game { Game }
 
 fn animate(canvas: HTMLCanvasElement) {
   pen = canvas.get_context("2d") else return
+  casts = Casts()
   loop {
     now = await Window.next_frame()
     fit(canvas, pen)
-    scene.draw(pen, Game(), now / 1000.0)
+    scene.draw(pen, casts, Game(), now / 1000.0)
   }
 }
 

@@ -11,3 +11,8 @@ test "each cliff and beach is drawn as far out as it reaches" {
   expect is_turf(color(tab, 425.0, 350.0)) and not is_turf(color(tab, 425.0, 372.0))
   expect is_sand(color(tab, 450.0, 478.0)) and is_sea(color(tab, 550.0, 478.0))
 }
+
+test "the buried giant is marked out on the turf" {
+  tab = open_game()
+  expect color(tab, 916.0, 258.0).r > 180 and color(tab, 916.0, 200.0).r < 150
+}

@@ -3,13 +3,15 @@ import browser
 import ../rules/game { Game }
 import ../rules/grid { stretch_count }
 import ../rules/weather { quarter_of }
+import ../rules/skeleton { Bone }
+import ./bones { Casts }
 import ./land
 import ./layout { Outline, Profile }
 import ./pen { Pen, region_above }
 import ./sea
 
 // `time` is in seconds, and moves the waves and the clouds.
-pub fn draw(pen: Pen, game: Game, time: F64) {
+pub fn draw(pen: Pen, casts: Casts, game: Game, time: F64) {
   outline = Outline.of(List.filled_by(stretch_count, stretch => Profile {
     edge: F64(game.cliff.edges[stretch]),
     sand: F64(game.shore.beaches[stretch]),
@@ -23,4 +25,6 @@ pub fn draw(pen: Pen, game: Game, time: F64) {
   land.draw_cliff(pen, outline, ground)
   land.draw_turf(pen, ground, quarter)
   land.draw_hills(pen, quarter, time)
+  bones.draw_buried(pen, casts, Bone.all.filter(bone => not bone.is_found(game.cliff)), ground)
+  bones.draw_found(pen, casts, game.collection.waiting(game.cliff), outline, time)
 }
