@@ -1,5 +1,29 @@
+import icons { Icon }
 import ./coast { Coast }
+import ./rules/weather { season_count, season_name }
+import ./session
 
 view Page() {
-  <main><Coast/></main>
+  <div class="game dark">
+    <Masthead/>
+    <main>
+      <div class="stage"><Coast/></div>
+      <button class="primary" on.click={session.play(:end_season) catch _ { return }}>
+        "End season"
+      </button>
+    </main>
+  </div>
+}
+
+view Masthead() {
+  live seasons_left = season_count - session.game.season
+
+  <header class="masthead">
+    <h1>"The Retreating Fossil Coast"</h1>
+    <p id="date">
+      <strong>{season_name(min(session.game.season, season_count - 1))}</strong>
+      <small>" {@seasons_left.with_noun("season", "seasons")} left"</small>
+    </p>
+    <p id="coins"><Icon name={icons.coins}/>{session.game.coins.with_noun("coin", "coins")}</p>
+  </header>
 }

@@ -4,7 +4,7 @@ import ./picture/bones { Casts }
 import ./picture/layout
 import ./picture/pen { Pen }
 import ./picture/scene
-import ./rules/game { Game }
+import ./session
 
 fn animate(canvas: HTMLCanvasElement) {
   pen = canvas.get_context("2d") else return
@@ -12,7 +12,7 @@ fn animate(canvas: HTMLCanvasElement) {
   loop {
     now = await Window.next_frame()
     fit(canvas, pen)
-    scene.draw(pen, casts, Game(), now / 1000.0)
+    scene.draw(pen, casts, session.game, now / 1000.0)
   }
 }
 

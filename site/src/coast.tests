@@ -1,5 +1,6 @@
 import test_tabs
 import ./player { color, is_sand, is_sea, is_turf, open_game }
+import ./rules/examples { at }
 
 with test_tabs
 
@@ -15,4 +16,10 @@ test "each cliff and beach is drawn as far out as it reaches" {
 test "the buried giant is marked out on the turf" {
   tab = open_game()
   expect color(tab, 916.0, 258.0).r > 180 and color(tab, 916.0, 200.0).r < 150
+}
+
+test "a warning sign hangs over the threatened cottage, until it's moved" {
+  sign = color(open_game(), 236.0, 340.0)
+  expect sign.r > 200 and sign.g < 90
+  expect color(open_game([:relocate(at(2, 0), at(0, 6))]), 236.0, 340.0).g > 140
 }

@@ -1,8 +1,12 @@
 // What the page tests do with a tab. Points are in the picture's own units.
+import json
 import test_tabs { BrowserTab, TestColor, css, open_blank_tab, wait }
+import ./rules/game { Move }
 
-pub fn open_game() -> BrowserTab {
+// Opens the page with a game saved, in which these moves have been made.
+pub fn open_game(moves: List<Move> = []) -> BrowserTab {
   tab = open_blank_tab()
+  tab.store(:local, "village", `{"moves":` + json.encode(moves) + "}")
   tab.set_frame_rate(4)
   tab.visit("/")
   tab
@@ -20,3 +24,10 @@ pub fn is_turf(color: TestColor) -> Bool { color.g > color.r and color.g > color
 pub fn is_sand(color: TestColor) -> Bool { color.r > 200 and color.r > color.g > color.b + 30 }
 
 pub fn is_sea(color: TestColor) -> Bool { color.b > color.r + 20 and color.g > color.r + 20 }
+
+pub fn text(tab: BrowserTab, selector: Str) -> Text { tab.texts(css(selector)).join(" | ") }
+
+pub fn end_season(tab: BrowserTab) {
+  tab.click("End season")
+  wait(4s)
+}

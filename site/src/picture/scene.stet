@@ -9,6 +9,7 @@ import ./land
 import ./layout { Outline, Profile }
 import ./pen { Pen, region_above }
 import ./sea
+import ./town
 
 // `time` is in seconds, and moves the waves and the clouds.
 pub fn draw(pen: Pen, casts: Casts, game: Game, time: F64) {
@@ -26,5 +27,9 @@ pub fn draw(pen: Pen, casts: Casts, game: Game, time: F64) {
   land.draw_turf(pen, ground, quarter)
   land.draw_hills(pen, quarter, time)
   bones.draw_buried(pen, casts, Bone.all.filter(bone => not bone.is_found(game.cliff)), ground)
+  town.draw_cracks(pen, game.cliff, outline, ground)
+  town.draw_shore_works(pen, game.village, outline)
   bones.draw_found(pen, casts, game.collection.waiting(game.cliff), outline, time)
+  town.draw_buildings(pen, game.village, time)
+  town.draw_warnings(pen, game.village, game.cliff, time)
 }

@@ -1,4 +1,5 @@
 // A whole game. `Game.play` is the only way to change one, so its claims cover all that can happen.
+import json { Json }
 import ./cliff { Cliff, wide_beach }
 import ./grid { Plot, Stretch, row_count, stretch_count }
 import ./shore { Shore }
@@ -27,6 +28,8 @@ pub type Move =
   | build_barrier(Stretch)
   | remove_barrier(Stretch)
   | end_season
+
+pub Move is Json
 
 pub type Ending = won | abandoned | out_of_time
 

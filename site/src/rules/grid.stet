@@ -1,12 +1,13 @@
 // The coast is a grid. Its columns are stretches, counted from the west, and its rows are counted
 // inland from the furthest that the land ever reached. Behind the last row is bedrock.
+import json { Json }
 
 pub const stretch_count = 10
 pub const row_count = 7
 
 pub type Stretch = Int where 0 <= it < stretch_count
 pub type Row = Int where 0 <= it < row_count
-pub data Plot { stretch: Stretch, row: Row }
+pub data Plot is Json { stretch: Stretch, row: Row }
 
 // Says for each stretch whether it has something, such as a barrier or a crack.
 pub type Marks = [Bool; stretch_count]
