@@ -2,15 +2,14 @@ import icons { Icon }
 import ./coast { Coast }
 import ./rules/weather { season_count, season_name }
 import ./session
+import ./toolbar { Toolbar }
 
 view Page() {
   <div class="game dark">
     <Masthead/>
     <main>
-      <div class="stage"><Coast/></div>
-      <button class="primary" on.click={session.play(:end_season) catch _ { return }}>
-        "End season"
-      </button>
+      <div class="stage" role="application" aria-label="The village"><Coast/></div>
+      <Toolbar/>
     </main>
   </div>
 }

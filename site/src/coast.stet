@@ -1,10 +1,19 @@
-// The canvas, and the loop that paints it.
+// The canvas, the loop that paints it, and the pointer and keys that work on it.
 import browser
+import ./controls
 import ./picture/bones { Casts }
-import ./picture/layout
-import ./picture/pen { Pen }
+import ./picture/cursor { Cursor }
+import ./picture/layout { Point }
+import ./picture/paint { Pen }
 import ./picture/scene
 import ./session
+
+live cursor = Cursor {
+  plot: controls.cursor,
+  held: controls.held,
+  aim: controls.aim,
+  is_refused: controls.refusal is not none,
+}
 
 fn animate(canvas: HTMLCanvasElement) {
   pen = canvas.get_context("2d") else return
@@ -12,7 +21,7 @@ fn animate(canvas: HTMLCanvasElement) {
   loop {
     now = await Window.next_frame()
     fit(canvas, pen)
-    scene.draw(pen, casts, session.game, now / 1000.0)
+    scene.draw(pen, casts, session.game, @cursor, now / 1000.0)
   }
 }
 
@@ -30,6 +39,41 @@ fn fit(canvas: HTMLCanvasElement, pen: Pen) {
   pen.line_join = :round
 }
 
+fn follow(event: PointerEvent) {
+  scale = layout.width / event.width
+  controls.point_at(layout.plot_at(Point { x: event.x * scale, y: event.y * scale }))
+}
+
+fn click(event: PointerEvent) {
+  // The second half of a double click would take down the barrier that the first half built.
+  if event.click_count > 1 { return }
+  follow(event)
+  controls.use_tool()
+}
+
+fn press(event: KeyEvent) {
+  match event.key {
+    "ArrowLeft" => controls.nudge(-1, 0)
+    "ArrowRight" => controls.nudge(1, 0)
+    "ArrowUp" => controls.nudge(0, 1)
+    "ArrowDown" => controls.nudge(0, -1)
+    "Enter" | " " => if not event.repeat { controls.use_tool() }
+    else => return
+  }
+
+  event.prevent_default()
+}
+
 pub view Coast() {
-  <canvas id="coast" role="img" aria-label="The coast" on.mount={await animate(element)}></canvas>
+  <canvas
+    id="coast"
+    role="button"
+    tabindex="0"
+    aria-label="The coast. The arrow keys choose a plot, and Enter uses the tool there."
+    on.mount={await animate(element)}
+    on.pointermove={follow(event)}
+    on.pointerleave={controls.point_at(none)}
+    on.click={click(event)}
+    on.keydown={press(event)}
+  ></canvas>
 }

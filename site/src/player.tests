@@ -19,6 +19,17 @@ pub fn color(tab: BrowserTab, x: F64, y: F64) -> TestColor {
   tab.color_at(css("#coast"), x * scale(tab), y * scale(tab))
 }
 
+pub fn point_at(tab: BrowserTab, stretch: Int, row: Int) {
+  (x, y) = (50 + stretch * 100, 382 - row * 44)
+  tab.point_at(css("#coast"), F64(x) * scale(tab), F64(y) * scale(tab))
+}
+
+pub fn click_at(tab: BrowserTab, stretch: Int, row: Int) {
+  point_at(tab, stretch, row)
+  tab.pointer_down()
+  tab.pointer_up()
+}
+
 pub fn is_turf(color: TestColor) -> Bool { color.g > color.r and color.g > color.b + 20 }
 
 pub fn is_sand(color: TestColor) -> Bool { color.r > 200 and color.r > color.g > color.b + 30 }
@@ -27,7 +38,7 @@ pub fn is_sea(color: TestColor) -> Bool { color.b > color.r + 20 and color.g > c
 
 pub fn text(tab: BrowserTab, selector: Str) -> Text { tab.texts(css(selector)).join(" | ") }
 
-pub fn end_season(tab: BrowserTab) {
+pub fn finish_season(tab: BrowserTab) {
   tab.click("End season")
   wait(4s)
 }

@@ -4,7 +4,7 @@ import ../rules/grid { stretch_count }
 import ../rules/skeleton { Bone }
 import ./anatomy { Figure, figure_of, row_depth, skeleton_height }
 import ./layout { Outline, brink_y, middle_x, plot_depth }
-import ./pen { Pen, faded, fill_path, oval, placed, polygon, stroke_path }
+import ./paint { Pen, faded, fill_path, oval, placed, polygon, stroke_path }
 
 // The shapes take a while to work out, so that's done once. Both lists are in the order of
 // Bone.all.

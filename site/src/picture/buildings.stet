@@ -2,7 +2,7 @@
 import browser
 import ../rules/village { Building }
 import ./layout { cliff_height }
-import ./pen { Pen, box, faded, oval, polygon, stroke }
+import ./paint { Pen, box, faded, oval, polygon, stroke }
 
 const timber = "#7a5434"
 const pale_timber = "#d8b384"

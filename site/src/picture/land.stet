@@ -5,7 +5,9 @@ import ../rules/weather { Quarter }
 import ./layout {
   Line, Outline, center, cliff_height, inland, line_step, mix, noise, plot_depth, plot_width, width,
 }
-import ./pen { Pen, box, fill_path, oval, placed, polygon, region_above, stroke, stroke_path, wash }
+import ./paint {
+  Pen, box, fill_path, oval, placed, polygon, region_above, stroke, stroke_path, wash,
+}
 
 data Colors { sky: Str, turf: Str, hills: Str, far_hills: Str, trees: Str, flowers: Str }
 

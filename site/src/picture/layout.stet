@@ -35,8 +35,9 @@ pub fn center(plot: Plot) -> Point {
   Point { x: middle_x(plot.stretch), y: brink_y(F64(plot.row) + 0.5) }
 }
 
-// The nearest plot to a point, so the sea in front of a stretch counts as its first row.
-pub fn plot_at(point: Point) -> Plot {
+// The sea in front of a stretch counts as its first row, and the hills belong to no plot.
+pub fn plot_at(point: Point) -> Plot? {
+  if point.y < inland { return none }
   stretch = (point.x / plot_width).floor().to_int_clamped(0, stretch_count - 1)
   row = ((brink_y(0.0) - point.y) / plot_depth).floor().to_int_clamped(0, row_count - 1)
   Plot { stretch: Stretch(stretch), row: Row(row) }
@@ -98,7 +99,8 @@ pub fn noise(seed: F64) -> F64 { ((seed * 12.9898 + 4.1).sin() * 43758.5453).flo
 
 test "a plot's center points back at it" (plot: Plot) { expect plot_at(center(plot)) == plot }
 
-test "a point outside the grid goes to the nearest plot" {
+test "a point off the grid goes to the nearest plot, unless it's behind the wall" {
   expect plot_at(Point { x: -3.0, y: 559.0 }) == Plot { stretch: 0, row: 0 }
-  expect plot_at(Point { x: 1000.0, y: 0.0 }) == Plot { stretch: 9, row: 6 }
+  expect plot_at(Point { x: 1000.0, y: 96.0 }) == Plot { stretch: 9, row: 6 }
+  expect plot_at(Point { x: 500.0, y: 95.0 }) is none
 }

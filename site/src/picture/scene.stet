@@ -5,14 +5,15 @@ import ../rules/grid { stretch_count }
 import ../rules/weather { quarter_of }
 import ../rules/skeleton { Bone }
 import ./bones { Casts }
+import ./cursor { Cursor, draw_cursor }
 import ./land
 import ./layout { Outline, Profile }
-import ./pen { Pen, region_above }
+import ./paint { Pen, region_above }
 import ./sea
 import ./town
 
 // `time` is in seconds, and moves the waves and the clouds.
-pub fn draw(pen: Pen, casts: Casts, game: Game, time: F64) {
+pub fn draw(pen: Pen, casts: Casts, game: Game, cursor: Cursor, time: F64) {
   outline = Outline.of(List.filled_by(stretch_count, stretch => Profile {
     edge: F64(game.cliff.edges[stretch]),
     sand: F64(game.shore.beaches[stretch]),
@@ -31,5 +32,6 @@ pub fn draw(pen: Pen, casts: Casts, game: Game, time: F64) {
   town.draw_shore_works(pen, game.village, outline)
   bones.draw_found(pen, casts, game.collection.waiting(game.cliff), outline, time)
   town.draw_buildings(pen, game.village, time)
+  draw_cursor(pen, cursor, game, outline, time)
   town.draw_warnings(pen, game.village, game.cliff, time)
 }

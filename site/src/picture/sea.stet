@@ -1,7 +1,7 @@
 // The water and the beaches.
 import browser
 import ./layout { Outline, height, middle_x, mix, noise, width }
-import ./pen { Pen, box, faded, fill_path, placed, region_above, stroke, stroke_path, wash }
+import ./paint { Pen, box, faded, fill_path, placed, region_above, stroke, stroke_path, wash }
 
 // `swell` goes from 0 on a still day to 1 in a tempest.
 pub fn draw_water(pen: Pen, time: F64, swell: F64) {

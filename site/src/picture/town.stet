@@ -5,7 +5,7 @@ import ../rules/grid { Plot, Stretch, stretch_count }
 import ../rules/village { Village }
 import ./buildings
 import ./layout { Outline, Point, center, cliff_height, middle_x, noise, plot_depth }
-import ./pen { Pen, box, oval, placed, polygon, stroke }
+import ./paint { Pen, box, oval, placed, polygon, stroke }
 
 pub const danger = "#e2402f"
 

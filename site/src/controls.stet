@@ -1,0 +1,110 @@
+// The tool in the player's hand, and the plot that it's pointed at.
+import ./rules/game { Move }
+import ./rules/grid { Plot, Row, Stretch, row_count, stretch_count }
+import ./rules/village { Refusal }
+import ./session
+import ./tools { Tool }
+
+pub data Hint { text: Text, is_refusal: Bool = false }
+
+pub var tool = Tool.move
+pub var cursor: Plot? = none
+
+var picked: Plot? = none
+
+// The move that was just made under the cursor. Until the cursor goes elsewhere, no other is
+// offered, or a new barrier would at once be shown as taken down again.
+var just_made: Move? = none
+
+// Another tab may have moved the building since it was picked up.
+pub live held = if @picked is some(plot) and session.game.village.buildings.has(plot) {
+  @picked
+} else {
+  none
+}
+
+// The move that a click would try.
+pub live aim = if @just_made is none { move_at_cursor() } else { none }
+
+pub live refusal = if @aim is some(move) { refusal_of(move) } else { none }
+
+pub live hint = if @just_made is some(move) {
+  Hint { text: tools.receipt(move) }
+} else if @refusal is some(refusal) {
+  Hint { text: refusal.reason, is_refusal: true }
+} else {
+  Hint { text: prompt() }
+}
+
+fn move_at_cursor() -> Move? { @tool.move_at(session.game, try @cursor, @held) }
+
+fn refusal_of(move: Move) -> Refusal? {
+  var trial = copy session.game
+  trial.play(move) catch refusal { return refusal }
+  none
+}
+
+fn prompt() -> Text {
+  if @aim is some(move) { return tools.offer(session.game, move) }
+  if @held is some(plot) {
+    return "{session.game.village.buildings[plot].title()} is on rollers. Choose where it goes."
+  }
+
+  if @cursor is some(plot) { tools.describe(session.game, plot) } else { @tool.purpose }
+}
+
+pub fn choose(tool: Tool) {
+  @tool = tool
+  let_go()
+}
+
+pub fn let_go() {
+  @picked = none
+  @just_made = none
+}
+
+pub fn point_at(plot: Plot?) {
+  is_same_place = if @tool.works_on_shore() {
+    plot?.stretch == @cursor?.stretch
+  } else {
+    plot == @cursor
+  }
+
+  if not is_same_place { @just_made = none }
+  @cursor = plot
+}
+
+// The first press of an arrow key puts the cursor in the middle of the village.
+pub fn nudge(east: Int, inland: Int) {
+  from = @cursor else return point_at(Plot { stretch: 4, row: 3 })
+  point_at(Plot {
+    stretch: Stretch((from.stretch + east).clamp(0, stretch_count - 1)),
+    row: Row((from.row + inland).clamp(0, row_count - 1)),
+  })
+}
+
+// Uses the tool at the cursor. If that's refused, the hint says why.
+pub fn use_tool() {
+  @just_made = none
+  move = move_at_cursor() else return pick_up()
+  session.play(move) catch _ { return }
+  @picked = none
+  @just_made = move
+  if @tool == :museum { @tool = :move }
+}
+
+// Choosing the building that's already held puts it down again.
+fn pick_up() {
+  is_building = @cursor is some(plot) and session.game.village.buildings.has(plot)
+  @picked = if is_building and @held is none { @cursor } else { none }
+}
+
+pub fn undo() {
+  let_go()
+  session.undo()
+}
+
+pub fn end_season() {
+  let_go()
+  session.play(:end_season) catch _ { return }
+}

@@ -1,0 +1,89 @@
+import test_tabs { css }
+import ./player { click_at, color, finish_season, is_turf, open_game, text }
+
+with test_tabs
+
+test "a cottage is offered, built, drawn and undone" {
+  tab = open_game()
+  expect tab.is_disabled("Undo")
+  tab.click("Cottage")
+  player.point_at(tab, 3, 2)
+  expect text(tab, "#hint")
+    == "Build a cottage with 4 beds for 20 coins. It's 1 row back at Blue Lias, over the lower back."
+  click_at(tab, 0, 6)
+  expect text(tab, "#hint") == "Built a cottage at West Ness." and text(tab, "#coins") == "20 coins"
+  expect not is_turf(color(tab, 50.0, 104.0))
+  tab.click("Undo")
+  expect text(tab, "#coins") == "40 coins" and is_turf(color(tab, 50.0, 104.0))
+}
+
+test "a refused click says why, and costs nothing" {
+  tab = open_game()
+  tab.click("Museum")
+  click_at(tab, 0, 1)
+  expect text(tab, "#hint") == "The sea has taken that ground."
+  click_at(tab, 4, 3)
+  expect text(tab, "#hint") == "Something stands there already."
+  click_at(tab, 0, 6)
+  expect tab.is_disabled("Museum") and text(tab, "#coins") == "16 coins"
+  tab.click("Cottage")
+  click_at(tab, 1, 6)
+  expect text(tab, "#hint") == "The village can't afford that yet."
+    and text(tab, "#coins") == "16 coins"
+}
+
+test "a threatened cottage is picked up and moved, and can't go back on the crack" {
+  tab = open_game()
+  player.point_at(tab, 2, 0)
+  expect text(tab, "#hint")
+    == "Samphire Cottage has 4 beds. It's on the brink at Seal Point, over the right hind paddle. It falls when the season ends!"
+  click_at(tab, 2, 0)
+  expect text(tab, "#hint") == "Samphire Cottage is on rollers. Choose where it goes."
+  click_at(tab, 1, 5)
+  expect text(tab, "#hint") == "Moved it to Gull Ledge." and text(tab, "#coins") == "32 coins"
+  click_at(tab, 1, 5)
+  click_at(tab, 2, 0)
+  expect text(tab, "#hint") == "That ground is cracked, and falls when the season ends."
+}
+
+test "a building that's picked up is put down by a second click, another tool or the season's end" {
+  tab = open_game()
+  click_at(tab, 4, 3)
+  click_at(tab, 4, 3)
+  click_at(tab, 0, 6)
+  click_at(tab, 4, 3)
+  tab.click("Steps")
+  tab.click("Move")
+  click_at(tab, 0, 6)
+  click_at(tab, 4, 3)
+  finish_season(tab)
+  click_at(tab, 0, 6)
+  expect text(tab, "#hint") == "Open ground. It's 3 rows back at West Ness."
+  expect text(tab, "#coins") == "46 coins"
+}
+
+test "a double click builds a barrier, and a later click takes it down" {
+  tab = open_game()
+  tab.click("Barrier")
+  player.point_at(tab, 4, 0)
+  tab.double_click(css("#coast"))
+  expect text(tab, "#hint") == "Built a barrier at Black Ven. It starves Old Nab."
+  click_at(tab, 4, 0)
+  expect text(tab, "#hint") == "Took down the barrier at Black Ven."
+    and text(tab, "#coins") == "32 coins"
+}
+
+test "a season that has ended can't be undone" {
+  tab = open_game([:build_steps(1)])
+  expect tab.is_enabled("Undo")
+  finish_season(tab)
+  expect tab.is_disabled("Undo")
+}
+
+test "the arrow keys and Enter build, and stop at the end of the coast" {
+  tab = open_game()
+  tab.click("Barrier")
+  for _ in 0..8 { tab.press_in(css("#coast"), "right") }
+  tab.press("enter")
+  expect text(tab, "#hint") == "Built a barrier at East Head. There's no beach beyond it to starve."
+}

@@ -1,0 +1,19 @@
+#hint { min-height: 1.5rem; margin: 0; padding-inline: 0.2rem; color: var(--bone); }
+#hint.refused { color: var(--alarm); }
+
+.toolbar, .tools { display: flex; flex-wrap: wrap; gap: 0.45rem; }
+.toolbar button { height: 3.2rem; }
+.toolbar > .primary { flex: 1; font-size: 1.05rem; font-weight: 700; }
+
+.tools button { gap: 0.55rem; padding-inline: 0.8rem; border-color: var(--line); background: var(--panel); text-align: start; }
+.tools button :global(svg) { width: 1.4rem; height: 1.4rem; }
+.tools small { display: block; font-size: 0.78rem; font-weight: 400; color: var(--gold); }
+.tools .too-dear small { color: var(--alarm); }
+.tools button:hover { border-color: var(--quiet); }
+.tools [aria-pressed="true"] { border-color: var(--gold); background: #2a4c62; box-shadow: inset 0 0 0 1px var(--gold); }
+
+@media (max-width: 44rem) {
+  .tools { flex: 1 0 100%; flex-wrap: nowrap; gap: 0.3rem; }
+  .tools button { flex: 1; flex-direction: column; gap: 0.1rem; min-width: 0; height: 4.4rem; padding: 0; text-align: center; }
+  #hint { min-height: 3rem; }
+}

@@ -1,0 +1,46 @@
+import icons { Icon }
+import ./controls
+import ./session
+import ./tools { Tool }
+
+pub view Toolbar() {
+  <p id="hint" role="status" class.refused={controls.hint.is_refusal}>{controls.hint.text}</p>
+  <div class="toolbar">
+    <div class="tools" role="group" aria-label="Tools">
+      for tool in Tool.all { <ToolButton tool={tool}/> }
+    </div>
+    <button class="ghost" disabled={not session.can_undo} on.click={controls.undo()}>
+      <Icon name={icons.undo_2}/>
+      "Undo"
+    </button>
+    <button
+      class="primary"
+      disabled={session.game.ending() is not none}
+      on.click={controls.end_season()}
+    >
+      "End season"
+    </button>
+  </div>
+}
+
+view ToolButton(tool: Tool) {
+  <button
+    aria-label={tool.title}
+    aria-description="{tool.price} coins"
+    aria-pressed={controls.tool == tool}
+    class.too-dear={tool.price > session.game.coins}
+    disabled={tool == :museum and session.game.village.has_museum()}
+    on.click={controls.choose(tool)}
+  >
+    <Icon
+      name={match tool {
+        :move => icons.move
+        :barrier => icons.fence
+        :steps => icons.footprints
+        :cottage => icons.house
+        :museum => icons.landmark
+      }}
+    />
+    <span>{tool.title}<small>"{tool.price} coins"</small></span>
+  </button>
+}

@@ -1,0 +1,91 @@
+// What each tool does when it's used on a plot, and how that's put into words.
+import ./rules/game {
+  Game, Move, barrier_price, cottage_price, moving_price, museum_price, steps_price,
+}
+import ./rules/grid { Plot, Stretch, stretch_count, stretch_name }
+import ./rules/skeleton { bone_under }
+import ./rules/tourism { beds_at, has_sea_view }
+
+pub table Tool | title: Str | price: Int    | purpose: Str {
+  move         | "Move"     | moving_price  | "Choose a building, and then where to roll it."
+  barrier      | "Barrier"  | barrier_price | "A barrier traps sand on its stretch, and starves the next one to the east."
+  steps        | "Steps"    | steps_price   | "Steps reach the bones and beaches of three stretches."
+  cottage      | "Cottage"  | cottage_price | "A cottage has 2 beds, or 4 in the two rows nearest the brink."
+  museum       | "Museum"   | museum_price  | "The museum takes in the bones that steps can reach."
+}
+
+pub fn Tool.works_on_shore(self) -> Bool { self is :barrier | :steps }
+
+// The move that the tool would make. `held` is the building that has been picked up, if any.
+pub fn Tool.move_at(self, game: Game, plot: Plot, held: Plot?) -> Move? {
+  match self {
+    :move => if held is some(from) and from != plot { :relocate(from, plot) } else { none }
+    :barrier if game.village.barriers[plot.stretch] => :remove_barrier(plot.stretch)
+    :barrier => :build_barrier(plot.stretch)
+    :steps => :build_steps(plot.stretch)
+    :cottage => :build_cottage(plot)
+    :museum => :build_museum(plot)
+  }
+}
+
+// Says what a move would do, if it's allowed.
+pub fn offer(game: Game, move: Move) -> Text {
+  cost = "for {move.price()} coins"
+  match move {
+    :build_cottage(plot) =>
+      "Build a cottage with {beds_at(game.cliff, plot)} beds {cost}. {ground(game, plot)}"
+    :build_museum(plot) => "Build the museum {cost}. {ground(game, plot)}"
+    :relocate(_, to) => "Move it here {cost}. {ground(game, to)}"
+    :build_steps(stretch) => "Build steps at {stretch_name(stretch)} {cost}."
+    :build_barrier(stretch) => "Build a barrier at {stretch_name(stretch)} {cost}. {lee(stretch)}"
+    :remove_barrier(stretch) =>
+      "Take down the barrier at {stretch_name(stretch)}, and let its sand go."
+    :end_season => "End the season."
+  }
+}
+
+// Says what a move has done.
+pub fn receipt(move: Move) -> Text {
+  match move {
+    :build_cottage(plot) => "Built a cottage at {stretch_name(plot.stretch)}."
+    :build_museum(plot) => "Built the museum at {stretch_name(plot.stretch)}."
+    :relocate(_, to) => "Moved it to {stretch_name(to.stretch)}."
+    :build_steps(stretch) => "Built steps at {stretch_name(stretch)}."
+    :build_barrier(stretch) => "Built a barrier at {stretch_name(stretch)}. {lee(stretch)}"
+    :remove_barrier(stretch) => "Took down the barrier at {stretch_name(stretch)}."
+    :end_season => "Ended the season."
+  }
+}
+
+fn lee(stretch: Stretch) -> Text {
+  if stretch == stretch_count - 1 { return "There's no beach beyond it to starve." }
+  "It starves {stretch_name(stretch + 1)}."
+}
+
+fn ground(game: Game, plot: Plot) -> Text {
+  rows = plot.row - game.cliff.edges[plot.stretch]
+  place = if rows == 0 { "on the brink" } else { "{rows.with_noun("row", "rows")} back" }
+  below = if bone_under(plot) is some(bone) { ", over the {bone.title}" } else { "" }
+  "It's {place} at {stretch_name(plot.stretch)}{below}."
+}
+
+// Says what's at a plot, for someone who's only looking.
+pub fn describe(game: Game, plot: Plot) -> Text {
+  if not game.cliff.has_land(plot) {
+    loads = game.shore.beaches[plot.stretch].with_noun("load", "loads")
+    return "The shore at {stretch_name(plot.stretch)} has {loads} of sand."
+  }
+
+  what = match game.village.buildings.get(plot) {
+    some(:museum) => "The museum."
+    some(cottage) => "{cottage.title()} has {beds_at(game.cliff, plot)} beds."
+    none => if has_sea_view(game.cliff, plot) {
+      "Open ground, with a sea view."
+    } else {
+      "Open ground."
+    }
+  }
+
+  warning = if game.cliff.is_cracked(plot) { " It falls when the season ends!" } else { "" }
+  "{what} {ground(game, plot)}{warning}"
+}
