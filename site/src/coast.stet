@@ -1,10 +1,11 @@
 // The canvas, the loop that paints it, and the pointer and keys that work on it.
 import browser
 import ./controls
+import ./picture/backdrop { Backdrop }
 import ./picture/bones { Casts }
 import ./picture/cursor { Cursor }
 import ./picture/layout { Point }
-import ./picture/paint { Pen }
+import ./picture/paint { Pen, scale_to }
 import ./picture/scene
 import ./session
 
@@ -18,25 +19,23 @@ live cursor = Cursor {
 fn animate(canvas: HTMLCanvasElement) {
   pen = canvas.get_context("2d") else return
   casts = Casts()
+  var backdrop = Backdrop()
   loop {
     now = await Window.next_frame()
     fit(canvas, pen)
-    scene.draw(pen, casts, session.game, @cursor, now / 1000.0)
+    scene.draw(pen, casts, edit backdrop, session.game, @cursor, now / 1000.0)
   }
 }
 
 // Gives the canvas a pixel for each of the screen's, so that its lines are sharp.
 fn fit(canvas: HTMLCanvasElement, pen: Pen) {
   pixels = (F64(canvas.client_width) * min(window.device_pixel_ratio, 2.0)).to_int_clamped(1, 4000)
-  scale = F64(pixels) / layout.width
   if canvas.width != pixels {
     canvas.width = pixels
-    canvas.height = (layout.height * scale).to_int_clamped(1, 4000)
+    canvas.height = (F64(pixels) * layout.height / layout.width).to_int_clamped(1, 4000)
   }
 
-  pen.set_transform(scale, 0, 0, scale, 0, 0)
-  pen.line_cap = :round
-  pen.line_join = :round
+  scale_to(pen)
 }
 
 fn follow(event: PointerEvent) {

@@ -1,5 +1,5 @@
 import test_tabs
-import ./player { color, is_sand, is_sea, is_turf, open_game }
+import ./player { color, finish_season, is_sand, is_sea, is_turf, open_game }
 import ./rules/examples { at }
 
 with test_tabs
@@ -22,4 +22,13 @@ test "a warning sign hangs over the threatened cottage, until it's moved" {
   sign = color(open_game(), 236.0, 340.0)
   expect sign.r > 200 and sign.g < 90
   expect color(open_game([:relocate(at(2, 0), at(0, 6))]), 236.0, 340.0).g > 140
+}
+
+test "the land is drawn afresh after a fall, and after the window changes size" {
+  tab = open_game([:relocate(at(2, 0), at(0, 6))])
+  expect color(tab, 250.0, 490.0).r > 200
+  finish_season(tab)
+  expect is_sea(color(tab, 250.0, 497.0)) and is_sand(color(tab, 250.0, 455.0))
+  tab.resize(1600, 1000)
+  expect is_sand(color(tab, 250.0, 455.0)) and is_turf(color(tab, 20.0, 264.0))
 }

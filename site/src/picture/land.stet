@@ -3,7 +3,7 @@ import browser
 import ../rules/grid { Plot, row_count, stretch_count }
 import ../rules/weather { Quarter }
 import ./layout {
-  Line, Outline, center, cliff_height, inland, line_step, mix, noise, plot_depth, plot_width, width,
+  Line, center, cliff_height, inland, line_step, mix, noise, plot_depth, plot_width, width,
 }
 import ./paint {
   Pen, box, fill_path, oval, placed, polygon, region_above, stroke, stroke_path, wash,
@@ -26,10 +26,10 @@ const strata: List<(Text, F64)> = [
 ]
 
 // The land's shape is stamped once for each layer, a little higher each time.
-pub fn draw_cliff(pen: Pen, outline: Outline, land: Path2D) {
+pub fn draw_cliff(pen: Pen, brink: Line, land: Path2D) {
   placed(pen, 4.0, cliff_height + 4.0, () => fill_path(pen, "rgb(40 45 60 / 0.2)", land))
   for (color, depth) in strata { placed(pen, 0.0, depth, () => fill_path(pen, color, land)) }
-  shade_face(pen, outline.brink)
+  shade_face(pen, brink)
 }
 
 // The light comes from the west, so rock that faces east is in shadow.
@@ -75,15 +75,9 @@ fn draw_plot(pen: Pen, plot: Plot, flowers: Str) {
   }
 }
 
-pub fn draw_hills(pen: Pen, quarter: Quarter, time: F64) {
+pub fn draw_hills(pen: Pen, quarter: Quarter) {
   colors = colors_in(quarter)
   wash(pen, colors.sky, "#f7f1df", -10.0, inland)
-  for i in 0..5 {
-    seed = F64(i)
-    x = (seed * 240.0 + time * mix(2.0, 5.0, noise(seed))).floor_mod(width + 200.0) - 100.0
-    draw_cloud(pen, x, mix(14.0, 34.0, noise(seed + 0.4)))
-  }
-
   draw_ridge(pen, colors.far_hills, 50.0, 2.0)
   draw_ridge(pen, colors.hills, 68.0, 5.0)
   draw_lighthouse(pen, 930.0, 80.0)
@@ -94,6 +88,14 @@ pub fn draw_hills(pen: Pen, quarter: Quarter, time: F64) {
   }
 
   draw_wall(pen)
+}
+
+pub fn draw_clouds(pen: Pen, time: F64) {
+  for i in 0..5 {
+    seed = F64(i)
+    x = (seed * 240.0 + time * mix(2.0, 5.0, noise(seed))).floor_mod(width + 200.0) - 100.0
+    draw_cloud(pen, x, mix(14.0, 34.0, noise(seed + 0.4)))
+  }
 }
 
 fn draw_cloud(pen: Pen, x: F64, y: F64) {

@@ -1,9 +1,16 @@
 // The few shapes that everything is drawn from.
 import browser
 import math { tau }
-import ./layout { Line, line_step, width }
+import ./layout { Line, height, line_step, width }
 
 pub type Pen = CanvasRenderingContext2D
+
+// Makes the picture's units fill the pen's canvas.
+pub fn scale_to(pen: Pen) {
+  pen.set_transform(F64(pen.canvas.width) / width, 0, 0, F64(pen.canvas.height) / height, 0, 0)
+  pen.line_cap = :round
+  pen.line_join = :round
+}
 
 pub fn box(pen: Pen, color: Str, x: F64, y: F64, wide: F64, high: F64) {
   pen.fill_style = color

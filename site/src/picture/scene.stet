@@ -4,6 +4,7 @@ import ../rules/game { Game }
 import ../rules/grid { stretch_count }
 import ../rules/weather { quarter_of }
 import ../rules/skeleton { Bone }
+import ./backdrop { Backdrop }
 import ./bones { Casts }
 import ./cursor { Cursor, draw_cursor }
 import ./land
@@ -13,7 +14,14 @@ import ./sea
 import ./town
 
 // `time` is in seconds, and moves the waves and the clouds.
-pub fn draw(pen: Pen, casts: Casts, game: Game, cursor: Cursor, time: F64) {
+pub fn draw(
+  pen: Pen,
+  casts: Casts,
+  edit backdrop: Backdrop,
+  game: Game,
+  cursor: Cursor,
+  time: F64,
+) {
   outline = Outline.of(List.filled_by(stretch_count, stretch => Profile {
     edge: F64(game.cliff.edges[stretch]),
     sand: F64(game.shore.beaches[stretch]),
@@ -24,10 +32,9 @@ pub fn draw(pen: Pen, casts: Casts, game: Game, cursor: Cursor, time: F64) {
 
   sea.draw_water(pen, time, 0.0)
   sea.draw_beaches(pen, outline, time, 0.0)
-  land.draw_cliff(pen, outline, ground)
-  land.draw_turf(pen, ground, quarter)
-  land.draw_hills(pen, quarter, time)
-  bones.draw_buried(pen, casts, Bone.all.filter(bone => not bone.is_found(game.cliff)), ground)
+  buried = Bone.all.filter(bone => not bone.is_found(game.cliff))
+  backdrop.draw(pen, casts, outline, buried, quarter)
+  land.draw_clouds(pen, time)
   town.draw_cracks(pen, game.cliff, outline, ground)
   town.draw_shore_works(pen, game.village, outline)
   bones.draw_found(pen, casts, game.collection.waiting(game.cliff), outline, time)
