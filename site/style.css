@@ -31,6 +31,7 @@ body { background: var(--deep); }
 }
 
 .masthead { grid-column: 1 / -1; display: flex; flex-wrap: wrap; align-items: center; gap: 0.3rem 1.2rem; }
+.masthead p { margin: 0; }
 .masthead h1 { margin-inline-end: auto; font-size: 1.6rem; color: var(--bone); }
 .masthead small { margin-inline-start: 0.3rem; color: var(--quiet); }
 
@@ -40,4 +41,6 @@ main { display: grid; grid-template-columns: minmax(0, 1fr); align-content: star
 
 .stage { overflow-x: auto; border-radius: var(--radius); background: var(--panel); }
 
-#coast { display: block; width: 100%; aspect-ratio: 1000 / 560; }
+.stage > * { min-width: 47rem; }
+
+#coast { display: block; cursor: pointer; outline-offset: -3px; width: 100%; aspect-ratio: 1000 / 560; }

@@ -1,5 +1,7 @@
 import icons { Icon }
+import widgets/tooltips { Tooltips }
 import ./coast { Coast }
+import ./gauges { Gauges }
 import ./rules/weather { season_count, season_name }
 import ./session
 import ./toolbar { Toolbar }
@@ -8,9 +10,10 @@ view Page() {
   <div class="game dark">
     <Masthead/>
     <main>
-      <div class="stage" role="application" aria-label="The village"><Coast/></div>
+      <div class="stage" role="application" aria-label="The village"><Coast/><Gauges/></div>
       <Toolbar/>
     </main>
+    <Tooltips/>
   </div>
 }
 

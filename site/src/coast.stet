@@ -1,29 +1,30 @@
 // The canvas, the loop that paints it, and the pointer and keys that work on it.
 import browser
 import ./controls
-import ./picture/backdrop { Backdrop }
-import ./picture/bones { Casts }
 import ./picture/cursor { Cursor }
 import ./picture/layout { Point }
 import ./picture/paint { Pen, scale_to }
-import ./picture/scene
+import ./picture/scene { Painter, Scene }
 import ./session
 
-live cursor = Cursor {
-  plot: controls.cursor,
-  held: controls.held,
-  aim: controls.aim,
-  is_refused: controls.refusal is not none,
+live scene = Scene {
+  game: session.game,
+  prospects: controls.prospects,
+  cursor: Cursor {
+    plot: controls.cursor,
+    held: controls.held,
+    aim: controls.aim,
+    is_refused: controls.refusal is not none,
+  },
 }
 
 fn animate(canvas: HTMLCanvasElement) {
   pen = canvas.get_context("2d") else return
-  casts = Casts()
-  var backdrop = Backdrop()
+  var painter = Painter()
   loop {
     now = await Window.next_frame()
     fit(canvas, pen)
-    scene.draw(pen, casts, edit backdrop, session.game, @cursor, now / 1000.0)
+    painter.draw(pen, @scene, now / 1000.0)
   }
 }
 

@@ -1,4 +1,5 @@
 // The tool in the player's hand, and the plot that it's pointed at.
+import ./rules/forecast { forecast }
 import ./rules/game { Move }
 import ./rules/grid { Plot, Row, Stretch, row_count, stretch_count }
 import ./rules/village { Refusal }
@@ -27,6 +28,12 @@ pub live held = if @picked is some(plot) and session.game.village.buildings.has(
 pub live aim = if @just_made is none { move_at_cursor() } else { none }
 
 pub live refusal = if @aim is some(move) { refusal_of(move) } else { none }
+
+// The forecast allows for the move under the cursor, so a barrier's effect shows before it's paid
+// for.
+pub live prospects = forecast(
+  if @aim is some(move) { session.game.after(move) else session.game } else { session.game }
+)
 
 pub live hint = if @just_made is some(move) {
   Hint { text: tools.receipt(move) }

@@ -1,0 +1,42 @@
+import test_tabs { BrowserTab, css }
+import ./player { color, finish_season, is_sea, open_game, point_at }
+import ./rules/examples { idle }
+
+with test_tabs
+
+fn sand(tab: BrowserTab) -> Text { tab.texts(css(".sand")).join(" ").replace("Sand: ", "") }
+
+fn buried(tab: BrowserTab) -> Text {
+  tab.texts(css(".buried")).join(" ").replace("Bones buried: ", "")
+}
+
+test "the gauges give each beach's sand, its bones and its fate, and the season bears them out" {
+  tab = open_game()
+  expect sand(tab) == "4→5 5→4 2→4 3→2 5→4 2→4 4→3 5→4 4→5 4→4"
+  expect buried(tab) == "1 2 5 3 3 4 1 2 1 2"
+  expect tab.texts(css(".fate")) == [
+    "Shielded", "Shielded", "Falls", "Will be cut", "Shielded", "Shielded", "Spared", "Shielded",
+    "Shielded", "Shielded",
+  ]
+  finish_season(tab)
+  expect sand(tab) == "5→6 4→5 4→4 2→3 4→3 4→4 3→3 4→4 5→4 4→5"
+  expect buried(tab) == "1 2 4 3 3 4 1 2 1 2"
+  expect tab.texts(css(".fate"))[2..4] == ["Shielded", "Falls"]
+}
+
+test "pointing with a barrier shows where it would steer the storm" {
+  tab = open_game()
+  expect color(tab, 341.0, 498.0).r > 230 and is_sea(color(tab, 541.0, 488.0))
+  tab.click("Barrier")
+  point_at(tab, 4, 0)
+  expect sand(tab) == "4→5 5→4 2→4 3→2 5→6 2→1 4→4 5→4 4→5 4→4"
+  expect tab.texts(css(".fate"))[3..6] == ["Spared", "Shielded", "Will be cut"]
+  expect is_sea(color(tab, 341.0, 498.0)) and color(tab, 541.0, 488.0).r > 230
+  tab.hover("Steps")
+  expect tab.texts(css(".fate"))[3..6] == ["Will be cut", "Shielded", "Shielded"]
+}
+
+test "a cliff that falls can be cut again in the same storm" {
+  tab = open_game(idle(3))
+  expect tab.texts(css(".fate"))[3..5] == ["Falls", "Falls, cut again"]
+}
