@@ -19,7 +19,7 @@ body { background: var(--deep); }
 
 /* The picture is as large as it can be while the controls below it stay in the window. */
 .game {
-  --stage-width: max(47rem, (100dvh - 17rem) * 1000 / 560);
+  --stage-width: max(47rem, (100dvh - 14.6rem) * 1000 / 560);
   display: grid;
   grid-template-columns: minmax(0, var(--stage-width)) 19rem;
   justify-content: center;

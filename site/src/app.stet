@@ -4,6 +4,7 @@ import ./coast { Coast }
 import ./gauges { Gauges }
 import ./rules/weather { season_count, season_name }
 import ./session
+import ./sidebar { Sidebar }
 import ./toolbar { Toolbar }
 
 view Page() {
@@ -13,6 +14,7 @@ view Page() {
       <div class="stage" role="application" aria-label="The village"><Coast/><Gauges/></div>
       <Toolbar/>
     </main>
+    <Sidebar/>
     <Tooltips/>
   </div>
 }

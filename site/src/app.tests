@@ -15,7 +15,7 @@ test "ending a season moves the date on and collects the visitors' coins" {
 test "the game is still there after a reload, and two tabs play the same one" {
   tab = open_game()
   other = open_tab("/")
-  other.set_frame_rate(4)
+  other.set_frame_rate(2)
   finish_season(tab)
   finish_season(other)
   tab.reload()

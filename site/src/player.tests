@@ -7,7 +7,7 @@ import ./rules/game { Move }
 pub fn open_game(moves: List<Move> = []) -> BrowserTab {
   tab = open_blank_tab()
   tab.store(:local, "village", `{"moves":` + json.encode(moves) + "}")
-  tab.set_frame_rate(4)
+  tab.set_frame_rate(2)
   tab.visit("/")
   tab
 }
@@ -15,7 +15,7 @@ pub fn open_game(moves: List<Move> = []) -> BrowserTab {
 fn scale(tab: BrowserTab) -> F64 { tab.bounding_box(css("#coast")).width / 1000.0 }
 
 pub fn color(tab: BrowserTab, x: F64, y: F64) -> TestColor {
-  wait(300ms)
+  wait(500ms)
   tab.color_at(css("#coast"), x * scale(tab), y * scale(tab))
 }
 

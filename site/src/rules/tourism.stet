@@ -6,7 +6,7 @@ import ./skeleton { Collection }
 import ./village { Village }
 
 // These few come whatever there is to see, so a village is never left with no way to earn.
-const walkers = 2
+pub const walkers = 2
 
 pub const visitors_per_bone_showing = 3
 pub const beds_inland = 2

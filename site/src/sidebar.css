@@ -1,0 +1,20 @@
+aside { display: grid; align-content: start; gap: 0.55rem; }
+
+section { display: grid; gap: 0.4rem; padding: 0.6rem 0.75rem; border-radius: var(--radius); background: var(--panel); }
+
+h2 { display: flex; justify-content: space-between; margin: 0; font-size: 1.05rem; color: var(--bone); }
+h2 span { font-family: var(--font-sans); font-size: 0.95rem; color: var(--gold); }
+
+p { margin: 0; font-size: 0.8rem; color: var(--quiet); }
+
+dl { display: grid; gap: 0.05rem; margin: 0; }
+dl div { display: flex; justify-content: space-between; }
+dt { font-size: inherit; font-weight: 400; color: var(--quiet); }
+dd { margin: 0; font-weight: 700; font-variant-numeric: tabular-nums; }
+.short dt, .short dd { color: var(--alarm); }
+
+#almanac ol { display: grid; grid-template-columns: repeat(4, 1fr); gap: 0.25rem; margin: 0; padding: 0; list-style: none; }
+#almanac li { display: grid; justify-items: center; gap: 0.1rem; margin: 0; padding: 0.3rem 0; border-radius: 8px; font-size: 0.82rem; line-height: 1.2; color: var(--quiet); }
+#almanac li :global(svg) { width: 1.3rem; height: 1.3rem; }
+#almanac li:first-child { background: #2a4c62; color: var(--bone); }
+#almanac small { font-size: 0.75rem; color: inherit; }

@@ -1,0 +1,88 @@
+// The cards beside the picture.
+import icons { Icon }
+import ./gallery { Gallery }
+import ./rules/game { homes_wanted, losses_to_abandon }
+import ./rules/skeleton { bone_count }
+import ./rules/tourism
+import ./rules/weather { Season, quarter_of, season_count, weather_in }
+import ./session
+
+pub view Sidebar() {
+  <aside>
+    <Goals/>
+    if session.game.ending() is none {
+      <Almanac/>
+      <Visitors/>
+    }
+  </aside>
+}
+
+view Goals() {
+  <section id="goals" aria-label="Goals">
+    <Gallery/>
+    <dl>
+      <Figure
+        label="Bones collected"
+        figure="{session.game.collection.bones().size} of {bone_count}"
+      />
+      <Figure label="Homes standing" figure="{session.game.village.homes()} of {homes_wanted}"/>
+      <Figure
+        label="Homes lost ({losses_to_abandon} ends the game)"
+        figure="{session.game.homes_lost}"
+      />
+    </dl>
+  </section>
+}
+
+view Almanac() {
+  live now = session.game.season
+  live shore = session.game.shore
+
+  <section id="almanac">
+    <h2>"Weather"</h2>
+    <ol>
+      for season in @now..min(@now + 4, season_count) { <Outlook season={season}/> }
+    </ol>
+    <p>"{@shore.beaches.sum()} loads of sand are ashore, and {@shore.bank} offshore."</p>
+  </section>
+}
+
+view Outlook(season: Season) {
+  live weather = weather_in(season)
+
+  <li data-tip="Brings ashore up to {Int(@weather.supply).with_noun("load", "loads")} of sand">
+    <small>"{quarter_of(season).title} "</small>
+    <Icon
+      name={match @weather {
+        :calm => icons.sun
+        :squall => icons.cloud_drizzle
+        :gale => icons.wind
+        :tempest => icons.cloud_lightning
+      }}
+    />
+    <b>"{@weather.title} "</b>
+    <small>{Int(@weather.force).with_noun("cut", "cuts")}</small>
+  </li>
+}
+
+view Visitors() {
+  live trade = session.game.trade()
+
+  <section id="visitors">
+    <h2>"Visitors " <span>"+{@trade.visitors()} coins"</span></h2>
+    <dl>
+      <Figure label="For bones on the shore" figure="{@trade.shore_bones}"/>
+      <Figure label="For the museum" figure="{@trade.museum_bones}"/>
+      <Figure label="For beaches and walks" figure="{@trade.beaches + tourism.walkers}"/>
+      <Figure
+        label="Beds for them"
+        figure="{@trade.beds}"
+        is_short={@trade.beds < @trade.interested()}
+      />
+    </dl>
+  </section>
+}
+
+view Figure(label: Str, figure: Str, is_short: Bool = false) {
+  <div class.short={is_short}><dt>"{label} "</dt><dd>{figure}</dd></div>
+}

@@ -1,0 +1,49 @@
+import test_tabs { css }
+import ./player { click_at, finish_season, open_game, text }
+import ./rules/examples { at, idle }
+
+with test_tabs
+
+test "the cards give the goals, the weather and the visitors" {
+  tab = open_game()
+  expect text(tab, "#goals dd") == "0 of 25 | 4 of 12 | 0"
+  expect text(tab, "#almanac li")
+    == "Spring Squall 1 cut | Summer Calm 0 cuts | Autumn Gale 2 cuts | Winter Tempest 3 cuts"
+  expect text(tab, "#almanac p") == "38 loads of sand are ashore, and 10 offshore."
+  expect text(tab, "#visitors dd") == "3 | 0 | 3 | 12"
+    and text(tab, "#visitors h2") == "Visitors +6 coins"
+
+  tab.click("Museum")
+  click_at(tab, 0, 6)
+  finish_season(tab)
+  expect text(tab, "#goals dd") == "1 of 25 | 3 of 12 | 1"
+  expect text(tab, "#almanac b") == "Calm | Gale | Tempest | Squall"
+  expect text(tab, "#almanac p") == "39 loads of sand are ashore, and 9 offshore."
+  expect text(tab, "#visitors dd") == "0 | 1 | 4 | 8"
+    and text(tab, "#visitors h2") == "Visitors +5 coins"
+}
+
+// Three bones and four wide beaches are in reach, and one of the three cottages has a sea view.
+test "visitors who find no bed pay nothing" {
+  tab = open_game([:relocate(at(4, 3), at(4, 6)), :build_steps(1)] + idle(2))
+  expect text(tab, "#visitors dd") == "9 | 0 | 6 | 8"
+    and text(tab, "#visitors h2") == "Visitors +8 coins"
+  expect text(tab, "#visitors .short") == "Beds for them 8"
+}
+
+test "the almanac stops at the last season" {
+  tab = open_game([:relocate(at(4, 3), at(4, 6))] + idle(23))
+  expect text(tab, "#almanac li") == "Winter Tempest 3 cuts"
+}
+
+test "each bone lights up its own place in the museum" {
+  tab = open_game([:build_museum(at(0, 6))] + idle(1))
+  expect tab.attribute(css("path[data-place=collected]"), "data-bone") == "right_fore_paddle"
+  expect tab.attribute(css("path[data-place=on_shore]"), "data-bone") == "right_hind_paddle"
+  tab.click("Visit the museum")
+  expect text(tab, "li[data-place=collected]") == "Right fore paddle On show"
+  expect text(tab, "li[data-place=on_shore]") == "Right hind paddle On the shore at Seal Point"
+  expect tab.count(css("li[data-place=buried]")) == 23
+  tab.click("Close")
+  expect tab.count(css("dialog")) == 0
+}
