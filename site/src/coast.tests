@@ -1,6 +1,6 @@
 import test_tabs
 import ./player { color, finish_season, is_sand, is_sea, is_turf, open_game }
-import ./rules/examples { at }
+import ./rules/examples { at, idle, winning_moves }
 
 with test_tabs
 

@@ -10,6 +10,13 @@ live saved = storage.slot("village", Saved {})
 
 pub live game = replay(@saved.value.moves)
 
+// The game as it stood just before the latest season ended.
+pub live last_season = if @saved.value.moves.find_last_where(move => move == :end_season) is some(end) {
+  replay(@saved.value.moves[..end])
+} else {
+  none
+}
+
 // A season that has ended can't be taken back.
 pub live can_undo = ends_with_building(@saved.value.moves)
 

@@ -18,3 +18,13 @@ dd { margin: 0; font-weight: 700; font-variant-numeric: tabular-nums; }
 #almanac li :global(svg) { width: 1.3rem; height: 1.3rem; }
 #almanac li:first-child { background: #2a4c62; color: var(--bone); }
 #almanac small { font-size: 0.75rem; color: inherit; }
+
+#coastguard { display: grid; gap: 0.3rem; }
+#coastguard:empty { position: absolute; }
+
+.threat, #advice { display: flex; gap: 0.5rem; padding: 0.5rem 0.75rem; border-radius: var(--radius); font-size: 0.875rem; line-height: 1.35; }
+.threat { background: #b32f23; font-weight: 600; color: #fff; }
+#advice { background: var(--bone); color: #33260c; }
+.threat :global(svg), #advice :global(svg) { flex: none; margin-top: 0.1rem; }
+
+#news p { line-height: 1.4; color: var(--bone); }

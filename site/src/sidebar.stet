@@ -1,5 +1,6 @@
 // The cards beside the picture.
 import icons { Icon }
+import ./bulletin
 import ./gallery { Gallery }
 import ./rules/game { homes_wanted, losses_to_abandon }
 import ./rules/skeleton { bone_count }
@@ -10,10 +11,12 @@ import ./session
 pub view Sidebar() {
   <aside>
     <Goals/>
+    <Coastguard/>
     if session.game.ending() is none {
       <Almanac/>
       <Visitors/>
     }
+    <News/>
   </aside>
 }
 
@@ -32,6 +35,26 @@ view Goals() {
       />
     </dl>
   </section>
+}
+
+view Coastguard() {
+  <div id="coastguard" role="alert">
+    for warning in bulletin.warnings(session.game) {
+      <p class="threat"><Icon name={icons.triangle_alert}/>{warning}</p>
+    }
+  </div>
+  if session.game.ending() is none {
+    <p id="advice"><Icon name={icons.lightbulb}/>{bulletin.advice(session.game)}</p>
+  }
+}
+
+view News() {
+  if session.last_season is some(before) {
+    <section id="news" aria-live="polite">
+      <h2>"Last season"</h2>
+      <p>{bulletin.news(before).join(" ")}</p>
+    </section>
+  }
 }
 
 view Almanac() {

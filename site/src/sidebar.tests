@@ -47,3 +47,17 @@ test "each bone lights up its own place in the museum" {
   tab.click("Close")
   expect tab.count(css("dialog")) == 0
 }
+
+test "a warning lasts until the home is moved, and the news comes after the season" {
+  tab = open_game()
+  expect text(tab, ".threat") == "Samphire Cottage falls when this season ends, unless you move it."
+  expect text(tab, "#advice").starts_with("Build a museum") and tab.count(css("#news")) == 0
+  click_at(tab, 2, 0)
+  click_at(tab, 2, 5)
+  expect tab.count(css(".threat")) == 0
+  finish_season(tab)
+  tab.click("Steps")
+  click_at(tab, 0, 0)
+  expect text(tab, "#news p")
+    == "Uncovered: the right hind paddle. The storm cracked Blue Lias. Visitors spent 6 coins."
+}

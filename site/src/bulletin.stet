@@ -1,0 +1,96 @@
+// What the coastguard has to say: warnings, advice, and the news of the last season.
+import ./rules/game { Game, homes_wanted }
+import ./rules/grid { stretch_count, stretch_name }
+import ./rules/skeleton { Bone, buried_in }
+import ./rules/weather { weather_in }
+
+pub fn warnings(game: Game) -> List<Text> {
+  if game.ending() is not none { return [] }
+  game.village.threatened(game.cliff).map(building => {
+    "{building.title()} falls when this season ends, unless you move it."
+  })
+}
+
+// The one thing that would help most just now.
+pub fn advice(game: Game) -> Text {
+  if not game.village.has_museum() {
+    return "Build a museum, well back from the brink, to take in the bones."
+  }
+
+  reach = game.village.reach()
+  if game.collection.waiting(game.cliff).first_where(bone => not reach[bone.stretch])
+      is some(bone) {
+    return "Nobody can reach the {bone.title}. Build steps at or beside {stretch_name(bone.stretch)}."
+  }
+
+  if steering_advice(game) is some(words) { return words }
+  if game.trade().beds < game.trade().interested() {
+    return "Visitors are being turned away. A cottage by the brink sleeps four."
+  }
+
+  if game.village.homes() < homes_wanted {
+    return "A town worth staying in needs {homes_wanted} homes. Save up for cottages."
+  }
+
+  "All is in hand. End the season when you're ready."
+}
+
+// Points out a storm that will be wasted, in part or in whole, while there are still bones to cut
+// to.
+fn steering_advice(game: Game) -> Text? {
+  next = try game.after(:end_season)
+  if Bone.all.all(bone => bone.is_found(next.cliff)) { return none }
+
+  for stretch in 0..stretch_count {
+    if next.cliff.cracks[stretch] and buried_in(next.cliff, stretch) == 0 {
+      return "The storm will cut {stretch_name(stretch)} and find no bone. Steer it with barriers."
+    }
+  }
+
+  has_force_left = next.cliff.cracks.count(is_cut => is_cut) < weather_in(game.season).force
+  has_bones_left =
+    Bone.all.any(bone => not bone.is_found(next.cliff) and not next.cliff.cracks[bone.stretch])
+  if not (has_force_left and has_bones_left) { return none }
+  "The storm has force to spare. Put a barrier just west of some buried bones."
+}
+
+// What happened in the season that began as `before`, with the worst first.
+pub fn news(before: Game) -> List<Text> {
+  after = before.after(:end_season) else return []
+  var lines =
+    before.village.threatened(before.cliff).map(building => "{building.title()} fell into the sea.")
+
+  lost_steps = places(
+    List.filled_by(stretch_count, it => before.village.steps[it] and not after.village.steps[it])
+  )
+  if not lost_steps.is_empty() { lines.push("The steps fell at {lost_steps}.") }
+
+  found = Bone.all.filter(bone => bone.is_found(after.cliff) and not bone.is_found(before.cliff))
+  if not found.is_empty() {
+    lines.push("Uncovered: the {in_words(found.map(bone => bone.title))}.")
+  }
+
+  shelved = after.collection.bones().size - before.collection.bones().size
+  if shelved > 0 {
+    lines.push("The museum took in {shelved.with_noun("bone", "bones")}.")
+  }
+
+  cut = places(after.cliff.cracks)
+  if not cut.is_empty() { lines.push("The storm cracked {cut}.") }
+
+  lines + ["Visitors spent {(after.coins - before.coins).with_noun("coin", "coins")}."]
+}
+
+fn places(marks: [Bool]) -> Text {
+  var names = List<Text>()
+  for stretch in 0..stretch_count {
+    if marks[stretch] { names.push(stretch_name(stretch)) }
+  }
+
+  in_words(names)
+}
+
+fn in_words(items: [Text]) -> Text {
+  if items.size < 2 { return items.join("") }
+  "{items[..items.size - 1].join(", ")} and {items[items.size - 1]}"
+}

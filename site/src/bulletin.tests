@@ -1,0 +1,42 @@
+import ./rules/examples { at, idle, winning_moves }
+import ./rules/game { Move, replay }
+
+test "the news tells what fell, what was found and what was cracked" {
+  expect news(Game()) == [
+    "Samphire Cottage fell into the sea.",
+    "Uncovered: the right hind paddle.",
+    "The storm cracked Blue Lias.",
+    "Visitors spent 6 coins.",
+  ]
+
+  expect news(replay([:build_museum(at(0, 6))] + idle(3))) == [
+    "The steps fell at Black Ven.",
+    "Uncovered: the lower back and right front ribs.",
+    "The storm cracked West Ness, Black Ven and Crab Hole.",
+    "Visitors spent 5 coins.",
+  ]
+}
+
+test "the news counts the bones that the museum took in" {
+  expect news(replay([:build_museum(at(0, 6))])).has("The museum took in 1 bone.")
+}
+
+test "the advice follows what the village lacks" {
+  museum: List<Move> = [:build_museum(at(0, 6))]
+  expect advice(Game()).starts_with("Build a museum")
+  expect advice(replay(museum)).starts_with("A town worth staying in needs 12 homes")
+  expect advice(replay(museum + idle(1)))
+    == "Nobody can reach the right hind paddle. Build steps at or beside Seal Point."
+
+  reached = museum + [:relocate(at(4, 3), at(4, 6)), :build_steps(1)]
+  expect advice(replay(reached + idle(2))).starts_with("Visitors are being turned away")
+  later = reached + idle(5) + [:build_steps(3), :build_steps(5)] + idle(1)
+  expect advice(replay(later))
+    == "The storm will cut Crab Hole and find no bone. Steer it with barriers."
+  expect advice(replay(later + idle(4))).starts_with("The storm has force to spare")
+}
+
+test "nobody is warned once the game is over" {
+  expect warnings(Game()) == ["Samphire Cottage falls when this season ends, unless you move it."]
+  expect warnings(replay(winning_moves())) == []
+}
