@@ -15,6 +15,9 @@
   --quiet: #a5bccb;
 }
 
+dialog { border-color: var(--line); background: var(--panel); }
+dialog h2 { font-family: var(--font-heading); font-size: 1.5rem; color: var(--bone); }
+
 body { background: var(--deep); }
 
 /* The picture is as large as it can be while the controls below it stay in the window. */
@@ -32,7 +35,7 @@ body { background: var(--deep); }
 
 .masthead { grid-column: 1 / -1; display: flex; flex-wrap: wrap; align-items: center; gap: 0.3rem 1.2rem; }
 .masthead p { margin: 0; }
-.masthead h1 { margin-inline-end: auto; font-size: 1.6rem; color: var(--bone); }
+.masthead h1 { margin-inline-end: auto; margin-block: 0; font-size: 1.6rem; color: var(--bone); }
 .masthead small { margin-inline-start: 0.3rem; color: var(--quiet); }
 
 #coins { display: flex; align-items: center; gap: 0.4rem; font-size: 1.15rem; font-weight: 700; color: var(--gold); }

@@ -20,14 +20,14 @@ view Page() {
 }
 
 view Masthead() {
-  live seasons_left = season_count - session.game.season
+  live seasons_left = season_count - session.shown.season
 
   <header class="masthead">
     <h1>"The Retreating Fossil Coast"</h1>
     <p id="date">
-      <strong>{season_name(min(session.game.season, season_count - 1))}</strong>
+      <strong>{season_name(min(session.shown.season, season_count - 1))}</strong>
       <small>" {@seasons_left.with_noun("season", "seasons")} left"</small>
     </p>
-    <p id="coins"><Icon name={icons.coins}/>{session.game.coins.with_noun("coin", "coins")}</p>
+    <p id="coins"><Icon name={icons.coins}/>{session.shown.coins.with_noun("coin", "coins")}</p>
   </header>
 }

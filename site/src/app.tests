@@ -1,5 +1,5 @@
-import test_tabs { open_tab }
-import ./player { finish_season, open_game, text }
+import test_tabs { open_tab, wait }
+import ./player { click_at, color, finish_season, is_sand, open_game, text }
 
 with test_tabs
 
@@ -34,4 +34,37 @@ test "a save that can't be read starts a new game" {
   tab.reload()
   finish_season(tab)
   expect text(tab, "#coins") == "46 coins"
+}
+
+test "a double click on End season spends only one turn" {
+  tab = open_game()
+  tab.double_click("End season")
+  wait(4s)
+  expect text(tab, "#date").starts_with("Summer, year 1")
+  finish_season(tab)
+  expect text(tab, "#date").starts_with("Autumn, year 1")
+}
+
+test "a reload in the middle of a storm loses nothing" {
+  tab = open_game()
+  tab.click("End season")
+  wait(1s)
+  tab.reload()
+  expect text(tab, "#date").starts_with("Summer, year 1") and text(tab, "#coins") == "46 coins"
+}
+
+test "with reduced motion the cliff falls at once" {
+  tab = open_game()
+  tab.set_reduced_motion(true)
+  tab.click("End season")
+  expect is_sand(color(tab, 250.0, 455.0))
+}
+
+test "the figures wait for the storm, and building during it cuts it short" {
+  tab = open_game()
+  tab.click("Barrier")
+  tab.click("End season")
+  expect text(tab, "#date").starts_with("Spring, year 1") and text(tab, "#coins") == "40 coins"
+  click_at(tab, 6, 0)
+  expect text(tab, "#date").starts_with("Summer, year 1") and text(tab, "#coins") == "38 coins"
 }

@@ -4,11 +4,13 @@ import ./controls
 import ./picture/cursor { Cursor }
 import ./picture/layout { Point }
 import ./picture/paint { Pen, scale_to }
+import ./picture/passage { Passage }
 import ./picture/scene { Painter, Scene }
 import ./session
 
 live scene = Scene {
   game: session.game,
+  passage: session.passing.map(before => Passage { before, progress: session.progress }),
   prospects: controls.prospects,
   cursor: Cursor {
     plot: controls.cursor,
@@ -24,7 +26,7 @@ fn animate(canvas: HTMLCanvasElement) {
   loop {
     now = await Window.next_frame()
     fit(canvas, pen)
-    painter.draw(pen, @scene, now / 1000.0)
+    painter.draw(pen, @scene, if session.is_motion_reduced() { 0.0 } else { now / 1000.0 })
   }
 }
 

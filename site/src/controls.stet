@@ -1,6 +1,6 @@
 // The tool in the player's hand, and the plot that it's pointed at.
 import ./rules/forecast { forecast }
-import ./rules/game { Move }
+import ./rules/game { Game, Move }
 import ./rules/grid { Plot, Row, Stretch, row_count, stretch_count }
 import ./rules/village { Refusal }
 import ./session
@@ -31,9 +31,7 @@ pub live refusal = if @aim is some(move) { refusal_of(move) } else { none }
 
 // The forecast allows for the move under the cursor, so a barrier's effect shows before it's paid
 // for.
-pub live prospects = forecast(
-  if @aim is some(move) { session.game.after(move) else session.game } else { session.game }
-)
+pub live prospects = forecast(session.passing else with_aim() else session.game)
 
 pub live hint = if @just_made is some(move) {
   Hint { text: tools.receipt(move) }
@@ -44,6 +42,8 @@ pub live hint = if @just_made is some(move) {
 }
 
 fn move_at_cursor() -> Move? { @tool.move_at(session.game, try @cursor, @held) }
+
+fn with_aim() -> Game? { session.game.after(try @aim) }
 
 fn refusal_of(move: Move) -> Refusal? {
   var trial = copy session.game
@@ -113,5 +113,5 @@ pub fn undo() {
 
 pub fn end_season() {
   let_go()
-  session.play(:end_season) catch _ { return }
+  session.pass_season()
 }

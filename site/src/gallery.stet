@@ -28,13 +28,13 @@ pub view Skeleton() {
     class="skeleton-mount"
     viewBox="0 -8 1004 326"
     role="img"
-    aria-label="A plesiosaur, with {session.game.collection.bones().size} of its {bone_count} bones"
+    aria-label="A plesiosaur, with {session.shown.collection.bones().size} of its {bone_count} bones"
   >
     for bone in Bone.all {
       <path
         d={@paths[Int(bone)]}
         data-bone={bone.name}
-        data-place={whereabouts(session.game, bone).name}
+        data-place={whereabouts(session.shown, bone).name}
       >
         <title>"The {bone.title}"</title>
       </path>
@@ -58,9 +58,9 @@ pub view Gallery() {
       <div class="case"><Skeleton/></div>
       <ul>
         for bone in Bone.all {
-          <li data-place={whereabouts(session.game, bone).name}>
+          <li data-place={whereabouts(session.shown, bone).name}>
             <span>"{bone.title} "</span>
-            <small>{label(session.game, bone)}</small>
+            <small>{label(session.shown, bone)}</small>
           </li>
         }
       </ul>

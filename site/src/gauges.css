@@ -17,4 +17,4 @@ strong { font-size: 0.78rem; font-weight: 600; color: var(--quiet); }
 [data-fate="shielded"] { color: #8fd6a8; }
 [data-fate="cut"] { background: var(--gold); font-weight: 700; color: #2b1d00; }
 [data-fate^="falls"] { background: #c9372a; font-weight: 700; color: #fff; }
-[data-fate="falls_and_cut"] { box-shadow: inset 0 0 0 2px var(--gold); letter-spacing: -0.03em; }
+[data-fate="falls_and_cut"] { box-shadow: inset 0 0 0 2px var(--gold); }

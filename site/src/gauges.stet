@@ -16,8 +16,8 @@ pub view Gauges() {
 }
 
 view Gauge(stretch: Stretch, prospect: Prospect?) {
-  live sand = session.game.shore.beaches[stretch]
-  live buried = buried_in(session.game.cliff, stretch)
+  live sand = session.shown.shore.beaches[stretch]
+  live buried = buried_in(session.shown.cliff, stretch)
 
   <li class.pointed={controls.cursor?.stretch == stretch}>
     <strong>{stretch_name(stretch)}</strong>

@@ -38,5 +38,5 @@ test "pointing with a barrier shows where it would steer the storm" {
 
 test "a cliff that falls can be cut again in the same storm" {
   tab = open_game(idle(3))
-  expect tab.texts(css(".fate"))[3..5] == ["Falls", "Falls, cut again"]
+  expect tab.texts(css(".fate"))[3..5] == ["Falls", "Falls + cut"]
 }

@@ -2,7 +2,9 @@
 // nothing that's in the browser's storage can break a rule.
 import json { Json }
 import storage
-import ./rules/game { Move, replay }
+import ./rules/game { Game, Move, replay }
+
+const passage_ms = 2600.0
 
 data Saved is Json { moves: List<Move> = [] }
 
@@ -10,8 +12,16 @@ live saved = storage.slot("village", Saved {})
 
 pub live game = replay(@saved.value.moves)
 
+// While a season is being played out, these are the game as it was, and how far that has got.
+pub var passing: Game? = none
+pub var progress = 0.0
+
+// The figures on the page wait for the picture to catch up.
+pub live shown = @passing else @game
+
 // The game as it stood just before the latest season ended.
-pub live last_season = if @saved.value.moves.find_last_where(move => move == :end_season) is some(end) {
+pub live last_season = if @saved.value.moves.find_last_where(move => move == :end_season)
+    is some(end) {
   replay(@saved.value.moves[..end])
 } else {
   none
@@ -29,7 +39,32 @@ pub fn play(move: Move) {
     latest.play(move)
     saved.moves.push(move)
   })
+
+  // Whoever builds during a storm has seen enough of it.
+  @passing = none
 }
+
+// The season is saved at once, and then played out. Meanwhile a second call is ignored, since a
+// double click would otherwise spend the turn that a warning is for.
+pub action pass_season() {
+  skip if running
+
+  before = @game
+  play(:end_season) catch _ { return }
+  if is_motion_reduced() { return await sleep(600ms) }
+
+  @passing = before
+  @progress = 0.0
+  started = await Window.next_frame()
+  while @passing is not none and @progress < 1.0 {
+    now = await Window.next_frame()
+    @progress = min((now - started) / passage_ms, 1.0)
+  }
+
+  @passing = none
+}
+
+pub fn is_motion_reduced() -> Bool { Window.matches_media("(prefers-reduced-motion: reduce)") }
 
 pub fn undo() {
   @saved.change(saved => if ends_with_building(saved.moves) { _ = saved.moves.pop() })

@@ -12,7 +12,7 @@ pub view Sidebar() {
   <aside>
     <Goals/>
     <Coastguard/>
-    if session.game.ending() is none {
+    if session.shown.ending() is none {
       <Almanac/>
       <Visitors/>
     }
@@ -26,12 +26,12 @@ view Goals() {
     <dl>
       <Figure
         label="Bones collected"
-        figure="{session.game.collection.bones().size} of {bone_count}"
+        figure="{session.shown.collection.bones().size} of {bone_count}"
       />
-      <Figure label="Homes standing" figure="{session.game.village.homes()} of {homes_wanted}"/>
+      <Figure label="Homes standing" figure="{session.shown.village.homes()} of {homes_wanted}"/>
       <Figure
         label="Homes lost ({losses_to_abandon} ends the game)"
-        figure="{session.game.homes_lost}"
+        figure="{session.shown.homes_lost}"
       />
     </dl>
   </section>
@@ -39,17 +39,17 @@ view Goals() {
 
 view Coastguard() {
   <div id="coastguard" role="alert">
-    for warning in bulletin.warnings(session.game) {
+    for warning in bulletin.warnings(session.shown) {
       <p class="threat"><Icon name={icons.triangle_alert}/>{warning}</p>
     }
   </div>
-  if session.game.ending() is none {
-    <p id="advice"><Icon name={icons.lightbulb}/>{bulletin.advice(session.game)}</p>
+  if session.shown.ending() is none {
+    <p id="advice"><Icon name={icons.lightbulb}/>{bulletin.advice(session.shown)}</p>
   }
 }
 
 view News() {
-  if session.last_season is some(before) {
+  if session.last_season is some(before) and session.passing is none {
     <section id="news" aria-live="polite">
       <h2>"Last season"</h2>
       <p>{bulletin.news(before).join(" ")}</p>
@@ -58,8 +58,8 @@ view News() {
 }
 
 view Almanac() {
-  live now = session.game.season
-  live shore = session.game.shore
+  live now = session.shown.season
+  live shore = session.shown.shore
 
   <section id="almanac">
     <h2>"Weather"</h2>
@@ -89,7 +89,7 @@ view Outlook(season: Season) {
 }
 
 view Visitors() {
-  live trade = session.game.trade()
+  live trade = session.shown.trade()
 
   <section id="visitors">
     <h2>"Visitors " <span>"+{@trade.visitors()} coins"</span></h2>

@@ -15,6 +15,7 @@ pub view Toolbar() {
     </button>
     <button
       class="primary"
+      aria-busy={session.pass_season.running}
       disabled={session.game.ending() is not none}
       on.click={controls.end_season()}
     >

@@ -5,7 +5,7 @@ import ./game { Game }
 import ./grid { Stretch, row_count, stretch_count }
 
 pub table Fate  | title: Str {
-  falls_and_cut | "Falls, cut again"
+  falls_and_cut | "Falls + cut"
   falls         | "Falls"
   cut           | "Will be cut"
   bedrock       | "Bedrock"
