@@ -12,6 +12,7 @@
   --sand: #f2dca4;
   --gold: #f2b544;
   --alarm: #ff8f7d;
+  --velvet: radial-gradient(#55262b, #2c151b);
   --quiet: #a5bccb;
 }
 

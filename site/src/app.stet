@@ -1,6 +1,9 @@
 import icons { Icon }
+import widgets/dialog
 import widgets/tooltips { Tooltips }
 import ./coast { Coast }
+import ./controls
+import ./ending { Finale }
 import ./gauges { Gauges }
 import ./rules/weather { season_count, season_name }
 import ./session
@@ -15,8 +18,18 @@ view Page() {
       <Toolbar/>
     </main>
     <Sidebar/>
+    if session.shown.ending() is some(ending) { <Finale game={session.shown} ending={ending}/> }
+    <dialog.ConfirmDialog/>
     <Tooltips/>
   </div>
+}
+
+action ask_to_start_again() {
+  skip if running
+
+  is_sure = session.game.ending() is not none
+    or await dialog.confirm("Start a new game?", detail: "This village will be lost.", accept: "Start again", is_destructive: true)
+  if is_sure { controls.start_again() }
 }
 
 view Masthead() {
@@ -29,5 +42,9 @@ view Masthead() {
       <small>" {@seasons_left.with_noun("season", "seasons")} left"</small>
     </p>
     <p id="coins"><Icon name={icons.coins}/>{session.shown.coins.with_noun("coin", "coins")}</p>
+    <button class="ghost" disabled={not session.has_begun} on.click={ask_to_start_again()}>
+      <Icon name={icons.rotate_ccw}/>
+      "New game"
+    </button>
   </header>
 }

@@ -111,6 +111,11 @@ pub fn undo() {
   session.undo()
 }
 
+pub fn start_again() {
+  choose(:move)
+  session.start_again()
+}
+
 pub fn end_season() {
   let_go()
   session.pass_season()

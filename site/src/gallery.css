@@ -1,4 +1,4 @@
-.case { display: block; width: 100%; padding: 0.4rem; border-radius: 8px; background: radial-gradient(#55262b, #2c151b); }
+.case { display: block; width: 100%; padding: 0.4rem; border-radius: 8px; background: var(--velvet); }
 button.case { cursor: zoom-in; }
 button.case:hover { background: radial-gradient(#693036, #351920); }
 

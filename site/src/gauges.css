@@ -1,6 +1,6 @@
 .gauges { display: grid; grid-template-columns: repeat(10, minmax(0, 1fr)); margin: 0; padding: 0; list-style: none; }
 
-li { display: grid; gap: 0.15rem; margin: 0; padding: 0.35rem 0.25rem 0.4rem; text-align: center; white-space: nowrap; line-height: 1.2; }
+li { display: grid; grid-template-rows: auto auto 1.1rem; gap: 0.15rem; margin: 0; padding: 0.35rem 0.25rem 0.4rem; text-align: center; white-space: nowrap; line-height: 1.2; }
 li + li { border-inline-start: 1px solid var(--line); }
 li.pointed { background: #2a4c62; }
 

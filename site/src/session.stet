@@ -27,6 +27,8 @@ pub live last_season = if @saved.value.moves.find_last_where(move => move == :en
   none
 }
 
+pub live has_begun = not @saved.value.moves.is_empty()
+
 // A season that has ended can't be taken back.
 pub live can_undo = ends_with_building(@saved.value.moves)
 
@@ -65,6 +67,11 @@ pub action pass_season() {
 }
 
 pub fn is_motion_reduced() -> Bool { Window.matches_media("(prefers-reduced-motion: reduce)") }
+
+pub fn start_again() {
+  @passing = none
+  @saved.set(Saved {})
+}
 
 pub fn undo() {
   @saved.change(saved => if ends_with_building(saved.moves) { _ = saved.moves.pop() })

@@ -77,11 +77,10 @@ pub fn Game.ending(self) -> Ending? {
   none
 }
 
-// A win earns one star, with another for losing no home and another for being quick.
-pub fn Game.stars(self) -> Int {
-  if @ending() != :won { return 0 }
-  1 + (if @homes_lost == 0 { 1 } else { 0 }) + (if @season <= quick_seasons { 1 } else { 0 })
-}
+// A win earns one star, and each of these earns another.
+pub fn Game.is_unscathed(self) -> Bool { @homes_lost == 0 }
+
+pub fn Game.is_quick(self) -> Bool { @season <= quick_seasons }
 
 // Fails with a Refusal if the move isn't allowed.
 pub fn Game.play(edit self, move: Move) {

@@ -54,17 +54,18 @@ test "the third lost home empties the village" {
 test "the game can be won with three stars, and only by its last move" {
   var game = Game()
   for move in winning_moves() {
-    expect game.ending() is none and game.stars() == 0
+    expect game.ending() is none
     game.play(move)
   }
 
-  expect game.ending() == :won and game.stars() == 3 and game.season == 17
+  expect game.ending() == :won and game.season == 17
+  expect game.is_unscathed() and game.is_quick()
 }
 
 test "a win loses a star for a lost home, and another for taking over five years" {
   won = replay(winning_moves())
-  expect Game { ..won, homes_lost: 1, season: 20 }.stars() == 2
-  expect Game { ..won, homes_lost: 1, season: 21 }.stars() == 1
+  expect not Game { ..won, homes_lost: 1 }.is_unscathed()
+  expect Game { ..won, season: 20 }.is_quick() and not Game { ..won, season: 21 }.is_quick()
   expect Game { ..won, season: 24 }.ending() == :won
 }
 

@@ -1,0 +1,57 @@
+import test_tabs { css }
+import ./player { click_at, finish_season, open_game, text }
+import ./rules/examples { at, idle, winning_moves }
+
+with test_tabs
+
+test "the twelfth home wins, and playing again starts afresh" {
+  moves = winning_moves()
+  tab = open_game(moves[..moves.size - 1])
+  expect tab.count(css("dialog")) == 0 and text(tab, "#goals dd") == "25 of 25 | 11 of 12 | 0"
+  tab.click("Cottage")
+  click_at(tab, 3, 6)
+  expect text(tab, "dialog h2") == "The giant is whole"
+  expect text(tab, "dialog p")
+    == "Every bone is in its place after 17 seasons, and 12 chimneys are smoking on the cliff."
+  expect tab.count(css(".earned")) == 3
+    and tab.count(css("dialog path[data-place=collected]")) == 25
+  tab.click("Play again")
+  expect tab.count(css("dialog")) == 0 and text(tab, "#goals dd") == "0 of 25 | 4 of 12 | 0"
+}
+
+test "a slow win misses a star" {
+  moves = winning_moves()
+  tab = open_game(moves[..moves.size - 1] + idle(4) + [:build_cottage(at(2, 6))])
+  expect text(tab, "dialog .earned").contains("The whole skeleton")
+  expect text(tab, "dialog li:not(.earned)").contains("Within 20 seasons")
+}
+
+test "the third lost home ends the game, and nothing more can be built" {
+  tab = open_game([:build_cottage(at(3, 1))] + idle(5))
+  finish_season(tab)
+  expect text(tab, "dialog p")
+    == "With 3 homes lost to the sea, nobody dares to stay. They had collected 0 of the 25 bones."
+  tab.click("Look at the coast")
+  tab.click("Barrier")
+  click_at(tab, 1, 0)
+  expect text(tab, "#hint") == "This village's story is over." and tab.is_disabled("End season")
+  tab.click("New game")
+  expect text(tab, "#coins") == "40 coins"
+}
+
+test "time runs out after the sixth winter" {
+  tab = open_game([:relocate(at(4, 3), at(4, 6))] + idle(24))
+  expect text(tab, "dialog p")
+    == "The village has 0 of the 25 bones, and 2 of the 12 homes that it hoped for. It has no museum."
+  expect text(tab, "#date") == "Winter, year 6 0 seasons left"
+}
+
+test "a game in progress is only thrown away after asking" {
+  tab = open_game(idle(1))
+  tab.click("New game")
+  tab.press("escape")
+  expect text(tab, "#coins") == "46 coins"
+  tab.click("New game")
+  tab.click("Start again")
+  expect text(tab, "#coins") == "40 coins" and tab.is_disabled("New game")
+}
