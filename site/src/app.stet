@@ -28,7 +28,12 @@ action ask_to_start_again() {
   skip if running
 
   is_sure = session.game.ending() is not none
-    or await dialog.confirm("Start a new game?", detail: "This village will be lost.", accept: "Start again", is_destructive: true)
+    or await dialog.confirm(
+      "Start a new game?",
+      detail: "This village will be lost.",
+      accept: "Start again",
+      is_destructive: true,
+    )
   if is_sure { controls.start_again() }
 }
 

@@ -66,3 +66,12 @@ fn draw_glint(pen: Pen, x: F64, y: F64, time: F64) {
   polygon(pen, "#fffbe0", [(x - size, y), (x, y - 1.2), (x + size, y), (x, y + 1.2)])
   polygon(pen, "#fffbe0", [(x, y - size), (x + 1.2, y), (x, y + size), (x - 1.2, y)])
 }
+
+// Once it's whole, the giant's ghost swims in the bay.
+pub fn draw_ghost(pen: Pen, casts: Casts, time: F64) {
+  pen.save()
+  pen.translate((time * 22.0 + 800.0).floor_mod(1600.0) - 600.0, 430.0 + 6.0 * (time * 0.7).sin())
+  pen.scale(0.6, 0.36 + 0.03 * (time * 1.4).sin())
+  for path in casts.paths { fill_path(pen, "rgb(215 255 245 / 0.4)", path) }
+  pen.restore()
+}

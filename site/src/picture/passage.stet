@@ -32,6 +32,11 @@ pub fn Passage.crack_opacity(self) -> F64 {
   if @has_fallen() { ease(@progress, 0.78, 0.92) } else { 1.0 }
 }
 
+// The visitors leave before the fall, and new ones come after it.
+pub fn Passage.crowd_opacity(self) -> F64 {
+  1.0 - ease(@progress, 0.0, 0.2) + ease(@progress, 0.9, 1.0)
+}
+
 pub fn Passage.shoreline(self, after: Game) -> Outline {
   (drifted, fallen) = (ease(@progress, 0.0, 0.45), ease(@progress, fall_begins + 0.1, 1.0))
   Outline.of(List.filled_by(stretch_count, it => Profile {
@@ -71,9 +76,7 @@ fn Passage.draw_falls(self, pen: Pen, time: F64) {
 
 // Each bone that was collected flies from its cliff to the museum.
 fn Passage.draw_deliveries(self, pen: Pen, casts: Casts, after: Game) {
-  site = @before.village.buildings.keys()
-      .first_where(it => @before.village.buildings[it] == :museum)
-    else return
+  site = @before.village.museum() else return
   flown = ease(@progress, 0.0, fall_begins)
   for bone in @before.collection.waiting(@before.cliff) {
     if not after.collection.has(bone) { continue }

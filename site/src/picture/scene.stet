@@ -7,9 +7,11 @@ import ../rules/skeleton { Bone }
 import ../rules/weather { quarter_of, season_count }
 import ./backdrop { Backdrop }
 import ./bones { Casts }
+import ./crowd
 import ./cursor { Cursor, draw_cursor }
 import ./land
 import ./layout { Outline, Profile }
+import ./offing
 import ./omens
 import ./paint { Pen, faded, region_above }
 import ./passage { Passage }
@@ -39,7 +41,10 @@ pub fn Painter.draw(edit self, pen: Pen, scene: Scene, time: F64) {
   buried = Bone.all.filter(bone => not bone.is_found(game.cliff))
 
   sea.draw_water(pen, time, fury)
+  if game.ending() == :won { bones.draw_ghost(pen, @casts, time) }
   sea.draw_beaches(pen, shoreline, time, fury)
+  offing.draw_drift(pen, game.village.barriers, shoreline, time)
+  offing.draw_stumps(pen, shoreline, time)
   @backdrop.draw(pen, @casts, outline, buried, quarter_of(min(game.season, season_count - 1)))
   land.draw_clouds(pen, time)
   faded(
@@ -50,6 +55,13 @@ pub fn Painter.draw(edit self, pen: Pen, scene: Scene, time: F64) {
   town.draw_shore_works(pen, game.village, outline)
   bones.draw_found(pen, @casts, scene.game.collection.waiting(game.cliff), outline, time)
   town.draw_buildings(pen, game.village, time)
+  faded(
+    pen,
+    scene.passage?.crowd_opacity() else 1.0,
+    () => crowd.draw_visitors(pen, game, outline, time),
+  )
+  offing.draw_boat(pen, time)
+  offing.draw_gulls(pen, time)
   match scene.passage {
     some(passage) => passage.draw(pen, @casts, scene.game, time)
     none => omens.draw_forecast(pen, scene.prospects, outline, time)

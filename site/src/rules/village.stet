@@ -37,7 +37,11 @@ pub fn Village.new() -> Village {
 
 pub fn Village.homes(self) -> Int { @buildings.count((_, building) => building != :museum) }
 
-pub fn Village.has_museum(self) -> Bool { @buildings.any((_, building) => building == :museum) }
+pub fn Village.museum(self) -> Plot? {
+  @buildings.keys().first_where(plot => @buildings[plot] == :museum)
+}
+
+pub fn Village.has_museum(self) -> Bool { @museum() is not none }
 
 // Steps let people onto their own stretch of the shore, and the one on each side.
 pub fn Village.reach(self) -> Marks {
