@@ -17,6 +17,7 @@
 }
 
 dialog { border-color: var(--line); background: var(--panel); }
+dialog button:not(.primary, .danger) { border-color: var(--line); background: var(--deep); }
 dialog h2 { font-family: var(--font-heading); font-size: 1.5rem; color: var(--bone); }
 
 body { background: var(--deep); }
@@ -25,7 +26,7 @@ body { background: var(--deep); }
 .game {
   --stage-width: max(47rem, (100dvh - 14.6rem) * 1000 / 560);
   display: grid;
-  grid-template-columns: minmax(0, var(--stage-width)) 19rem;
+  grid-template-columns: minmax(0, var(--stage-width)) clamp(19rem, 21vw, 26rem);
   justify-content: center;
   align-content: start;
   gap: 0.6rem 0.9rem;
@@ -35,7 +36,7 @@ body { background: var(--deep); }
 }
 
 .masthead { grid-column: 1 / -1; display: flex; flex-wrap: wrap; align-items: center; gap: 0.3rem 1.2rem; }
-.masthead p { margin: 0; }
+.masthead > p { margin: 0; }
 .masthead h1 { margin-inline-end: auto; margin-block: 0; font-size: 1.6rem; color: var(--bone); }
 .masthead small { margin-inline-start: 0.3rem; color: var(--quiet); }
 
@@ -47,4 +48,20 @@ main { display: grid; grid-template-columns: minmax(0, 1fr); align-content: star
 
 .stage > * { min-width: 47rem; }
 
+.swipe { display: none; text-align: end; color: var(--quiet); }
+
 #coast { display: block; cursor: pointer; outline-offset: -3px; width: 100%; aspect-ratio: 1000 / 560; }
+
+/* On a narrow screen the cards go under the picture, which scrolls sideways if it has to. */
+@media (max-width: 70rem) {
+  .game { grid-template-columns: minmax(0, 1fr); padding-inline: 0.5rem; }
+}
+
+@media (max-width: 44rem) {
+  .masthead { justify-content: space-between; column-gap: 0.4rem; }
+  .masthead h1 { flex: 1 0 100%; font-size: 1.4rem; }
+  .masthead #date { flex: 1; }
+  .masthead #date small { display: block; margin: 0; }
+  .masthead .words { position: absolute; width: 1px; overflow: hidden; clip-path: inset(50%); }
+  .swipe { display: block; }
+}

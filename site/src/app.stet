@@ -5,16 +5,19 @@ import ./coast { Coast }
 import ./controls
 import ./ending { Finale }
 import ./gauges { Gauges }
+import ./help { Help }
+import ./keys
 import ./rules/weather { season_count, season_name }
 import ./session
 import ./sidebar { Sidebar }
 import ./toolbar { Toolbar }
 
 view Page() {
-  <div class="game dark">
+  <div class="game dark" on.keydown={keys.press(event)}>
     <Masthead/>
     <main>
       <div class="stage" role="application" aria-label="The village"><Coast/><Gauges/></div>
+      <small class="swipe">"Swipe sideways for the rest of the coast."</small>
       <Toolbar/>
     </main>
     <Sidebar/>
@@ -47,9 +50,10 @@ view Masthead() {
       <small>" {@seasons_left.with_noun("season", "seasons")} left"</small>
     </p>
     <p id="coins"><Icon name={icons.coins}/>{session.shown.coins.with_noun("coin", "coins")}</p>
+    <Help/>
     <button class="ghost" disabled={not session.has_begun} on.click={ask_to_start_again()}>
       <Icon name={icons.rotate_ccw}/>
-      "New game"
+      <span class="words">"New game"</span>
     </button>
   </header>
 }

@@ -1,4 +1,4 @@
-import test_tabs { open_tab, wait }
+import test_tabs { css, open_tab, wait }
 import ./player { click_at, color, finish_season, is_sand, open_game, text }
 
 with test_tabs
@@ -67,4 +67,17 @@ test "the figures wait for the storm, and building during it cuts it short" {
   expect text(tab, "#date").starts_with("Spring, year 1") and text(tab, "#coins") == "40 coins"
   click_at(tab, 6, 0)
   expect text(tab, "#date").starts_with("Summer, year 1") and text(tab, "#coins") == "38 coins"
+}
+
+test "the page fits a phone, where two taps move a cottage" {
+  tab = open_game()
+  tab.resize(390, 800)
+  expect not tab.overflows_horizontally(css("html"))
+  for y in [287.0, 120.0] {
+    tab.finger_down(css("#coast"), 188.0, y)
+    tab.finger_up()
+    wait(1s)
+  }
+
+  expect text(tab, "#hint") == "Moved it to Seal Point." and text(tab, "#coins") == "32 coins"
 }

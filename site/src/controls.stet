@@ -52,6 +52,7 @@ fn refusal_of(move: Move) -> Refusal? {
 }
 
 fn prompt() -> Text {
+  if session.shown.ending() is not none { return Refusal.game_is_over.reason }
   if @aim is some(move) { return tools.offer(session.game, move) }
   if @held is some(plot) {
     return "{session.game.village.buildings[plot].title()} is on rollers. Choose where it goes."
@@ -61,6 +62,7 @@ fn prompt() -> Text {
 }
 
 pub fn choose(tool: Tool) {
+  if not tool.is_available(session.game) { return }
   @tool = tool
   let_go()
 }

@@ -27,4 +27,11 @@ dd { margin: 0; font-weight: 700; font-variant-numeric: tabular-nums; }
 #advice { background: var(--bone); color: #33260c; }
 .threat :global(svg), #advice :global(svg) { flex: none; margin-top: 0.1rem; }
 
-#news p { line-height: 1.4; color: var(--bone); }
+#news p, #welcome p { line-height: 1.4; color: var(--bone); }
+
+/* Under the picture, the warnings come first, next to the button that ends the season. */
+@media (max-width: 70rem) {
+  aside { grid-template-columns: repeat(auto-fit, minmax(min(19rem, 100%), 1fr)); }
+  section { align-content: start; }
+  #coastguard, #advice { order: -1; grid-column: 1 / -1; }
+}

@@ -10,6 +10,7 @@ import ./session
 
 pub view Sidebar() {
   <aside>
+    if session.shown.season == 0 { <Welcome/> }
     <Goals/>
     <Coastguard/>
     if session.shown.ending() is none {
@@ -18,6 +19,15 @@ pub view Sidebar() {
     }
     <News/>
   </aside>
+}
+
+view Welcome() {
+  <section id="welcome">
+    <h2>"Let the sea do the digging"</h2>
+    <p>
+      "Storms cut the cliff where the sand is thinnest, and bones fall out. Steer them with barriers, and keep your village out of the way."
+    </p>
+  </section>
 }
 
 view Goals() {

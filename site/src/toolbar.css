@@ -15,5 +15,5 @@
 @media (max-width: 44rem) {
   .tools { flex: 1 0 100%; flex-wrap: nowrap; gap: 0.3rem; }
   .tools button { flex: 1; flex-direction: column; gap: 0.1rem; min-width: 0; height: 4.4rem; padding: 0; text-align: center; }
-  #hint { min-height: 3rem; }
+  #hint { min-height: 2.7rem; }
 }

@@ -30,7 +30,7 @@ view ToolButton(tool: Tool) {
     aria-description="{tool.price} coins"
     aria-pressed={controls.tool == tool}
     class.too-dear={tool.price > session.game.coins}
-    disabled={tool == :museum and session.game.village.has_museum()}
+    disabled={not tool.is_available(session.game)}
     on.click={controls.choose(tool)}
   >
     <Icon

@@ -14,6 +14,10 @@ pub table Tool | title: Str | price: Int    | purpose: Str {
   museum       | "Museum"   | museum_price  | "The museum takes in the bones that steps can reach."
 }
 
+pub fn Tool.is_available(self, game: Game) -> Bool {
+  self != :museum or not game.village.has_museum()
+}
+
 pub fn Tool.works_on_shore(self) -> Bool { self is :barrier | :steps }
 
 // The move that the tool would make. `held` is the building that has been picked up, if any.

@@ -1,0 +1,73 @@
+import icons { Icon }
+import widgets/dialog
+import widgets/shortcuts
+import ./keys
+import ./rules/cliff { wide_beach }
+import ./rules/game { homes_wanted, losses_to_abandon }
+import ./rules/shore { barrier_capacity, total_sand }
+import ./rules/skeleton { bone_count }
+import ./rules/tourism { beds_inland, beds_with_view, visitors_per_bone_showing }
+import ./rules/weather { season_count }
+
+pub view Help() {
+  var is_open = false
+
+  <button class="ghost" on.click={@is_open = true}>
+    <Icon name={icons.book_open}/><span class="words">"How to play"</span>
+  </button>
+  if @is_open {
+    <dialog.Dialog class="help" aria-label="How to play" on.close={@is_open = false}>
+      <header>
+        <h2>"How to play"</h2>
+        <button on.click={@is_open = false}>"Close"</button>
+      </header>
+      <p class="aim">
+        "A plesiosaur lies under the turf, and only the sea can dig it out. "
+        "You have {season_count} seasons to get all {bone_count} bones into a museum, with {homes_wanted} homes standing. "
+        "Lose {losses_to_abandon} homes and the villagers leave."
+      </p>
+      <Rules/>
+      <h3>"Reading the coast"</h3>
+      <p>
+        "Under each stretch are its loads of sand, now and when the storm comes, and the bones still buried there. "
+        "A dashed line shows where a beach will reach."
+      </p>
+      <h3>"Keys"</h3>
+      <p>"On the coast, the arrow keys choose a plot and Enter uses the tool."</p>
+      <shortcuts.Sheet class="keys" commands={keys.commands}/>
+    </dialog.Dialog>
+  }
+}
+
+view Rules() {
+  <div class="rules">
+    <section>
+      <h3>"Sand drifts east"</h3>
+      <p>
+        "Each season a beach passes on half of its sand. A barrier holds {barrier_capacity} loads, and nothing lands on the next beach. "
+        "Click a barrier again to take it down. There are always {total_sand} loads, counting the bank offshore."
+      </p>
+    </section>
+    <section>
+      <h3>"Storms cut thin beaches"</h3>
+      <p>
+        "A storm cuts behind the thinnest beaches first, and a tie goes to the headland. {wide_beach} loads shield a cliff. "
+        "The yellow signs show where it will strike, so point with a barrier and watch them move."
+      </p>
+    </section>
+    <section>
+      <h3>"Cracked ground falls"</h3>
+      <p>
+        "A cut cracks one plot, which falls a season later with its steps and whatever stands on it. "
+        "No sand can save it by then, but you have that turn to move a home. The fall uncovers the bone beneath."
+      </p>
+    </section>
+    <section>
+      <h3>"Visitors pay for it all"</h3>
+      <p>
+        "Within reach of steps, a bone draws {visitors_per_bone_showing} visitors and a wide beach draws 1. The museum then takes the bone in, where it draws 1 for good. "
+        "Each spends a coin if there's a bed. A cottage has {beds_inland}, or {beds_with_view} in the two rows nearest the brink."
+      </p>
+    </section>
+  </div>
+}

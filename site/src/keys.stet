@@ -1,0 +1,29 @@
+// The keyboard's shortcuts. The help dialog lists them from here.
+import widgets/shortcuts { Command, Listener }
+import ./controls
+import ./tools { Tool }
+
+pub type Shortcut = choose(Tool) | put_down | undo | end_season
+
+pub live commands: List<Command<Shortcut>> = Tool.all.map(tool => {
+  Command { id: Shortcut.choose(tool), label: tool.title, keys: "{Int(tool) + 1}" }
+})
+  + [
+    Command { id: Shortcut.put_down, label: "Put the tool down", keys: "escape" },
+    Command { id: Shortcut.undo, label: "Undo", keys: "mod+z" },
+    Command { id: Shortcut.end_season, label: "End season", keys: "e" },
+  ]
+
+var listener = Listener()
+
+pub fn press(event: KeyEvent) {
+  // A key that's held down mustn't run through the seasons.
+  if event.repeat { return }
+  shortcut = @listener.press(event, @commands) else return
+  match shortcut {
+    :choose(tool) => controls.choose(tool)
+    :put_down => controls.choose(:move)
+    :undo => controls.undo()
+    :end_season => controls.end_season()
+  }
+}

@@ -1,0 +1,32 @@
+import test_tabs { css, wait }
+import ./player { click_at, open_game, text }
+
+with test_tabs
+
+test "the keys choose a tool, undo, put a building down and end the season" {
+  tab = open_game()
+  tab.press("5")
+  click_at(tab, 0, 6)
+  tab.press("5")
+  expect tab.attribute(css(".tools [aria-pressed=true]"), "aria-label") == "Move"
+  tab.press("ctrl+z")
+  click_at(tab, 4, 3)
+  tab.press("escape")
+  click_at(tab, 0, 6)
+  expect text(tab, "#coins") == "40 coins"
+  tab.key_down("e")
+  wait(4s)
+  tab.key_repeat("e")
+  wait(4s)
+  expect text(tab, "#date").starts_with("Summer, year 1")
+}
+
+test "the help gives the rules, and no season ends behind it" {
+  tab = open_game()
+  tab.click("How to play")
+  expect tab.has_text(css("dialog"), "24 seasons to get all 25 bones into a museum, with 12 homes")
+  tab.press("e")
+  tab.click("Close")
+  wait(4s)
+  expect text(tab, "#date").starts_with("Spring, year 1")
+}
