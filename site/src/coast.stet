@@ -75,6 +75,7 @@ pub view Coast() {
     on.mount={await animate(element)}
     on.pointermove={follow(event)}
     on.pointerleave={controls.point_at(none)}
+    on.blur={controls.point_at(none)}
     on.click={click(event)}
     on.keydown={press(event)}
   ></canvas>

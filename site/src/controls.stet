@@ -67,9 +67,16 @@ pub fn choose(tool: Tool) {
   let_go()
 }
 
-pub fn let_go() {
+fn let_go() {
   @picked = none
   @just_made = none
+}
+
+// A finger leaves the cursor where it last touched. If that stayed, the forecast would go on
+// allowing for a move that nobody means to make.
+pub fn look_away() {
+  let_go()
+  @cursor = none
 }
 
 pub fn point_at(plot: Plot?) {
@@ -109,7 +116,7 @@ fn pick_up() {
 }
 
 pub fn undo() {
-  let_go()
+  look_away()
   session.undo()
 }
 
@@ -119,6 +126,6 @@ pub fn start_again() {
 }
 
 pub fn end_season() {
-  let_go()
+  look_away()
   session.pass_season()
 }

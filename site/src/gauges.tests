@@ -40,3 +40,17 @@ test "a cliff that falls can be cut again in the same storm" {
   tab = open_game(idle(3))
   expect tab.texts(css(".fate"))[3..5] == ["Falls", "Falls + cut"]
 }
+
+// A finger leaves the cursor where it last touched, since it doesn't hover.
+test "a past tap doesn't put a move that wasn't made into the forecast" {
+  tab = open_game()
+  tab.click("Barrier")
+  tab.finger_down(css("#coast"), 420.0, 420.0)
+  tab.finger_up()
+  tab.tap("Undo")
+  expect sand(tab) == "4→5 5→4 2→4 3→2 5→4 2→4 4→3 5→4 4→5 4→4"
+  tab.finger_down(css("#coast"), 420.0, 420.0)
+  tab.finger_up()
+  tab.tap("Barrier")
+  expect sand(tab) == "4→5 5→4 2→4 3→2 5→6 2→1 4→4 5→4 4→5 4→4"
+}

@@ -31,7 +31,10 @@ view ToolButton(tool: Tool) {
     aria-pressed={controls.tool == tool}
     class.too-dear={tool.price > session.game.coins}
     disabled={not tool.is_available(session.game)}
-    on.click={controls.choose(tool)}
+    on.click={
+      controls.look_away()
+      controls.choose(tool)
+    }
   >
     <Icon
       name={match tool {
