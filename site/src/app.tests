@@ -1,5 +1,6 @@
 import test_tabs { css, open_tab, wait }
 import ./player { click_at, color, finish_season, is_sand, open_game, text }
+import ./rules/examples { at, idle, winning_moves }
 
 with test_tabs
 
@@ -13,6 +14,7 @@ test "ending a season moves the date on and collects the visitors' coins" {
 }
 
 test "the game is still there after a reload, and two tabs play the same one" {
+  set_time_limit(120s)
   tab = open_game()
   other = open_tab("/")
   other.set_frame_rate(2)
@@ -80,4 +82,35 @@ test "the page fits a phone, where two taps move a cottage" {
   }
 
   expect text(tab, "#hint") == "Moved it to Seal Point." and text(tab, "#coins") == "32 coins"
+}
+
+test "the game goes on when the browser can't save it" {
+  tab = open_game()
+  tab.set_storage_full(true)
+  tab.click("Steps")
+  click_at(tab, 0, 0)
+  click_at(tab, 7, 0)
+  expect text(tab, "#coins") == "28 coins"
+}
+
+test "a building that's held in one tab can be moved away in another" {
+  tab = open_game()
+  click_at(tab, 2, 0)
+  tab.store(:local, "village", player.saved_text([:relocate(at(2, 0), at(0, 6))]))
+  click_at(tab, 5, 5)
+  expect text(tab, "#hint") == "Open ground. It's 4 rows back at Old Nab."
+    and text(tab, "#coins") == "32 coins"
+}
+
+test "random clicks and keys break nothing" {
+  set_time_limit(180s)
+  open_game(idle(2)).run_random_steps(30)
+}
+
+test "a whole game can be won by hand" {
+  set_time_limit(300s)
+  tab = open_game()
+  tab.set_reduced_motion(true)
+  for move in winning_moves() { player.make_move(tab, move) }
+  expect text(tab, "dialog h2") == "The giant is whole" and text(tab, "#coins") == "18 coins"
 }

@@ -3,10 +3,12 @@ import json
 import test_tabs { BrowserTab, TestColor, css, open_blank_tab, wait }
 import ./rules/game { Move }
 
+pub fn saved_text(moves: List<Move>) -> Text { `{"moves":` + json.encode(moves) + "}" }
+
 // Opens the page with a game saved, in which these moves have been made.
 pub fn open_game(moves: List<Move> = []) -> BrowserTab {
   tab = open_blank_tab()
-  tab.store(:local, "village", `{"moves":` + json.encode(moves) + "}")
+  tab.store(:local, "village", saved_text(moves))
   tab.set_frame_rate(2)
   tab.visit("/")
   tab
@@ -41,4 +43,27 @@ pub fn text(tab: BrowserTab, selector: Str) -> Text { tab.texts(css(selector)).j
 pub fn finish_season(tab: BrowserTab) {
   tab.click("End season")
   wait(4s)
+}
+
+// Makes a move with the keys and the pointer. The page has to have its motion reduced.
+pub fn make_move(tab: BrowserTab, move: Move) {
+  match move {
+    :relocate(from, to) => {
+      use_tool(tab, "1", from.stretch, from.row)
+      click_at(tab, to.stretch, to.row)
+    }
+    :build_barrier(stretch) | :remove_barrier(stretch) => use_tool(tab, "2", stretch, 0)
+    :build_steps(stretch) => use_tool(tab, "3", stretch, 0)
+    :build_cottage(plot) => use_tool(tab, "4", plot.stretch, plot.row)
+    :build_museum(plot) => use_tool(tab, "5", plot.stretch, plot.row)
+    :end_season => {
+      tab.press("e")
+      wait(600ms)
+    }
+  }
+}
+
+fn use_tool(tab: BrowserTab, key: Str, stretch: Int, row: Int) {
+  tab.press(key)
+  click_at(tab, stretch, row)
 }

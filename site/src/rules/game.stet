@@ -105,6 +105,13 @@ pub fn Game.play(edit self, move: Move) {
     }
   }
 
+  // A warning can be acted on: with the coins, any building can move to sound, empty land.
+  claim if move is :relocate(from, to) and old @ending() is none and old @coins >= moving_price {
+    spec is_free = not (old @village.buildings).has(to)
+    spec is_sound = (old @cliff).has_land(to) and not (old @cliff).is_cracked(to)
+    succeeds == ((old @village.buildings).has(from) and is_free and is_sound)
+  }
+
   // A bone that has been found stays found, and one that's in the museum stays there.
   claim every bone: Bone {
     if bone.is_found(old @cliff) { bone.is_found(@cliff) }
@@ -137,6 +144,12 @@ pub fn Game.play(edit self, move: Move) {
 
 fn Game.end_season(edit self) {
   proved require @season < season_count
+
+  // Just the cracked stretches retreat, by one row each.
+  claim every stretch in 0..stretch_count {
+    @cliff.edges[stretch]
+      == old @cliff.edges[stretch] + (if old @cliff.cracks[stretch] { 1 } else { 0 })
+  }
 
   // The storm is judged by the beaches that the drift has left, which are the ones on show.
   claim every cut in 0..stretch_count {

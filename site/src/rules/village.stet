@@ -92,6 +92,10 @@ pub fn Village.remove_barrier(edit self, stretch: Stretch) {
 
 // The buildings that will fall when the season ends, unless they're moved.
 pub fn Village.threatened(self, cliff: Cliff) -> List<Building> {
+  claim every plot, building in @buildings {
+    if cliff.is_cracked(plot) { result.has(building) }
+  }
+
   @buildings.keys().filter(plot => cliff.is_cracked(plot)).map(plot => @buildings[plot])
 }
 
