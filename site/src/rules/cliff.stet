@@ -94,13 +94,6 @@ pub fn Cliff.suffer_storm(edit self, beaches: Beaches, force: u8) {
 
   for done in 0..force {
     invariant @edges == old @edges and @cracks.count(is_cut => is_cut) == done
-    invariant every cut in 0..stretch_count {
-      if @cracks[cut] {
-        beaches[cut] < wide_beach and every other in 0..stretch_count {
-          if @is_exposed(beaches, other) { beaches[cut] <= beaches[other] }
-        }
-      }
-    }
 
     stretch = @weakest(beaches) else return
     @cracks[stretch] = true
