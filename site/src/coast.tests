@@ -1,6 +1,6 @@
-import test_tabs
+import test_tabs { BrowserTab }
 import ./player { color, finish_season, is_sand, is_sea, is_turf, open_game }
-import ./rules/examples { at, idle, winning_moves }
+import ./rules/examples { at, idle }
 
 with test_tabs
 
@@ -31,4 +31,20 @@ test "the land is drawn afresh after a fall, and after the window changes size" 
   expect is_sea(color(tab, 250.0, 497.0)) and is_sand(color(tab, 250.0, 455.0))
   tab.resize(1600, 1000)
   expect is_sand(color(tab, 250.0, 455.0)) and is_turf(color(tab, 20.0, 264.0))
+}
+
+test "cracks, found bones, steps and barriers are drawn on their own stretches" {
+  tab = open_game([:build_barrier(7), :build_steps(9)])
+  expect color(tab, 250.0, 475.0).b < 60 and color(tab, 350.0, 431.0).b > 60
+  expect color(tab, 790.0, 434.0).r < 100 and is_sand(color(tab, 690.0, 415.0))
+  expect color(tab, 935.0, 380.0).r > color(tab, 935.0, 380.0).b
+  expect color(tab, 735.0, 380.0).r < color(tab, 735.0, 380.0).b
+
+  // The paddle at Old Nab shines in its cliff until the museum takes it in.
+  expect brightest(tab, 556.0, 408.0) > 240
+  expect brightest(open_game([:build_museum(at(0, 6))] + idle(1)), 556.0, 408.0) < 200
+}
+
+fn brightest(tab: BrowserTab, x: F64, y: F64) -> Int {
+  [-3.0, 0.0, 3.0].map(aside => color(tab, x + aside, y).r).max() else 0
 }

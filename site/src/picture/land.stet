@@ -9,13 +9,18 @@ import ./paint {
   Pen, box, fill_path, oval, placed, polygon, region_above, stroke, stroke_path, wash,
 }
 
-data Colors { sky: Str, turf: Str, hills: Str, far_hills: Str, trees: Str, flowers: Str }
+table Colors | sky: Str | turf: Str | hills: Str | downs: Str | trees: Str | flowers: Str {
+  fresh  | "#9fd3ea" | "#7db35d" | "#69a35c" | "#9cc3ad" | "#4b8a4e" | "#f7c6dc"
+  sunny  | "#7cc4ee" | "#8cb552" | "#7aa650" | "#a3c49c" | "#3f7a42" | "#ffe36e"
+  golden | "#e9c3a0" | "#9fa653" | "#a09650" | "#bdb79b" | "#b8642f" | "#d98238"
+  frosty | "#aebdcf" | "#7f9f83" | "#c5d4cf" | "#e3eaee" | "#55705f" | "#f2f7f8"
+}
 
 table colors_in(quarter: Quarter) -> Colors {
-  :spring => Colors { sky: "#9fd3ea", turf: "#7db35d", hills: "#69a35c", far_hills: "#9cc3ad", trees: "#4b8a4e", flowers: "#f7c6dc" }
-  :summer => Colors { sky: "#7cc4ee", turf: "#8cb552", hills: "#7aa650", far_hills: "#a3c49c", trees: "#3f7a42", flowers: "#ffe36e" }
-  :autumn => Colors { sky: "#e9c3a0", turf: "#9fa653", hills: "#a09650", far_hills: "#bdb79b", trees: "#b8642f", flowers: "#d98238" }
-  :winter => Colors { sky: "#aebdcf", turf: "#7f9f83", hills: "#c5d4cf", far_hills: "#e3eaee", trees: "#55705f", flowers: "#f2f7f8" }
+  :spring => :fresh
+  :summer => :sunny
+  :autumn => :golden
+  :winter => :frosty
 }
 
 // Each layer of rock, from the bottom up, and how far down the cliff it ends.
@@ -78,7 +83,7 @@ fn draw_plot(pen: Pen, plot: Plot, flowers: Str) {
 pub fn draw_hills(pen: Pen, quarter: Quarter) {
   colors = colors_in(quarter)
   wash(pen, colors.sky, "#f7f1df", -10.0, inland)
-  draw_ridge(pen, colors.far_hills, 50.0, 2.0)
+  draw_ridge(pen, colors.downs, 50.0, 2.0)
   draw_ridge(pen, colors.hills, 68.0, 5.0)
   draw_lighthouse(pen, 930.0, 80.0)
   for i in 0..26 {

@@ -27,39 +27,14 @@ pub fn Painter.new() -> Painter { Painter { casts: Casts(), backdrop: Backdrop()
 
 // `time` is in seconds, and moves the waves and the clouds.
 pub fn Painter.draw(edit self, pen: Pen, scene: Scene, time: F64) {
-  // The old coast stays in view until its cracked cliffs have begun to fall.
-  game = if scene.passage is some(passage) and not passage.has_fallen() {
-    passage.before
-  } else {
-    scene.game
-  }
-
+  game = scene.game_in_view()
   outline = outline_of(game)
-  shoreline = scene.passage?.shoreline(scene.game) else copy outline
-  fury = scene.passage?.fury() else 0.0
-  crack_opacity = scene.passage?.crack_opacity() else 1.0
   buried = Bone.all.filter(bone => not bone.is_found(game.cliff))
 
-  sea.draw_water(pen, time, fury)
-  if game.ending() == :won { bones.draw_ghost(pen, @casts, time) }
-  sea.draw_beaches(pen, shoreline, time, fury)
-  offing.draw_drift(pen, game.village.barriers, shoreline, time)
-  offing.draw_stumps(pen, shoreline, time)
+  @draw_bay(pen, scene, outline, time)
   @backdrop.draw(pen, @casts, outline, buried, quarter_of(min(game.season, season_count - 1)))
   land.draw_clouds(pen, time)
-  faded(
-    pen,
-    crack_opacity,
-    () => town.draw_cracks(pen, game.cliff, outline, region_above(outline.brink)),
-  )
-  town.draw_shore_works(pen, game.village, outline)
-  bones.draw_found(pen, @casts, scene.game.collection.waiting(game.cliff), outline, time)
-  town.draw_buildings(pen, game.village, time)
-  faded(
-    pen,
-    scene.passage?.crowd_opacity() else 1.0,
-    () => crowd.draw_visitors(pen, game, outline, time),
-  )
+  @draw_village(pen, scene, outline, time)
   offing.draw_boat(pen, time)
   offing.draw_gulls(pen, time)
   match scene.passage {
@@ -68,8 +43,42 @@ pub fn Painter.draw(edit self, pen: Pen, scene: Scene, time: F64) {
   }
 
   draw_cursor(pen, scene.cursor, scene.game, outline, time)
-  faded(pen, crack_opacity, () => town.draw_warnings(pen, game.village, game.cliff, time))
+  faded(pen, scene.crack_opacity(), () => town.draw_warnings(pen, game.village, game.cliff, time))
 }
+
+fn Painter.draw_bay(self, pen: Pen, scene: Scene, outline: Outline, time: F64) {
+  game = scene.game_in_view()
+  shoreline = scene.passage?.shoreline(scene.game) else copy outline
+  fury = scene.passage?.fury() else 0.0
+
+  sea.draw_water(pen, time, fury)
+  if game.ending() == :won { bones.draw_ghost(pen, @casts, time) }
+  sea.draw_beaches(pen, shoreline, time, fury)
+  offing.draw_drift(pen, game.village.barriers, shoreline, time)
+  offing.draw_stumps(pen, shoreline, time)
+}
+
+fn Painter.draw_village(self, pen: Pen, scene: Scene, outline: Outline, time: F64) {
+  game = scene.game_in_view()
+  ground = region_above(outline.brink)
+  crowd_opacity = scene.passage?.crowd_opacity() else 1.0
+
+  // A bone that's flying to the museum has already left its cliff.
+  found = scene.game.collection.waiting(game.cliff)
+
+  faded(pen, scene.crack_opacity(), () => town.draw_cracks(pen, game.cliff, outline, ground))
+  town.draw_shore_works(pen, game.village, outline)
+  bones.draw_found(pen, @casts, found, outline, time)
+  town.draw_buildings(pen, game.village, time)
+  faded(pen, crowd_opacity, () => crowd.draw_visitors(pen, game, outline, time))
+}
+
+// The old coast stays in view until its cracked cliffs have begun to fall.
+fn Scene.game_in_view(self) -> read Game {
+  if @passage is some(passage) and not passage.has_fallen() { passage.before } else { @game }
+}
+
+fn Scene.crack_opacity(self) -> F64 { @passage?.crack_opacity() else 1.0 }
 
 fn outline_of(game: Game) -> Outline {
   Outline.of(List.filled_by(stretch_count, stretch => Profile {
