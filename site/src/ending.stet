@@ -1,4 +1,5 @@
 // The dialog that closes the story. It can be put away, to look at the coast that's left.
+// A click outside it does nothing, since it can open while someone is still clicking on the coast.
 import icons { Icon }
 import widgets/dialog
 import ./controls
@@ -29,7 +30,7 @@ pub view Finale(game: Game, ending: Ending) {
   var is_open = true
 
   if @is_open {
-    <dialog.Dialog class="finale" aria-label={headline(ending)} on.close={@is_open = false}>
+    <dialog.AlertDialog class="finale" aria-label={headline(ending)} on.close={@is_open = false}>
       <h2>{headline(ending)}</h2>
       <div class="plinth"><Skeleton/></div>
       <p>{story(game, ending)}</p>
@@ -44,7 +45,7 @@ pub view Finale(game: Game, ending: Ending) {
         <button autofocus on.click={@is_open = false}>"Look at the coast"</button>
         <button class="primary" on.click={controls.start_again()}>"Play again"</button>
       </footer>
-    </dialog.Dialog>
+    </dialog.AlertDialog>
   }
 }
 

@@ -30,7 +30,7 @@ pub view Help() {
       <h3>"Reading the coast"</h3>
       <p>
         "Under each stretch are its loads of sand, now and when the storm comes, and the bones still buried there. "
-        "A dashed line shows where a beach will reach."
+        "A dashed line shows how wide a beach will be."
       </p>
       <h3>"Keys"</h3>
       <p>"On the coast, the arrow keys choose a plot and Enter uses the tool."</p>
