@@ -18,6 +18,10 @@ test "the gauges give each beach's sand, its bones and its fate, and the season 
     "Shielded", "Shielded", "Falls", "Will be cut", "Shielded", "Shielded", "Spared", "Shielded",
     "Shielded", "Shielded",
   ]
+  expect tab.texts(css(".thin")) == ["2", "3"]
+
+  // Blue Lias's dashed line is two loads out from the foot of its cliff.
+  expect is_sea(color(tab, 322.0, 456.0)) and not is_sea(color(tab, 322.0, 446.0))
   finish_season(tab)
   expect sand(tab) == "5→6 4→5 4→4 2→3 4→3 4→4 3→3 4→4 5→4 4→5"
   expect buried(tab) == "1 2 4 3 3 4 1 2 1 2"

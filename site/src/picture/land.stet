@@ -9,11 +9,11 @@ import ./paint {
   Pen, box, fill_path, oval, placed, polygon, region_above, stroke, stroke_path, wash,
 }
 
-table Colors | sky: Str | turf: Str | hills: Str | downs: Str | trees: Str | flowers: Str {
-  fresh  | "#9fd3ea" | "#7db35d" | "#69a35c" | "#9cc3ad" | "#4b8a4e" | "#f7c6dc"
-  sunny  | "#7cc4ee" | "#8cb552" | "#7aa650" | "#a3c49c" | "#3f7a42" | "#ffe36e"
-  golden | "#e9c3a0" | "#9fa653" | "#a09650" | "#bdb79b" | "#b8642f" | "#d98238"
-  frosty | "#aebdcf" | "#7f9f83" | "#c5d4cf" | "#e3eaee" | "#55705f" | "#f2f7f8"
+table Colors | sky: Str  | turf: Str | hills: Str | downs: Str | trees: Str | flowers: Str {
+  fresh      | "#9fd3ea" | "#7db35d" | "#69a35c"  | "#9cc3ad"  | "#4b8a4e"  | "#f7c6dc"
+  sunny      | "#7cc4ee" | "#8cb552" | "#7aa650"  | "#a3c49c"  | "#3f7a42"  | "#ffe36e"
+  golden     | "#e9c3a0" | "#9fa653" | "#a09650"  | "#bdb79b"  | "#b8642f"  | "#d98238"
+  frosty     | "#aebdcf" | "#7f9f83" | "#c5d4cf"  | "#e3eaee"  | "#55705f"  | "#f2f7f8"
 }
 
 table colors_in(quarter: Quarter) -> Colors {

@@ -74,6 +74,18 @@ test "twelve homes don't win without the skeleton on show" {
   expect Game { ..won, collection: Collection() }.ending() is none
 }
 
+test "all the bones aren't on show while there's no museum" {
+  won = replay(winning_moves())
+  expect won.is_skeleton_on_show()
+
+  // A storm over a bare beach at Crab Hole brings the museum down.
+  var cliff = copy won.cliff, village = won.village
+  cliff.fall()
+  cliff.suffer_storm([4, 4, 4, 4, 4, 4, 0, 4, 4, 4], 1)
+  village.lose_cracked(cliff)
+  expect village.homes() == 12 and Game { ..won, village }.ending() is none
+}
+
 // This follows each home by its number, and knows nothing of how the cliff works.
 test "a home that's lost was listed as threatened all through that turn" (moves: List<Move>) {
   var game = Game(), warned = game.village.threatened(game.cliff)
