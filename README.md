@@ -30,7 +30,7 @@ When a season ends, the visitors pay, bones go to the museum, the sand drifts, c
 These are proved, for every game that can be played. The claims are in site/src/rules.
 
 - **Sand is conserved in whole loads.** The beaches and the bank offshore always hold 48 between them.
-- **Protecting one stretch starves the next.** A beach with a barrier keeps its sand, up to 6 loads. The next beach gains none, and loses half of its own unless it has a barrier too.
+- **Protecting one stretch starves the next.** A beach with a barrier keeps its sand, up to 6 loads. The next beach gains none, and loses half of its own unless it has a barrier too. That each season runs this drift with the village's barriers is only tested.
 - **Storms cut the least protected cliff first.** No cliff is cut while one with less sand is spared, unless that one is down to bedrock. Four loads shield a cliff. A storm makes as many cuts as its force, if that many cliffs are exposed. How ties are broken, and that each season gets the almanac's force, are only tested.
 - **A threatened home always gets a turn's warning.** A building is only lost when a season ends, and only from cracked ground. Nothing cracks during a turn, and nothing can be put on a crack. Each building on a crack is in the list of threatened ones, and 8 coins will move it to any sound, empty plot. That the page shows this list is only tested.
 - **Each bone is found once and fills its own place.** No two bones lie under the same plot, a found bone is never buried again, and a collected one is never lost. The museum holds no bone that's still in the cliff, and bringing in a bone fills that bone's place and no other. That it takes a museum and steps to bring one in is only tested.
