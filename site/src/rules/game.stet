@@ -2,7 +2,7 @@
 import json { Json }
 import ./cliff { Cliff, wide_beach }
 import ./grid { Plot, Stretch, row_count, stretch_count }
-import ./shore { Shore }
+import ./shore { Shore, barriers_keep_their_sand, barriers_starve_the_next, sand_drifts_east }
 import ./skeleton { Bone, Collection, bone_count }
 import ./tourism { Trade }
 import ./village { Refusal, Village }
@@ -88,6 +88,14 @@ pub fn Game.play(edit self, move: Move) {
 
   // Only the end of a season moves sand, or cracks or fells the cliff.
   claim if move != :end_season { @shore == old @shore and @cliff == old @cliff }
+
+  // Each season's drift goes by the barriers that stood when it ended, and by its own weather.
+  claim if succeeds and move == :end_season {
+    spec barriers = old @village.barriers
+    barriers_keep_their_sand(barriers, old @shore.beaches, @shore.beaches)
+      and barriers_starve_the_next(barriers, old @shore.beaches, @shore.beaches)
+      and sand_drifts_east(barriers, weather_in(old @season).supply, old @shore, @shore)
+  }
 
   // A building stays where it is, unless the player moves it or its cracked ground falls.
   claim every plot, building in old @village.buildings {

@@ -12,7 +12,7 @@ pub type Beaches = [Loads; stretch_count]
 
 pub type Shore { pub readonly beaches: Beaches, pub readonly bank: Loads }
   // Sand is never made or lost.
-  claim @beaches.sum() + @bank == total_sand
+  claim @beaches.sum() + @bank == 48
 
 pub fn Shore.new() -> Shore { Shore { beaches: [4, 5, 2, 3, 5, 2, 4, 5, 4, 4], bank: 10 } }
 
@@ -21,27 +21,46 @@ pub fn is_starved(barriers: Marks, stretch: Stretch) -> Bool {
   stretch > 0 and barriers[stretch - 1]
 }
 
+// A barrier keeps its own beach's sand, as far as it can hold it. This rule and the next spell out
+// README.md's numbers, so that a slip in a constant can't change them too.
+pub spec fn barriers_keep_their_sand(barriers: Marks, before: Beaches, after: Beaches) -> Bool {
+  every stretch in 0..stretch_count {
+    if barriers[stretch] { min(before[stretch], 6) <= after[stretch] <= 6 }
+  }
+}
+
+// The next beach gets nothing, and loses half of what it has unless it has a barrier too.
+pub spec fn barriers_starve_the_next(barriers: Marks, before: Beaches, after: Beaches) -> Bool {
+  every stretch in 1..stretch_count {
+    if barriers[stretch - 1] {
+      after[stretch]
+        == if barriers[stretch] { min(before[stretch], 6) } else { before[stretch] / 2 }
+    }
+  }
+}
+
+// Only a barrier starves a beach. With none on it or on the two to its west, a beach gets the half
+// that its neighbor gave up, and the first gets what the bank supplies.
+pub spec fn sand_drifts_east(barriers: Marks, supply: Loads, before: Shore, after: Shore) -> Bool {
+  every stretch in 0..stretch_count {
+    if not barriers[max(stretch - 2, 0)..stretch + 1].has(true) {
+      after.beaches[stretch]
+        == before.beaches[stretch] / 2
+          + if stretch == 0 {
+            min(supply, before.bank)
+          } else {
+            (before.beaches[stretch - 1] + 1) / 2
+          }
+    }
+  }
+}
+
 // Moves the sand for one season, in which the bank gives up to `supply` loads. An open beach passes
 // on half of what it had, rounded up. Sand that can't land on a starved beach goes on to the next.
 pub fn Shore.drift(edit self, barriers: Marks, supply: Loads) {
-  // A barrier keeps its own beach's sand, as far as it can hold it.
-  claim every stretch in 0..stretch_count {
-    if barriers[stretch] {
-      @beaches[stretch] >= min(old @beaches[stretch], barrier_capacity)
-    }
-  }
-
-  // The next beach gets nothing, and loses half of what it has unless it has a barrier too.
-  claim every stretch in 1..stretch_count {
-    if barriers[stretch - 1] {
-      @beaches[stretch]
-        == if barriers[stretch] {
-          min(old @beaches[stretch], barrier_capacity)
-        } else {
-          old @beaches[stretch] / 2
-        }
-    }
-  }
+  claim barriers_keep_their_sand(barriers, old @beaches, @beaches)
+  claim barriers_starve_the_next(barriers, old @beaches, @beaches)
+  claim sand_drifts_east(barriers, supply, old self, self)
 
   var afloat: Int = min(supply, @bank)
   @bank -= afloat
