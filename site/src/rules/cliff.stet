@@ -53,7 +53,10 @@ pub fn Cliff.is_exposed(self, beaches: Beaches, stretch: Stretch) -> Bool {
 fn Cliff.weakest(self, beaches: Beaches) -> Stretch? {
   claim if result is some(found) { @is_exposed(beaches, found) }
   claim every other in 0..stretch_count {
-    if @is_exposed(beaches, other) { result is some(found) and beaches[found] <= beaches[other] }
+    if @is_exposed(beaches, other) {
+      result is some(found)
+        and (beaches[found], @edges[found], found) <= (beaches[other], @edges[other], other)
+    }
   }
 
   var weakest: Stretch? = none
@@ -67,30 +70,35 @@ fn Cliff.weakest(self, beaches: Beaches) -> Stretch? {
   weakest
 }
 
+// Four loads shield a cliff, and no cliff is cut while a weaker one is spared, unless that one is
+// bedrock. The weaker has less sand, or else juts out further, or else lies to the west.
+pub spec fn Cliff.is_cut_weakest_first(self, beaches: Beaches) -> Bool {
+  every cut in 0..stretch_count {
+    if @cracks[cut] {
+      beaches[cut] < 4 and every spared in 0..stretch_count {
+        if not @cracks[spared] and @edges[spared] < row_count {
+          (beaches[cut], @edges[cut], cut) < (beaches[spared], @edges[spared], spared)
+        }
+      }
+    }
+  }
+}
+
+// A storm makes as many cuts as its force, or fewer if there's nothing left for it to reach.
+pub spec fn Cliff.is_cut_in_full(self, beaches: Beaches, force: u8) -> Bool {
+  cuts = @cracks.count(is_cut => is_cut)
+  cuts == force
+    or (cuts < force and every spared in 0..stretch_count {
+      @cracks[spared] or beaches[spared] >= 4 or @edges[spared] == row_count
+    })
+}
+
 // A storm cracks up to `force` stretches, beginning with the least protected.
 pub fn Cliff.suffer_storm(edit self, beaches: Beaches, force: u8) {
   proved require @cracks == no_marks
   claim @edges == old @edges
-
-  // A wide beach shields its cliff.
-  claim every cut in 0..stretch_count {
-    if @cracks[cut] { beaches[cut] < wide_beach }
-  }
-
-  // No cliff is cut while one with less sand is spared, unless that one is bedrock.
-  claim every cut in 0..stretch_count {
-    every spared in 0..stretch_count {
-      if @cracks[cut] and not @cracks[spared] and @edges[spared] < row_count {
-        beaches[cut] <= beaches[spared]
-      }
-    }
-  }
-
-  // The storm uses all of its force, unless there's nothing left for it to reach.
-  claim @cracks.count(is_cut => is_cut) <= force
-  claim @cracks.count(is_cut => is_cut) == force or every spared in 0..stretch_count {
-    @cracks[spared] or beaches[spared] >= wide_beach or @edges[spared] == row_count
-  }
+  claim @is_cut_weakest_first(beaches)
+  claim @is_cut_in_full(beaches, force)
 
   for done in 0..force {
     invariant @edges == old @edges and @cracks.count(is_cut => is_cut) == done

@@ -1,7 +1,7 @@
 // A whole game. `Game.play` is the only way to change one, so its claims cover all that can happen.
 import json { Json }
-import ./cliff { Cliff, wide_beach }
-import ./grid { Plot, Stretch, row_count, stretch_count }
+import ./cliff { Cliff }
+import ./grid { Plot, Stretch, stretch_count }
 import ./shore { Shore, barriers_keep_their_sand, barriers_starve_the_next, sand_drifts_east }
 import ./skeleton { Bone, Collection, bone_count }
 import ./tourism { Trade }
@@ -86,6 +86,10 @@ pub fn Game.is_quick(self) -> Bool { @season <= quick_seasons }
 pub fn Game.play(edit self, move: Move) {
   claim if fails { identical(self, old self) }
 
+  // A season can always be ended while the game is on, and that's the only way that time passes.
+  claim if move == :end_season { succeeds == (old @ending() is none) }
+  claim @season == old @season + (if succeeds and move == :end_season { 1 } else { 0 })
+
   // Only the end of a season moves sand, or cracks or fells the cliff.
   claim if move != :end_season { @shore == old @shore and @cliff == old @cliff }
 
@@ -95,6 +99,27 @@ pub fn Game.play(edit self, move: Move) {
     barriers_keep_their_sand(barriers, old @shore.beaches, @shore.beaches)
       and barriers_starve_the_next(barriers, old @shore.beaches, @shore.beaches)
       and sand_drifts_east(barriers, weather_in(old @season).supply, old @shore, @shore)
+  }
+
+  // Just the cracked stretches retreat, by one row each, so the plots that go are the cracked ones.
+  claim if succeeds and move == :end_season {
+    every stretch in 0..stretch_count {
+      @cliff.edges[stretch]
+        == old @cliff.edges[stretch] + (if old @cliff.cracks[stretch] { 1 } else { 0 })
+    }
+  }
+
+  claim if succeeds and move == :end_season {
+    every plot: Plot {
+      (old @cliff).is_cracked(plot) == ((old @cliff).has_land(plot) and not @cliff.has_land(plot))
+    }
+  }
+
+  // The storm has its season's force, and is judged by the beaches that the drift has left, which
+  // are the ones on show.
+  claim if succeeds and move == :end_season {
+    @cliff.is_cut_weakest_first(@shore.beaches)
+      and @cliff.is_cut_in_full(@shore.beaches, weather_in(old @season).force)
   }
 
   // A building stays where it is, unless the player moves it or its cracked ground falls.
@@ -152,23 +177,6 @@ pub fn Game.play(edit self, move: Move) {
 
 fn Game.end_season(edit self) {
   proved require @season < season_count
-
-  // Just the cracked stretches retreat, by one row each.
-  claim every stretch in 0..stretch_count {
-    @cliff.edges[stretch]
-      == old @cliff.edges[stretch] + (if old @cliff.cracks[stretch] { 1 } else { 0 })
-  }
-
-  // The storm is judged by the beaches that the drift has left, which are the ones on show.
-  claim every cut in 0..stretch_count {
-    if @cliff.cracks[cut] {
-      @shore.beaches[cut] < wide_beach and every spared in 0..stretch_count {
-        if not @cliff.cracks[spared] and @cliff.edges[spared] < row_count {
-          @shore.beaches[cut] <= @shore.beaches[spared]
-        }
-      }
-    }
-  }
 
   weather = weather_in(@season)
   @coins += @trade().visitors()
