@@ -138,6 +138,32 @@ pub fn Game.play(edit self, move: Move) {
     }
   }
 
+  // Steps can't be put on a crack either. They stay until their stretch falls, and go with it.
+  claim every stretch in 0..stretch_count {
+    spec (had_steps, was_cracked) = (old @village.steps[stretch], old @cliff.cracks[stretch])
+    @village.steps[stretch]
+      == if succeeds and move == :end_season {
+        had_steps and not was_cracked
+      } else {
+        had_steps or (succeeds and move == :build_steps(stretch) and not was_cracked)
+      }
+  }
+
+  // The homes that are counted as lost are just those that have gone from the village.
+  claim if move == :end_season {
+    @homes_lost - old @homes_lost == old @village.homes() - @village.homes()
+  } else {
+    @homes_lost == old @homes_lost
+  }
+
+  // A warning is never idle: a season takes every building that's on a crack, and no other.
+  claim if succeeds and move == :end_season {
+    every plot: Plot {
+      @village.buildings.get(plot)
+        == if (old @cliff).is_cracked(plot) { none } else { (old @village.buildings).get(plot) }
+    }
+  }
+
   // A warning can be acted on: with the coins, any building can move to sound, empty land.
   claim if move is :relocate(from, to) and old @ending() is none and old @coins >= moving_price {
     spec is_free = not (old @village.buildings).has(to)

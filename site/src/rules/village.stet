@@ -96,11 +96,30 @@ pub fn Village.threatened(self, cliff: Cliff) -> List<Building> {
     if cliff.is_cracked(plot) { result.has(building) }
   }
 
+  // Nothing on sound ground is listed, and nothing is listed twice.
+  claim every listed in result {
+    any plot, building in @buildings { building == listed and cliff.is_cracked(plot) }
+  }
+
+  claim result.size == @buildings.count((plot, _) => cliff.is_cracked(plot))
+
   @buildings.keys().filter(plot => cliff.is_cracked(plot)).map(plot => @buildings[plot])
 }
 
 // Removes the buildings and the steps that are on cracked ground, as it falls.
 pub fn Village.lose_cracked(edit self, cliff: Cliff) {
+  claim every plot: Plot {
+    @buildings.get(plot) == if cliff.is_cracked(plot) { none } else { (old @buildings).get(plot) }
+  }
+
+  claim every stretch in 0..stretch_count {
+    @steps[stretch] == (old @steps[stretch] and not cliff.cracks[stretch])
+  }
+
+  claim @barriers == old @barriers
+  claim @homes()
+    == old @homes() - (old self).threatened(cliff).count(building => building != :museum)
+
   @buildings.retain((plot, _) => not cliff.is_cracked(plot))
   for stretch in 0..stretch_count {
     if cliff.cracks[stretch] { @steps[stretch] = false }

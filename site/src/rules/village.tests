@@ -1,4 +1,5 @@
 import ./examples { at }
+import ./grid { row_count }
 
 test "a building needs sound, empty land" {
   var village = Village()
@@ -36,4 +37,15 @@ test "a fall takes the home and the steps that are on cracked ground" {
   cliff.suffer_storm([4, 4, 4, 4, 0, 4, 4, 4, 4, 4], 1)
   village.lose_cracked(cliff)
   expect village.homes() == 3 and village.steps == no_marks
+}
+
+test "steps are refused on a crack however far the cliff has gone back" {
+  var cliff = Cliff()
+  for edge in 1..row_count {
+    cliff.fall()
+    cliff.suffer_storm([4, 4, 0, 4, 4, 4, 4, 4, 4, 4], 1)
+    var village = Village()
+    expect cliff.edges[2] == edge
+    expect village.build_steps(cliff, 2) fails Refusal.cracked
+  }
 }
