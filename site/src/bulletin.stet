@@ -2,13 +2,28 @@
 import ./rules/game { Game, homes_wanted }
 import ./rules/grid { stretch_count, stretch_name }
 import ./rules/skeleton { Bone, buried_in }
+import ./rules/village { Building }
 import ./rules/weather { weather_in }
 
 pub fn warnings(game: Game) -> List<Text> {
+  // While the game is on, each building on a crack has its warning, and there are no others.
+  claim every plot, building in game.village.buildings {
+    if game.ending() is none and game.cliff.is_cracked(plot) { result.has(warning_about(building)) }
+  }
+
+  claim result.size
+    == if game.ending() is none {
+      game.village.buildings.count((plot, _) => game.cliff.is_cracked(plot))
+    } else {
+      0
+    }
+
   if game.ending() is not none { return [] }
-  game.village.threatened(game.cliff).map(building => {
-    "{building.title()} falls when this season ends, unless you move it."
-  })
+  game.village.threatened(game.cliff).map(warning_about)
+}
+
+fn warning_about(building: Building) -> Text {
+  "{building.title()} falls when this season ends, unless you move it."
 }
 
 // The one thing that would help most just now.

@@ -1,6 +1,8 @@
 import test_tabs { BrowserTab }
-import ./player { color, finish_season, is_sand, is_sea, is_turf, open_game }
-import ./rules/examples { at, idle }
+import ./player { color, finish_season, is_sand, is_sea, is_turf, open_game, switch_to }
+import ./rules/examples { at, crowded_moves, idle, museum_threatened, two_homes_threatened }
+import ./rules/game { Move, replay }
+import ./rules/grid { Plot }
 
 with test_tabs
 
@@ -22,6 +24,30 @@ test "a warning sign hangs over the threatened cottage, until it's moved" {
   sign = color(open_game(), 236.0, 340.0)
   expect sign.r > 200 and sign.g < 90
   expect color(open_game([:relocate(at(2, 0), at(0, 6))]), 236.0, 340.0).g > 140
+}
+
+test "a sign hangs over each threatened building in any row, and over no other" {
+  set_time_limit(120s)
+  crowded = crowded_moves()
+  games: List<(List<Move>, List<Plot>)> = [
+    (museum_threatened(), [at(3, 1)]),
+    (two_homes_threatened(), [at(3, 2), at(4, 1)]),
+    (idle(5), [at(4, 3)]),
+    (crowded, [at(4, 4), at(9, 5)]),
+    (crowded[..crowded.size - 10].list(), [at(0, 6)]),
+  ]
+
+  tab = open_game()
+  for (moves, threatened) in games {
+    switch_to(tab, moves)
+    signed = replay(moves).village.buildings.keys().filter(plot => has_sign(tab, plot))
+    expect signed.sorted_by(plot => plot.stretch) == threatened
+  }
+}
+
+fn has_sign(tab: BrowserTab, plot: Plot) -> Bool {
+  sign = color(tab, F64(36 + plot.stretch * 100), F64(340 - plot.row * 44))
+  sign.r > 200 and sign.g < 90
 }
 
 test "the land is drawn afresh after a fall, and after the window changes size" {

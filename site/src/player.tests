@@ -14,6 +14,12 @@ pub fn open_game(moves: List<Move> = []) -> BrowserTab {
   tab
 }
 
+// Puts another game in the open tab, as a second tab would. That's quicker than opening one.
+pub fn switch_to(tab: BrowserTab, moves: List<Move>) {
+  tab.store(:local, "village", saved_text(moves))
+  wait(500ms)
+}
+
 fn scale(tab: BrowserTab) -> F64 { tab.bounding_box(css("#coast")).width / 1000.0 }
 
 pub fn color(tab: BrowserTab, x: F64, y: F64) -> TestColor {

@@ -1,6 +1,6 @@
 import test_tabs { css }
 import ./player { click_at, finish_season, open_game, text }
-import ./rules/examples { at, idle }
+import ./rules/examples { at, crowded_moves, idle, museum_threatened, two_homes_threatened }
 
 with test_tabs
 
@@ -60,4 +60,25 @@ test "a warning lasts until the home is moved, and the news comes after the seas
   click_at(tab, 0, 0)
   expect text(tab, "#news p")
     == "Uncovered: the right hind paddle. The storm cracked Blue Lias. Visitors spent 6 coins."
+}
+
+test "each threatened home has its own warning, and so does the museum" {
+  tab = open_game(two_homes_threatened())
+  expect tab.texts(css(".threat")).sorted() == [
+    "Curlew Cottage falls when this season ends, unless you move it.",
+    "Tamarisk Cottage falls when this season ends, unless you move it.",
+  ]
+
+  click_at(tab, 3, 2)
+  click_at(tab, 0, 6)
+  expect text(tab, ".threat") == "Curlew Cottage falls when this season ends, unless you move it."
+  expect text(open_game(museum_threatened()), ".threat")
+    == "The museum falls when this season ends, unless you move it."
+}
+
+test "the warnings tell the first cottage from the seventeenth" {
+  expect open_game(crowded_moves()).texts(css(".threat")).sorted() == [
+    "Samphire Cottage 2 falls when this season ends, unless you move it.",
+    "Samphire Cottage falls when this season ends, unless you move it.",
+  ]
 }

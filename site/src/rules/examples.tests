@@ -31,3 +31,27 @@ pub fn winning_moves() -> List<Move> {
   seasons.flat_map(moves => moves + [Move.end_season])
     + [:build_cottage(at(7, 5)), :build_cottage(at(3, 6))]
 }
+
+// Two cottages are on cracks, at Blue Lias and Black Ven, and a third is two rows behind one.
+pub fn two_homes_threatened() -> List<Move> {
+  [Move.build_cottage(at(3, 2)), :build_cottage(at(4, 1))] + idle(3)
+}
+
+pub fn museum_threatened() -> List<Move> { [Move.build_museum(at(3, 1))] + idle(1) }
+
+// The winning game, but with bones left on the shore so that it goes on. By its last season it
+// has built 17 cottages, and the first and the last are both on cracks.
+pub fn crowded_moves() -> List<Move> {
+  seasons: List<List<Move>> = [
+    [:build_cottage(at(0, 6)), :build_cottage(at(1, 6))],
+    [:build_cottage(at(2, 6)), :build_cottage(at(3, 6))],
+    [:build_cottage(at(6, 6))],
+    [:build_cottage(at(7, 6))],
+    [:build_cottage(at(8, 6)), :build_cottage(at(6, 5))],
+    [:build_barrier(3), :build_barrier(8)],
+    [:relocate(at(9, 5), at(7, 5)), :relocate(at(9, 6), at(9, 5)), :relocate(at(6, 5), at(4, 4))],
+  ]
+
+  opening = winning_moves()
+  opening[..opening.size - 6] + seasons.flat_map(moves => moves + [Move.end_season])
+}

@@ -131,9 +131,12 @@ const cottage_names: List<Text> = [
   "Ammonite", "Fulmar", "Periwinkle", "Spindrift", "Puffin", "Campion", "Razorbill", "Cockle",
 ]
 
+// Once the names run out they come round again with a number, so that a warning names just one home.
 pub fn Building.title(self) -> Text {
   match self {
-    :cottage(number) => "{cottage_names[number % cottage_names.size]} Cottage"
+    :cottage(number) if number < cottage_names.size => "{cottage_names[number]} Cottage"
+    :cottage(number) =>
+      "{cottage_names[number % cottage_names.size]} Cottage {number / cottage_names.size + 1}"
     :museum => "The museum"
   }
 }

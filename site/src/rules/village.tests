@@ -49,3 +49,9 @@ test "steps are refused on a crack however far the cliff has gone back" {
     expect village.build_steps(cliff, 2) fails Refusal.cracked
   }
 }
+
+test "no two cottages have the same name" {
+  titles = List.filled_by(100, number => Building.cottage(number).title())
+  expect Set.of(titles).size == 100
+  expect titles[15..17] == ["Cockle Cottage", "Samphire Cottage 2"]
+}
