@@ -1,6 +1,8 @@
 import test_tabs { css }
+import ./picture/anatomy { figure_of }
 import ./player { click_at, finish_season, open_game, text }
 import ./rules/examples { at, crowded_moves, idle, museum_threatened, two_homes_threatened }
+import ./rules/skeleton { Bone }
 
 with test_tabs
 
@@ -46,6 +48,30 @@ test "each bone lights up its own place in the museum" {
   expect tab.count(css("li[data-place=buried]")) == 23
   tab.click("Close")
   expect tab.count(css("dialog")) == 0
+}
+
+// The mount is 1004 by 326, with 100 for each stretch and 62 for each row. Row 0 ends 8 from its
+// foot.
+test "each place in the museum has its own bone's shape, and lies as the bone did in the cliff" {
+  set_time_limit(120s)
+  tab = open_game()
+  mount = tab.bounding_box(css(".skeleton-mount"))
+  scale = 1004.0 / mount.width
+  for bone in Bone.all {
+    place = css("path[data-bone={bone.name}]")
+    expect tab.attribute(place, "d") == figure_of(bone).path
+    box = tab.bounding_box(place)
+    x = (box.x + box.width / 2.0 - mount.x) * scale
+    y = (box.y + box.height / 2.0 - mount.y) * scale
+    expect (x / 100.0).floor() == F64(bone.stretch)
+      and ((318.0 - y) / 62.0).floor() == F64(bone.row)
+  }
+}
+
+test "the bones are kept in crates after the museum falls" {
+  tab = open_game(museum_threatened() + idle(1))
+  tab.click("Visit the museum")
+  expect text(tab, "li[data-place=collected]") == "Right fore paddle In a crate, with no museum"
 }
 
 test "a warning lasts until the home is moved, and the news comes after the season" {

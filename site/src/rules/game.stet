@@ -180,6 +180,12 @@ pub fn Game.play(edit self, move: Move) {
     if (old @collection).has(bone) { @collection.has(bone) }
   }
 
+  // It takes a museum and steps to bring a bone in, and a season with both always does.
+  claim every bone: Bone {
+    spec is_fetched = old @village.has_museum() and (old @village.reach())[bone.stretch]
+    @collection.has(bone) == ((old @collection).has(bone) or (succeeds and move == :end_season and is_fetched and bone.is_found(old @cliff)))
+  }
+
   if @ending() is not none { fail Refusal.game_is_over }
   if move == :end_season { return @end_season() }
 

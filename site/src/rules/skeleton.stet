@@ -43,7 +43,11 @@ pub fn Bone.plot(self) -> Plot { Plot { stretch: @stretch, row: @row } }
 pub fn bone_under(plot: Plot) -> Bone? { Bone.all.first_where(bone => bone.plot() == plot) }
 
 // A bone is found when the plot above it falls. The land never comes back, so that happens once.
-pub fn Bone.is_found(self, cliff: Cliff) -> Bool { not cliff.has_land(@plot()) }
+pub fn Bone.is_found(self, cliff: Cliff) -> Bool {
+  claim result == (@row < cliff.edges[@stretch])
+
+  not cliff.has_land(@plot())
+}
 
 pub fn buried_in(cliff: Cliff, stretch: Stretch) -> Int {
   Bone.all.count(bone => bone.stretch == stretch and not bone.is_found(cliff))
@@ -60,7 +64,12 @@ pub fn Collection.new() -> Collection {
 
 pub fn Collection.has(self, bone: Bone) -> Bool { @is_filled[Int(bone)] }
 
-pub fn Collection.bones(self) -> List<Bone> { Bone.all.filter(bone => @has(bone)) }
+pub fn Collection.bones(self) -> List<Bone> {
+  claim every bone: Bone { result.has(bone) == @has(bone) }
+  claim (result.size == 25) == every bone: Bone { @has(bone) }
+
+  Bone.all.filter(bone => @has(bone))
+}
 
 // The bones that have been found, and are still out on the shore.
 pub fn Collection.waiting(self, cliff: Cliff) -> List<Bone> {

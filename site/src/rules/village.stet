@@ -41,10 +41,18 @@ pub fn Village.museum(self) -> Plot? {
   @buildings.keys().first_where(plot => @buildings[plot] == :museum)
 }
 
-pub fn Village.has_museum(self) -> Bool { @museum() is not none }
+pub fn Village.has_museum(self) -> Bool {
+  claim result == any _, building in @buildings { building == :museum }
+
+  @museum() is not none
+}
 
 // Steps let people onto their own stretch of the shore, and the one on each side.
 pub fn Village.reach(self) -> Marks {
+  claim every stretch in 0..stretch_count {
+    result[stretch] == any near in 0..stretch_count { @steps[near] and -1 <= near - stretch <= 1 }
+  }
+
   var reach = no_marks
   for stretch in 0..stretch_count {
     reach[stretch] = @steps[stretch]
