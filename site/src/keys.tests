@@ -30,3 +30,26 @@ test "the help gives the rules, and no season ends behind it" {
   wait(4s)
   expect text(tab, "#date").starts_with("Spring, year 1")
 }
+
+// The first steps cost 6 of the 40 coins, and then 8 visitors came.
+test "the undo key takes back this season's moves one by one, and stops at the last season" {
+  tab = open_game([:build_steps(1), :end_season, :build_barrier(4), :build_steps(7)])
+  var purses = [text(tab, "#coins")].list()
+  for _ in 0..4 {
+    tab.press("ctrl+z")
+    purses.push(text(tab, "#coins"))
+  }
+
+  expect purses == ["28 coins", "34 coins", "42 coins", "42 coins", "42 coins"]
+  tab.reload()
+  expect text(tab, "#date").starts_with("Summer, year 1") and text(tab, "#coins") == "42 coins"
+}
+
+test "the undo key can't call off a storm that's being played out" {
+  tab = open_game()
+  tab.press("e")
+  wait(1s)
+  tab.press("ctrl+z")
+  wait(4s)
+  expect text(tab, "#date").starts_with("Summer, year 1")
+}

@@ -3,6 +3,7 @@
 import json { Json }
 import storage
 import ./rules/game { Game, Move, replay }
+import ./rules/history
 
 const passage_ms = 2600.0
 
@@ -30,9 +31,7 @@ pub live last_season = if @saved.value.moves.find_last_where(move => move == :en
 pub live has_begun = not @saved.value.moves.is_empty()
 
 // A season that has ended can't be taken back.
-pub live can_undo = ends_with_building(@saved.value.moves)
-
-fn ends_with_building(moves: [Move]) -> Bool { moves.last() is some(move) and move != :end_season }
+pub live can_undo = history.can_take_back(@saved.value.moves)
 
 // Fails with a Refusal if the move isn't allowed.
 pub fn play(move: Move) {
@@ -73,6 +72,4 @@ pub fn start_again() {
   @saved.set(Saved {})
 }
 
-pub fn undo() {
-  @saved.change(saved => if ends_with_building(saved.moves) { _ = saved.moves.pop() })
-}
+pub fn undo() { @saved.change(saved => history.take_back(edit saved.moves)) }

@@ -1,0 +1,23 @@
+// Taking moves back. A game is saved as its moves, so undoing one is dropping it from that list.
+import ./game { Move, replay }
+
+pub fn can_take_back(moves: [Move]) -> Bool { moves.last() is some(move) and move != :end_season }
+
+pub fn take_back(edit moves: List<Move>) {
+  // The last move goes, unless it ended a season.
+  claim if (old moves).last() is none | some(:end_season) {
+    moves == old moves
+  } else {
+    moves == (old moves)[..old moves.size - 1]
+  }
+
+  // So nobody can turn the sea back: the date, the sand, the cliff and its toll stay as they were.
+  claim if replay(old moves) returns before {
+    if replay(moves) returns after {
+      after.season == before.season and after.shore == before.shore and after.cliff == before.cliff
+        and after.homes_lost == before.homes_lost
+    }
+  }
+
+  if can_take_back(moves) { _ = moves.pop() }
+}
