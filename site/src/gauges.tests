@@ -1,6 +1,6 @@
 import test_tabs { BrowserTab, css }
 import ./player { color, finish_season, is_sea, open_game, point_at }
-import ./rules/examples { idle }
+import ./rules/examples { crowded_moves, idle }
 
 with test_tabs
 
@@ -43,6 +43,12 @@ test "pointing with a barrier shows where it would steer the storm" {
 test "a cliff that falls can be cut again in the same storm" {
   tab = open_game(idle(3))
   expect tab.texts(css(".fate"))[3..5] == ["Falls", "Falls + cut"]
+}
+
+// West Ness has lost all seven rows, and Blue Lias has lost six.
+test "a stretch is only called bedrock once its last row has gone" {
+  tab = open_game(crowded_moves())
+  expect tab.texts(css(".fate"))[..4] == ["Bedrock", "Shielded", "Shielded", "Shielded"]
 }
 
 // A finger leaves the cursor where it last touched, since it doesn't hover.
