@@ -71,6 +71,11 @@ pub fn Game.is_skeleton_on_show(self) -> Bool {
 }
 
 pub fn Game.ending(self) -> Ending? {
+  spec is_whole = @village.has_museum() and every bone: Bone { @collection.has(bone) }
+  claim (result == :abandoned) == (@homes_lost >= 3)
+  claim (result == :won) == (is_whole and @village.homes() >= 12 and @homes_lost < 3)
+  claim if result is none | some(:out_of_time) { (result is none) == (@season < 24) }
+
   if @homes_lost >= losses_to_abandon { return :abandoned }
   if @is_skeleton_on_show() and @village.homes() >= homes_wanted { return :won }
   if @season == season_count { return :out_of_time }
@@ -82,15 +87,46 @@ pub fn Game.is_unscathed(self) -> Bool { @homes_lost == 0 }
 
 pub fn Game.is_quick(self) -> Bool { @season <= quick_seasons }
 
+// When a move is allowed, with README.md's prices.
+spec fn Game.allows(self, move: Move) -> Bool {
+  @ending() is none and match move {
+    :build_cottage(plot) => @coins >= 20 and @is_sound_and_empty(plot)
+    :build_museum(plot) => @coins >= 24 and @is_sound_and_empty(plot) and not @village.has_museum()
+    :relocate(from, to) => @coins >= 8 and @village.buildings.has(from) and @is_sound_and_empty(to)
+    :build_steps(stretch) =>
+      @coins >= 6 and not @village.steps[stretch] and not @cliff.cracks[stretch]
+    :build_barrier(stretch) => @coins >= 8 and not @village.barriers[stretch]
+    :remove_barrier(stretch) => @village.barriers[stretch]
+    :end_season => true
+  }
+}
+
+spec fn Game.is_sound_and_empty(self, plot: Plot) -> Bool {
+  brink = @cliff.edges[plot.stretch]
+  first_sound_row = if @cliff.cracks[plot.stretch] { brink + 1 } else { brink }
+  plot.row >= first_sound_row and not @village.buildings.has(plot)
+}
+
 // Fails with a Refusal if the move isn't allowed.
 pub fn Game.play(edit self, move: Move) {
+  claim succeeds == (old self).allows(move)
   claim if fails { identical(self, old self) }
 
-  // A season can always be ended while the game is on, and that's the only way that time passes.
-  claim if move == :end_season { succeeds == (old @ending() is none) }
-  claim @season == old @season + (if succeeds and move == :end_season { 1 } else { 0 })
+  // A move costs its price and no more, and a season brings a coin for each visitor.
+  claim if succeeds {
+    @coins
+      == old @coins + (if move == :end_season { old @trade().visitors() } else { -move.price() })
+  }
 
-  // Only the end of a season moves sand, or cracks or fells the cliff.
+  // Only the player puts a barrier up or takes it down.
+  claim every stretch in 0..stretch_count {
+    spec is_changed =
+      succeeds and (move == :build_barrier(stretch) or move == :remove_barrier(stretch))
+    is_changed == (@village.barriers[stretch] != old @village.barriers[stretch])
+  }
+
+  // Only the end of a season moves time or sand, or cracks or fells the cliff.
+  claim @season == old @season + (if succeeds and move == :end_season { 1 } else { 0 })
   claim if move != :end_season { @shore == old @shore and @cliff == old @cliff }
 
   // Each season's drift goes by the barriers that stood when it ended, and by its own weather.
@@ -128,6 +164,16 @@ pub fn Game.play(edit self, move: Move) {
       :relocate(from, to) => from == plot and @village.buildings.get(to) == building
       :end_season => (old @cliff).is_cracked(plot)
       else => false
+    }
+  }
+
+  // What's paid for is done. So a building that's moved really does leave its plot.
+  claim if succeeds {
+    match move {
+      :build_cottage(plot) => @village.buildings.get(plot) is some(:cottage(_))
+      :build_museum(plot) => @village.buildings.get(plot) == :museum
+      :relocate(from, _) => not @village.buildings.has(from)
+      else => true
     }
   }
 
@@ -183,7 +229,9 @@ pub fn Game.play(edit self, move: Move) {
   // It takes a museum and steps to bring a bone in, and a season with both always does.
   claim every bone: Bone {
     spec is_fetched = old @village.has_museum() and (old @village.reach())[bone.stretch]
-    @collection.has(bone) == ((old @collection).has(bone) or (succeeds and move == :end_season and is_fetched and bone.is_found(old @cliff)))
+    @collection.has(bone)
+      == ((old @collection).has(bone)
+        or (succeeds and move == :end_season and is_fetched and bone.is_found(old @cliff)))
   }
 
   if @ending() is not none { fail Refusal.game_is_over }

@@ -14,10 +14,20 @@ pub fn take_back(edit moves: List<Move>) {
   // So nobody can turn the sea back: the date, the sand, the cliff and its toll stay as they were.
   claim if replay(old moves) returns before {
     if replay(moves) returns after {
-      after.season == before.season and after.shore == before.shore and after.cliff == before.cliff
+      after.season == before.season
+        and after.shore == before.shore
+        and after.cliff == before.cliff
         and after.homes_lost == before.homes_lost
     }
   }
 
-  if can_take_back(moves) { _ = moves.pop() }
+  if not can_take_back(moves) { return }
+  _ = moves.pop()
+
+  // The two replays go the same way until the last move.
+  prove every done in 0..old moves.size {
+    if replay.given(old moves).reaches(done) {
+      identical(replay.given(moves).after(done).game, replay.given(old moves).after(done).game)
+    }
+  }
 }

@@ -139,7 +139,8 @@ const cottage_names: List<Text> = [
   "Ammonite", "Fulmar", "Periwinkle", "Spindrift", "Puffin", "Campion", "Razorbill", "Cockle",
 ]
 
-// Once the names run out they come round again with a number, so that a warning names just one home.
+// Once the names run out they come round again with a number, so that a warning names just one
+// home.
 pub fn Building.title(self) -> Text {
   match self {
     :cottage(number) if number < cottage_names.size => "{cottage_names[number]} Cottage"
