@@ -55,6 +55,9 @@ pub type Game {
   pub readonly homes_lost: Int = 0,
 }
   claim @coins >= 0
+  // No count can overflow, since a season brings at most 112 visitors.
+  claim @coins + @cottages_built * cottage_price <= 120 + @season * 112
+  claim @homes_lost >= 0
   // No building hangs over the sea.
   claim every plot, _ in @village.buildings { @cliff.has_land(plot) }
   // The museum has no bone that's still in the cliff.
@@ -109,6 +112,7 @@ spec fn Game.is_sound_and_empty(self, plot: Plot) -> Bool {
 
 // Fails with a Refusal if the move isn't allowed.
 pub fn Game.play(edit self, move: Move) {
+  claim never panics
   claim succeeds == (old self).allows(move)
   claim if fails { identical(self, old self) }
 
@@ -273,6 +277,9 @@ fn Game.end_season(edit self) {
 
 // The game as it would be after a move, or none if that isn't allowed.
 pub fn Game.after(self, move: Move) -> Game? {
+  claim never panics
+  claim (result is not none) == @allows(move)
+
   var game = self
   game.play(move) catch _ { return none }
   game
@@ -280,6 +287,8 @@ pub fn Game.after(self, move: Move) -> Game? {
 
 // Plays moves from the start, and passes over any that are refused.
 pub fn replay(moves: [Move]) -> Game {
+  claim never panics
+
   var game = Game()
   for move in moves {
     game.play(move) catch _ { continue }

@@ -16,6 +16,9 @@ pub const beds_with_view = 4
 pub data Trade { shore_bones: Int, museum_bones: Int, beaches: Int, beds: Int }
 
 pub fn Trade.of(village: Village, cliff: Cliff, shore: Shore, collection: Collection) -> Trade {
+  // This bound is loose, and is only here to rule out an overflow of the coins.
+  claim 0 <= result.visitors() <= 112
+
   reach = village.reach()
   showing = collection.waiting(cliff).count(bone => reach[bone.stretch])
   var beaches = 0, beds = 0
