@@ -25,6 +25,26 @@ test "the game is still there after a reload, and two tabs play the same one" {
   expect text(other, "#coins") == text(tab, "#coins")
 }
 
+test "while one tab plays a storm out, what another does can't spend the turn twice or undo it" {
+  set_time_limit(120s)
+  tab = open_game([:build_cottage(at(3, 1))])
+  other = open_tab("/")
+  other.set_frame_rate(2)
+  tab.press("e")
+  other.press("ctrl+z")
+  expect text(other, ".threat").starts_with("Tamarisk Cottage falls")
+  click_at(other, 3, 1)
+  click_at(other, 0, 6)
+  tab.press("e")
+  wait(4s)
+  for either in [tab, other] {
+    expect text(either, "#date").starts_with("Summer, year 1")
+      and text(either, "#coins") == "18 coins"
+    expect either.count(css(".threat")) == 0
+      and text(either, "#goals dd") == "0 of 25 | 4 of 12 | 1"
+  }
+}
+
 test "a saved move that breaks the rules is passed over" {
   tab = open_game([:build_barrier(1), :build_barrier(1), :remove_barrier(5)])
   expect text(tab, "#coins") == "32 coins"

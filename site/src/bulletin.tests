@@ -1,4 +1,6 @@
-import ./rules/examples { at, idle, winning_moves }
+import ./rules/examples {
+  at, crowded_moves, idle, museum_threatened, two_homes_threatened, winning_moves,
+}
 import ./rules/game { Move, replay }
 
 test "the news tells what fell, what was found and what was cracked" {
@@ -15,6 +17,12 @@ test "the news tells what fell, what was found and what was cracked" {
     "The storm cracked West Ness, Black Ven and Crab Hole.",
     "Visitors spent 5 coins.",
   ]
+}
+
+test "the news names each building that fell" {
+  expect news(replay(two_homes_threatened())).filter(line => line.contains("into the sea")).sorted()
+    == ["Curlew Cottage fell into the sea.", "Tamarisk Cottage fell into the sea."]
+  expect news(replay(museum_threatened()))[0] == "The museum fell into the sea."
 }
 
 test "the news counts the bones that the museum took in" {
@@ -39,4 +47,8 @@ test "the advice follows what the village lacks" {
 test "nobody is warned once the game is over" {
   expect warnings(Game()) == ["Samphire Cottage falls when this season ends, unless you move it."]
   expect warnings(replay(winning_moves())) == []
+
+  // This game runs out of time with a cottage on a crack.
+  over = replay(crowded_moves() + [:relocate(at(4, 4), at(5, 5)), :end_season])
+  expect over.village.threatened(over.cliff).size == 1 and warnings(over) == []
 }

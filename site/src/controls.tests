@@ -87,3 +87,14 @@ test "the arrow keys and Enter build, and stop at the end of the coast" {
   tab.press("enter")
   expect text(tab, "#hint") == "Built a barrier at East Head. There's no beach beyond it to starve."
 }
+
+test "each arrow key goes its own way" {
+  tab = open_game()
+  tab.click("Cottage")
+  for key in ["up", "up", "up", "up", "up", "down", "left", "left", "right"] {
+    tab.press_in(css("#coast"), key)
+  }
+
+  expect text(tab, "#hint")
+    == "Build a cottage with 2 beds for 20 coins. It's 4 rows back at Blue Lias."
+}

@@ -1,6 +1,7 @@
 import test_tabs { css }
 import ./player { click_at, finish_season, open_game, text }
 import ./rules/examples { at, idle, winning_moves }
+import ./rules/game { Move }
 
 with test_tabs
 
@@ -24,6 +25,13 @@ test "a slow win misses a star" {
   tab = open_game(moves[..moves.size - 1] + idle(4) + [:build_cottage(at(2, 6))])
   expect text(tab, "dialog .earned").contains("The whole skeleton")
   expect text(tab, "dialog li:not(.earned)").contains("Within 20 seasons")
+}
+
+test "a win that lost a home misses that star alone" {
+  moves = winning_moves()
+  loss = [Move.build_cottage(at(0, 5))] + idle(2)
+  tab = open_game(moves[..moves.size - 3] + loss + moves[moves.size - 2..])
+  expect text(tab, "dialog li") == "The whole skeleton | Missed: No home lost | Within 20 seasons"
 }
 
 test "the third lost home ends the game, and nothing more can be built" {

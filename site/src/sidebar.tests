@@ -102,6 +102,14 @@ test "each threatened home has its own warning, and so does the museum" {
     == "The museum falls when this season ends, unless you move it."
 }
 
+test "a new warning shows as soon as the storm is over, even on a phone" {
+  tab = open_game([:relocate(at(2, 0), at(3, 1))])
+  tab.resize(390, 800)
+  expect tab.count(css(".threat")) == 0
+  finish_season(tab)
+  expect text(tab, ".threat") == "Samphire Cottage falls when this season ends, unless you move it."
+}
+
 test "the warnings tell the first cottage from the seventeenth" {
   expect open_game(crowded_moves()).texts(css(".threat")).sorted() == [
     "Samphire Cottage 2 falls when this season ends, unless you move it.",

@@ -1,0 +1,17 @@
+import ./rules/examples { at, museum_threatened, two_homes_threatened }
+import ./rules/game { replay }
+
+test "the hint warns of a fall on the cracked plots, and on no others" {
+  game = replay(two_homes_threatened())
+  plots = List.filled_by(70, i => at(i / 7, i % 7))
+  expect plots.filter(plot => describe(game, plot).contains("It falls")) == [at(3, 2), at(4, 1)]
+  expect describe(replay(museum_threatened()), at(3, 1))
+    == "The museum. It's on the brink at Blue Lias, over the right rear ribs. It falls when the season ends!"
+}
+
+test "each tool's button has the price that its move costs" {
+  expect Tool.all.map(tool => tool.price) == [8, 8, 6, 20, 24]
+  for tool in Tool.all {
+    expect tool.move_at(Game(), at(0, 6), at(2, 0))?.price() == tool.price
+  }
+}
