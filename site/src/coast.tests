@@ -1,8 +1,10 @@
 import test_tabs { BrowserTab }
-import ./player { color, finish_season, is_sand, is_sea, is_turf, open_game, switch_to }
+import ./picture/anatomy { figure_of }
+import ./player { color, colors, finish_season, is_sand, is_sea, is_turf, open_game, switch_to }
 import ./rules/examples { at, crowded_moves, idle, museum_threatened, two_homes_threatened }
 import ./rules/game { Move, replay }
 import ./rules/grid { Plot }
+import ./rules/skeleton { Bone }
 
 with test_tabs
 
@@ -18,6 +20,40 @@ test "each cliff and beach is drawn as far out as it reaches" {
 test "the buried giant is marked out on the turf" {
   tab = open_game()
   expect color(tab, 916.0, 258.0).r > 180 and color(tab, 916.0, 200.0).r < 150
+}
+
+// The skeleton's five rows of 62 are squeezed into rows of 44, from 184 down. Ribs and the
+// tail are thin, so this looks along a short line through each bone's middle.
+test "each bone that's still buried shows on the turf" {
+  set_time_limit(120s)
+  tab = open_game([:relocate(at(4, 3), at(4, 6))] + idle(2))
+  hidden = Bone.all.filter(bone => {
+    center = figure_of(bone).center
+    (x, y) = (center.x.to_int_clamped(0, 1000), 184 + center.y.to_int_clamped(0, 310) * 44 / 62)
+    colors(tab, List.filled_by(5, i => (x - 6 + i * 3, y - 4 + i * 2)))
+      .all(it => not (it.r > 195 and it.g > 205 and it.b > 160))
+  })
+
+  expect hidden == [:right_hind_paddle, :right_rear_ribs, :right_fore_paddle]
+}
+
+test "every crack and every coming cut is marked, when there are several" {
+  tab = open_game(idle(3))
+  tab.set_reduced_motion(true)
+  feet = [348, 392, 436, 392, 436, 436, 392, 392, 348, 392]
+  widest_beaches = [50, 50, 50, 40, 30, 40, 30, 40, 40, 40]
+  stretches = List.filled_by(10, stretch => stretch)
+  undercuts = colors(tab, stretches.map(it => (76 + it * 100, feet[it] - 3)))
+  expect stretches.filter(it => undercuts[it].b < 60) == [3, 4]
+  signs = colors(tab, stretches.map(it => (41 + it * 100, feet[it] + widest_beaches[it] + 32)))
+  expect stretches.filter(it => signs[it].r > 230 and signs[it].b < 100) == [0, 4, 6]
+}
+
+test "each building of a crowded village is drawn on its plot" {
+  tab = open_game(crowded_moves())
+  plots = replay(crowded_moves()).village.buildings.keys()
+  walls = colors(tab, plots.map(plot => (72 + plot.stretch * 100, 382 - plot.row * 44)))
+  expect plots.size == 17 and walls.count(wall => wall.r > 200 and wall.g > 195) == 17
 }
 
 test "a warning sign hangs over the threatened cottage, until it's moved" {

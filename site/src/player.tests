@@ -27,6 +27,13 @@ pub fn color(tab: BrowserTab, x: F64, y: F64) -> TestColor {
   tab.color_at(css("#coast"), x * scale(tab), y * scale(tab))
 }
 
+// The colors of several points in the same frame.
+pub fn colors(tab: BrowserTab, points: [(Int, Int)]) -> List<TestColor> {
+  wait(500ms)
+  size = scale(tab)
+  points.map(((x, y)) => tab.color_at(css("#coast"), F64(x) * size, F64(y) * size))
+}
+
 pub fn point_at(tab: BrowserTab, stretch: Int, row: Int) {
   (x, y) = (50 + stretch * 100, 382 - row * 44)
   tab.point_at(css("#coast"), F64(x) * scale(tab), F64(y) * scale(tab))
