@@ -27,23 +27,36 @@ When a season ends, the visitors pay, bones go to the museum, the sand drifts, c
 
 ## The rules that it keeps
 
-These are proved, for every game that can be played. The claims are in site/src/rules.
+These are proved, for every game that can be played. Most of the claims are on `Game.play`, in site/src/rules/game.stet, which every move goes through. Each rule ends with where its proof stops.
 
-- **Sand is conserved in whole loads.** The beaches and the bank offshore always hold 48 between them.
-- **Protecting one stretch starves the next.** A beach with a barrier keeps its sand, up to 6 loads. The next beach gains none, and loses half of its own unless it has a barrier too. That each season runs this drift with the village's barriers is only tested.
-- **Storms cut the least protected cliff first.** No cliff is cut while one with less sand is spared, unless that one is down to bedrock. Four loads shield a cliff. A storm makes as many cuts as its force, if that many cliffs are exposed. How ties are broken, and that each season gets the almanac's force, are only tested.
-- **A threatened home always gets a turn's warning.** A building is only lost when a season ends, and only from cracked ground. Nothing cracks during a turn, and nothing can be put on a crack. Each building on a crack is in the list of threatened ones, and 8 coins will move it to any sound, empty plot. That the page shows this list is only tested.
-- **Each bone is found once and fills its own place.** No two bones lie under the same plot, a found bone is never buried again, and a collected one is never lost. The museum holds no bone that's still in the cliff, and bringing in a bone fills that bone's place and no other. That it takes a museum and steps to bring one in is only tested.
-- A refused move changes nothing, the coins never go below zero, and no building hangs over the sea.
+- **Sand is conserved in whole loads.** The beaches and the bank offshore always hold 48 between them, and sand only moves when a season ends.
+- **Protecting one stretch starves the next.** In every season, a beach with a barrier keeps its sand, up to 6 loads. The next beach gains none, and loses half of its own unless it has a barrier too. Away from barriers, each beach passes half of its sand east. Only the player builds or removes a barrier. How much a barrier catches, and where the sand lands that passes a starved beach, are only tested.
+- **Storms cut the least protected cliff first.** No cliff is cut while one with less sand is spared, unless that one is down to bedrock. A tie goes to the headland, and then to the west. Four loads shield a cliff. Each season's storm makes as many cuts as the almanac says, if that many cliffs are exposed. What the almanac says is only tested, for all 24 seasons.
+- **A threatened home always gets a turn's warning.** When a season ends, the buildings on cracked ground are lost, and no others, then or at any other time. The count of lost homes goes up by just the homes that went. Nothing cracks during a turn, no building can be put on a crack, and no steps on a cracked stretch. While the game is on, the list of warnings has one for each building on a crack and no more, and 8 coins will move that building to any sound, empty plot. The warnings' words, that the page shows them, and the red signs are only tested.
+- **Each bone is found once and fills its own place.** No two bones lie under the same plot. A bone is found once its plot has fallen, and is never buried again. It's collected in the first later season that ends with a museum standing and steps in reach, and in no other way. That fills its own place and no other, and it's never lost. That the page draws each place with the right bone is only tested.
+- **The forecast is exact.** Its sand and its word for each stretch are true of the season that it plays on a copy of the game. That the copy plays as the game does, and that the forecast allows for the move under the cursor, are only tested.
+- **Undo never takes back a season.** It drops the last move unless that ended one, and leaves the date, the sand, the cliff and the lost homes as they were. That the button and the key use this rule is only tested.
+- **A move is allowed just when it should be:** the game is on, its site is fit and the village has the price in the table above. It then costs that price, and a refused one changes nothing. The coins never go below zero, no building hangs over the sea, and no list of moves makes the rules panic. Which reason a refusal gives is only tested.
+- **The game ends as promised.** The third lost home ends it. Otherwise it's won just when a museum stands, with all 25 bones collected and 12 homes, and it runs out after 24 seasons. Counting the homes, and the stars, are only tested.
 
-These are only tested: the prices, the visitors, the endings, the forecast, the advice and the news, saving, and all that's drawn. The page tests read back the figures and some of the canvas's pixels, and one wins a whole game by keys and clicks. Another test shows that the sea uncovers just 9 bones if nobody steers it. The storm's animation and the scenery were only checked by eye.
+These are only tested too: the starting coast, the visitors and their beds, the advice and the news, saving, and all that's drawn.
+
+- site/src/rules/model.tests has a plain second version of the game. Random games are played in both, and compared after every move. It borrows the almanac.
+- The page tests read back the figures, the museum's shapes and some of the canvas's pixels. One wins a whole game by keys and clicks, and two have a pair of tabs play the same game.
+- Another test shows that the sea uncovers just 9 bones if nobody steers it.
+
+The storm's animation, the scenery, the museum's colors and which bone's shape shows in a cliff were only checked by eye.
+
+No rule relies on a check at run time, except that a save has to be a list of moves on the grid. That's checked as it's read, and one that isn't starts a new game. The page and the picture aren't proved free of panics.
 
 ## Where the brief was silent
 
 - Each fall uncovers a bone until its stretch has no more. After that a fall only costs land, which is why the sea needs steering.
 - A town worth staying in is one of 12 homes that has lost fewer than three.
 - The weather is the same in every game, so the forecast is exact and a game is a puzzle. The stars, for losing no home and for winning within 20 seasons, are the reason to try again.
+- A barrier stands on the shore, so it can be built below a crack, and outlasts the fall.
 - A bone that nobody can reach waits on the shore. If the museum falls, its bones are kept for the next one.
+- There are 16 names for cottages. After that they come round again with a number, so that a warning names just one home.
 - A fall makes no sand. What leaves the east end settles on the bank, which feeds the west end.
 
 ## The code
