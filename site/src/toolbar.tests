@@ -1,13 +1,14 @@
-import test_tabs { BrowserTab, css }
-import ./player { open_game }
-import ./rules/examples { at, idle }
+import test_tabs { BrowserTab, css, wait }
+import ./player { open_game, switch_to }
+import ./rules/examples { at, crowded_moves, idle, museum_threatened }
 import ./rules/game { Move }
 
 with test_tabs
 
 // Whether any words about a fall are wholly inside a window of this size.
 fn is_fall_in_sight(tab: BrowserTab, width: Int, height: Int) -> Bool {
-  tab.bounding_boxes(css("p, button", showing: "fall")).any(box => {
+  words = css("p, button", showing: "fall")
+  tab.count(words) > 0 and tab.bounding_boxes(words).any(box => {
     box.x >= 0.0
       and box.y >= 0.0
       and box.x + box.width <= F64(width)
@@ -20,4 +21,37 @@ test "a phone warns of a home on the part of the coast that it isn't showing" {
   tab = open_game([Move.relocate(at(2, 0), at(6, 2))] + idle(4))
   tab.resize(390, 800)
   expect is_fall_in_sight(tab, 390, 800)
+}
+
+test "in any window, whoever can see End season can see whether a building will fall" {
+  set_time_limit(180s)
+  games: List<(List<Move>, Bool)> = [
+    (idle(1), false),
+    (idle(5), true),
+    (museum_threatened(), true),
+    (crowded_moves(), true),
+  ]
+
+  tab = open_game()
+  var misleading = List<(Int, Int)>()
+  for (width, height) in [
+    (320, 568), (390, 800), (844, 390), (1024, 768), (1280, 400), (1280, 800),
+  ] {
+    tab.resize(width, height)
+    for (moves, is_threatened) in games {
+      switch_to(tab, moves)
+      scroll_to_the_button(tab, height)
+      if is_fall_in_sight(tab, width, height) != is_threatened { misleading.push((width, height)) }
+    }
+  }
+
+  expect misleading == []
+}
+
+// Scrolls no further down than it takes to show End season.
+fn scroll_to_the_button(tab: BrowserTab, height: Int) {
+  tab.hover("End season")
+  button = tab.bounding_box("End season")
+  tab.scroll_by("End season", 0.0, button.y + button.height - F64(height))
+  wait(500ms)
 }
