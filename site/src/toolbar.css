@@ -3,7 +3,10 @@
 
 .toolbar, .tools { display: flex; flex-wrap: wrap; gap: 0.45rem; }
 .toolbar button { height: 3.2rem; }
-.toolbar > .primary { flex: 1; font-size: 1.05rem; font-weight: 700; }
+
+/* Its width doesn't depend on its words, so the button stays put when a warning comes or goes. */
+.toolbar > .primary { flex: 1 0 7.75rem; flex-direction: column; gap: 0.1rem; min-width: 0; padding: 0; font-size: 1.05rem; font-weight: 700; }
+.toll { padding: 0.1rem 0.35rem; border-radius: 1rem; background: #b32f23; font-size: 0.72rem; font-weight: 600; color: #fff; }
 
 .tools button { gap: 0.55rem; padding-inline: 0.8rem; border-color: var(--line); background: var(--panel); text-align: start; }
 .tools button :global(svg) { width: 1.4rem; height: 1.4rem; }

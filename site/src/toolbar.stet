@@ -1,4 +1,5 @@
 import icons { Icon }
+import ./bulletin
 import ./controls
 import ./session
 import ./tools { Tool }
@@ -13,15 +14,31 @@ pub view Toolbar() {
       <Icon name={icons.undo_2}/>
       "Undo"
     </button>
-    <button
-      class="primary"
-      aria-busy={session.pass_season.running}
-      disabled={session.game.ending() is not none}
-      on.click={controls.end_season()}
-    >
-      "End season"
-    </button>
+    <EndSeason/>
   </div>
+}
+
+// The button counts the warnings, since in a small window they and the red signs can be out of
+// sight.
+view EndSeason() {
+  live threats = bulletin.warnings(session.shown).size
+  live toll = if @threats > 0 {
+    "{@threats.with_noun("building", "buildings")} will fall"
+  } else {
+    none
+  }
+
+  <button
+    class="primary"
+    aria-label="End season"
+    aria-description={@toll}
+    aria-busy={session.pass_season.running}
+    disabled={session.game.ending() is not none}
+    on.click={controls.end_season()}
+  >
+    "End season"
+    if @toll is some(toll) { <small class="toll">{toll}</small> }
+  </button>
 }
 
 view ToolButton(tool: Tool) {

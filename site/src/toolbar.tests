@@ -1,6 +1,6 @@
 import test_tabs { BrowserTab, css, wait }
-import ./player { open_game, switch_to }
-import ./rules/examples { at, crowded_moves, idle, museum_threatened }
+import ./player { click_at, open_game, switch_to, text }
+import ./rules/examples { at, crowded_moves, idle, museum_threatened, two_homes_threatened }
 import ./rules/game { Move }
 
 with test_tabs
@@ -54,4 +54,16 @@ fn scroll_to_the_button(tab: BrowserTab, height: Int) {
   button = tab.bounding_box("End season")
   tab.scroll_by("End season", 0.0, button.y + button.height - F64(height))
   wait(500ms)
+}
+
+test "End season counts the buildings that will fall, and stays put as they're moved" {
+  tab = open_game(two_homes_threatened())
+  place = tab.bounding_box("End season")
+  expect text(tab, ".toll") == "2 buildings will fall"
+  click_at(tab, 3, 2)
+  click_at(tab, 0, 6)
+  expect text(tab, ".toll") == "1 building will fall"
+  click_at(tab, 4, 1)
+  click_at(tab, 1, 6)
+  expect tab.count(css(".toll")) == 0 and tab.bounding_box("End season") == place
 }
