@@ -52,3 +52,11 @@ test "nobody is warned once the game is over" {
   over = replay(crowded_moves() + [:relocate(at(4, 4), at(5, 5)), :end_season])
   expect over.village.threatened(over.cliff).size == 1 and warnings(over) == []
 }
+
+// One home has been lost and two are on cracks. Moving either would win the game.
+test "the advice doesn't give the all-clear for a season that would empty the village" {
+  game = replay(crowded_moves() + [:build_steps(2), :build_steps(7)])
+  expect game.after(:end_season)?.ending() == :abandoned
+  expect game.after(:relocate(at(4, 4), at(5, 5)))?.after(:end_season)?.ending() == :won
+  expect advice(game) == "Move what's on cracked ground before you end the season."
+}
