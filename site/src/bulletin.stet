@@ -26,8 +26,15 @@ fn warning_about(building: Building) -> Text {
   "{building.title()} falls when this season ends, unless you move it."
 }
 
+const all_clear = "All is in hand. End the season when you're ready."
+
 // The one thing that would help most just now.
 pub fn advice(game: Game) -> Text {
+  // Whoever ends the season on the all-clear loses no building.
+  claim if result == all_clear and game.after(:end_season) is some(next) {
+    every plot, building in game.village.buildings { next.village.buildings.get(plot) == building }
+  }
+
   if not game.village.has_museum() {
     return "Build a museum, well back from the brink, to take in the bones."
   }
@@ -47,7 +54,7 @@ pub fn advice(game: Game) -> Text {
     return "A town worth staying in needs {homes_wanted} homes. Save up for cottages."
   }
 
-  "All is in hand. End the season when you're ready."
+  all_clear
 }
 
 // Points out a storm that will be wasted, in part or in whole, while there are still bones to cut
