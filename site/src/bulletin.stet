@@ -54,6 +54,10 @@ pub fn advice(game: Game) -> Text {
     return "A town worth staying in needs {homes_wanted} homes. Save up for cottages."
   }
 
+  if not warnings(game).is_empty() {
+    return "Move what's on cracked ground before you end the season."
+  }
+
   all_clear
 }
 
