@@ -1,6 +1,7 @@
 import test_tabs { css, open_tab, wait }
-import ./player { click_at, color, finish_season, is_sand, open_game, text }
+import ./player { click_at, color, finish_season, is_sand, open_game, saved_text, text }
 import ./rules/examples { at, idle, winning_moves }
+import ./rules/game { Move }
 
 with test_tabs
 
@@ -43,6 +44,24 @@ test "while one tab plays a storm out, what another does can't spend the turn tw
     expect either.count(css(".threat")) == 0
       and text(either, "#goals dd") == "0 of 25 | 4 of 12 | 1"
   }
+}
+
+// A tab that's frozen, or kept for the Back button, doesn't hear what another tab saves.
+test "a tab that slept through a season can't end the next one, whose warning it never showed" {
+  moves: List<Move> = [:relocate(at(2, 0), at(3, 1))]
+  tab = open_game(moves)
+  tab.store(:local, "village", saved_text(moves + idle(1)), is_heard: false)
+  expect tab.count(css(".threat")) == 0
+  finish_season(tab)
+  expect text(tab, "#goals dd") == "0 of 25 | 4 of 12 | 0"
+  expect text(tab, ".threat").starts_with("Samphire Cottage falls")
+}
+
+test "Play again in a tab that slept doesn't wipe the game that another has begun" {
+  tab = open_game(winning_moves())
+  tab.store(:local, "village", saved_text(idle(3)), is_heard: false)
+  tab.click("Play again")
+  expect text(tab, "#date").starts_with("Winter, year 1")
 }
 
 test "a saved move that breaks the rules is passed over" {
@@ -116,7 +135,7 @@ test "the game goes on when the browser can't save it" {
 test "a building that's held in one tab can be moved away in another" {
   tab = open_game()
   click_at(tab, 2, 0)
-  tab.store(:local, "village", player.saved_text([:relocate(at(2, 0), at(0, 6))]))
+  tab.store(:local, "village", saved_text([:relocate(at(2, 0), at(0, 6))]))
   click_at(tab, 5, 5)
   expect text(tab, "#hint") == "Open ground. It's 4 rows back at Old Nab."
     and text(tab, "#coins") == "32 coins"
