@@ -1,0 +1,59 @@
+import test_tabs { BrowserTab, wait }
+import ./player { make_move, open_game, saved_text, switch_to, text }
+import ./rules/examples { at, idle }
+import ./rules/game { Move }
+
+with test_tabs
+
+// Each way that the page has of changing a game.
+type Change = move(Move) | undo | new_game
+
+const changes: List<Change> = [
+  :move(:relocate(at(4, 3), at(4, 6))),
+  :move(:build_barrier(7)),
+  :move(:remove_barrier(1)),
+  :move(:build_steps(8)),
+  :move(:build_cottage(at(0, 6))),
+  :move(:build_museum(at(0, 6))),
+  :move(:end_season),
+  :undo,
+  :new_game,
+]
+
+fn make_change(tab: BrowserTab, change: Change) {
+  match change {
+    :move(move) => make_move(tab, move)
+    :undo => tab.click("Undo")
+    :new_game => {
+      tab.click("New game")
+      tab.click("Start again")
+    }
+  }
+
+  wait(1s)
+}
+
+// Every change is allowed in both games, which have as many moves as each other.
+test "a tab only changes the game that it's showing, and catches up if that's out of date" {
+  set_time_limit(180s)
+  seen = [Move.build_steps(0), :build_barrier(1)].list()
+  newer = idle(1) + [:build_barrier(1)]
+  tab = open_game()
+  tab.set_reduced_motion(true)
+  var blind = List<Change>()
+  for change in changes {
+    switch_to(tab, seen)
+    tab.store(:local, "village", saved_text(newer), is_heard: false)
+    make_change(tab, change)
+    if tab.stored(:local, "village") != saved_text(newer) {
+      blind.push(change)
+      continue
+    }
+
+    expect text(tab, "#date").starts_with("Summer, year 1") and text(tab, "#coins") == "38 coins"
+    make_change(tab, change)
+    expect tab.stored(:local, "village") != saved_text(newer)
+  }
+
+  expect blind == []
+}
