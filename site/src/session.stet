@@ -9,6 +9,8 @@ const passage_ms = 2600.0
 
 data Saved is Json { moves: List<Move> = [] }
 
+pub type OutOfDate {}
+
 live saved = storage.slot("village", Saved {})
 
 pub live game = replay(@saved.value.moves)
@@ -33,13 +35,26 @@ pub live has_begun = not @saved.value.moves.is_empty()
 // A season that has ended can't be taken back.
 pub live can_undo = history.can_take_back(@saved.value.moves)
 
-// Fails with a Refusal if the move isn't allowed.
-pub fn play(move: Move) {
+// Every change goes through here. A tab that was frozen has missed what other tabs saved, so its
+// player chose for a game that's gone. Then this only catches up, and returns false.
+fn change_moves<E>(make_change: pure fn(edit List<Move>) fails E) -> Bool fails E {
+  seen = copy @saved.value.moves
   @saved.change(saved => {
-    var latest = replay(saved.moves)
-    latest.play(move)
-    saved.moves.push(move)
+    if saved.moves != seen { return false }
+    make_change(edit saved.moves)
+    true
   })
+}
+
+// Fails with a Refusal if the move isn't allowed, and with OutOfDate if the game has moved on.
+pub fn play(move: Move) {
+  is_made = change_moves(moves => {
+    var latest = replay(moves)
+    latest.play(move)
+    moves.push(move)
+  })
+
+  if not is_made { fail OutOfDate {} }
 
   // Whoever builds during a storm has seen enough of it.
   @passing = none
@@ -69,7 +84,7 @@ pub fn is_motion_reduced() -> Bool { Window.matches_media("(prefers-reduced-moti
 
 pub fn start_again() {
   @passing = none
-  @saved.set(Saved {})
+  _ = change_moves(moves => moves.clear())
 }
 
-pub fn undo() { @saved.change(saved => history.take_back(edit saved.moves)) }
+pub fn undo() { _ = change_moves(moves => history.take_back(edit moves)) }
