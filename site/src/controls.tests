@@ -98,3 +98,11 @@ test "each arrow key goes its own way" {
   expect text(tab, "#hint")
     == "Build a cottage with 2 beds for 20 coins. It's 4 rows back at Blue Lias."
 }
+
+test "in a narrow window, the arrow keys bring the east end into sight" {
+  tab = open_game()
+  tab.resize(600, 800)
+  for _ in 0..6 { tab.press_in(css("#coast"), "right") }
+  gauge = tab.bounding_box(css(".pointed"))
+  expect text(tab, ".pointed strong") == "East Head" and gauge.x + gauge.width <= 600.0
+}
