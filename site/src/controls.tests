@@ -106,3 +106,23 @@ test "in a narrow window, the arrow keys bring the east end into sight" {
   gauge = tab.bounding_box(css(".pointed"))
   expect text(tab, ".pointed strong") == "East Head" and gauge.x + gauge.width <= 600.0
 }
+
+test "wherever the arrow keys go, the whole of that stretch is in sight" {
+  set_time_limit(120s)
+  tab = open_game()
+  tab.focus(css("#coast"))
+  var hidden = List<(Int, Text)>()
+  for width in [320, 600] {
+    tab.resize(width, 800)
+    stage = tab.bounding_box(css(".stage"))
+    for key in List.filled(9, "right") + List.filled(9, "left") {
+      tab.press(key)
+      gauge = tab.bounding_box(css(".pointed"))
+      if gauge.x < stage.x - 1.0 or gauge.x + gauge.width > stage.x + stage.width + 1.0 {
+        hidden.push((width, text(tab, ".pointed strong")))
+      }
+    }
+  }
+
+  expect Set.of(hidden) == Set()
+}
