@@ -1,5 +1,6 @@
 // The canvas, the loop that paints it, and the pointer and keys that work on it.
 import browser
+import page
 import ./controls
 import ./picture/cursor { Cursor }
 import ./picture/layout { Point }
@@ -53,12 +54,21 @@ fn click(event: PointerEvent) {
   controls.use_tool()
 }
 
+// In a narrow window the stage scrolls sideways, and has to follow the cursor.
+fn nudge(east: Int, inland: Int) {
+  controls.nudge(east, inland)
+  (some(plot), some(stage), some(coast)) = (controls.cursor, page.rect("#stage"), page.rect("#coast"))
+    else panic("the coast is on the page, and a nudge leaves a cursor")
+  left = layout.middle_x(plot.stretch) * coast.width / layout.width - stage.width / 2.0
+  Window.scroll("stage", left.to_int_clamped(0, 4000), 0)
+}
+
 fn press(event: KeyEvent) {
   match event.key {
-    "ArrowLeft" => controls.nudge(-1, 0)
-    "ArrowRight" => controls.nudge(1, 0)
-    "ArrowUp" => controls.nudge(0, 1)
-    "ArrowDown" => controls.nudge(0, -1)
+    "ArrowLeft" => nudge(-1, 0)
+    "ArrowRight" => nudge(1, 0)
+    "ArrowUp" => nudge(0, 1)
+    "ArrowDown" => nudge(0, -1)
     "Enter" | " " => if not event.repeat { controls.use_tool() }
     else => return
   }
