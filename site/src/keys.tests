@@ -1,4 +1,4 @@
-import test_tabs { css, wait }
+import test_tabs { BrowserTab, css, role, wait }
 import ./player { click_at, open_game, text }
 
 with test_tabs
@@ -52,4 +52,20 @@ test "the undo key can't call off a storm that's being played out" {
   tab.press("ctrl+z")
   wait(4s)
   expect text(tab, "#date").starts_with("Summer, year 1")
+}
+
+// The tooltips that show on a trip round the page by Tab.
+fn tips_by_keyboard(tab: BrowserTab) -> Set<Text> {
+  var tips = Set<Text>()
+  for _ in 0..20 {
+    tab.press("tab")
+    wait(500ms)
+    for tip in tab.texts(role(:tooltip)) { tips.add(tip) }
+  }
+
+  tips
+}
+
+test "the keyboard can find out how much sand a season brings" {
+  expect tips_by_keyboard(open_game()).has("Brings ashore up to 3 loads of sand")
 }
