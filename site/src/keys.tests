@@ -69,3 +69,19 @@ fn tips_by_keyboard(tab: BrowserTab) -> Set<Text> {
 test "the keyboard can find out how much sand a season brings" {
   expect tips_by_keyboard(open_game()).has("Brings ashore up to 3 loads of sand")
 }
+
+// The gauges' tooltips are a legend, which the help repeats, so they needn't cost 20 presses of
+// Tab.
+test "whatever a tooltip tells the mouse, Tab or the help tells the keyboard" {
+  set_time_limit(120s)
+  tab = open_game([:end_season])
+  expect tab.count(css("[data-tip]:not(.gauges *, button, [tabindex='0'])")) == 0
+  expect tips_by_keyboard(tab).size == 4
+  expect tab.count(css(".gauges [data-tip]:not(.sand, .buried)")) == 0
+  tab.click("How to play")
+  expect tab.has_text(css("dialog"), "4 loads shield a cliff")
+    and tab.has_text(
+      css("dialog"),
+      "now and when the storm comes, and the bones still buried there",
+    )
+}
