@@ -83,7 +83,7 @@ view Almanac() {
 view Outlook(season: Season) {
   live weather = weather_in(season)
 
-  <li data-tip="Brings ashore up to {Int(@weather.supply).with_noun("load", "loads")} of sand">
+  <li tabindex="0" data-tip="Brings ashore up to {Int(@weather.supply).with_noun("load", "loads")} of sand">
     <small>"{quarter_of(season).title} "</small>
     <Icon
       name={match @weather {
