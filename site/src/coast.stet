@@ -57,8 +57,11 @@ fn click(event: PointerEvent) {
 // In a narrow window the stage scrolls sideways, and has to follow the cursor.
 fn nudge(east: Int, inland: Int) {
   controls.nudge(east, inland)
-  (some(plot), some(stage), some(coast)) = (controls.cursor, page.rect("#stage"), page.rect("#coast"))
-    else panic("the coast is on the page, and a nudge leaves a cursor")
+  (some(plot), some(stage), some(coast)) = (
+    controls.cursor,
+    page.rect("#stage"),
+    page.rect("#coast"),
+  ) else panic("the coast is on the page, and a nudge leaves a cursor")
   left = layout.middle_x(plot.stretch) * coast.width / layout.width - stage.width / 2.0
   Window.scroll("stage", left.to_int_clamped(0, 4000), 0)
 }

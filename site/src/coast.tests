@@ -81,6 +81,11 @@ test "a sign hangs over each threatened building in any row, and over no other" 
   }
 }
 
+test "no sign says that a home will fall once time has run out" {
+  tab = open_game(crowded_moves() + [:relocate(at(4, 4), at(5, 5)), :end_season])
+  expect not has_sign(tab, at(4, 5))
+}
+
 fn has_sign(tab: BrowserTab, plot: Plot) -> Bool {
   sign = color(tab, F64(36 + plot.stretch * 100), F64(340 - plot.row * 44))
   sign.r > 200 and sign.g < 90
