@@ -1,10 +1,13 @@
-import test_tabs { BrowserTab }
+import test_tabs { BrowserTab, css }
 import ./picture/anatomy { figure_of }
 import ./player { color, colors, finish_season, is_sand, is_sea, is_turf, open_game, switch_to }
-import ./rules/examples { at, crowded_moves, idle, museum_threatened, two_homes_threatened }
-import ./rules/game { Move, replay }
+import ./rules/examples {
+  at, crowded_moves, idle, museum_threatened, two_homes_threatened, winning_moves,
+}
+import ./rules/game { Ending, Move, replay }
 import ./rules/grid { Plot }
 import ./rules/skeleton { Bone }
+import ./tools { describe }
 
 with test_tabs
 
@@ -84,6 +87,39 @@ test "a sign hangs over each threatened building in any row, and over no other" 
 test "no sign says that a home will fall once time has run out" {
   tab = open_game(crowded_moves() + [:relocate(at(4, 4), at(5, 5)), :end_season])
   expect not has_sign(tab, at(4, 5))
+}
+
+test "however a game ends, its signs, written warnings and hints agree on what will fall" {
+  set_time_limit(120s)
+  won = winning_moves()
+  endings: List<(Ending, List<Move>)> = [
+    (:won, won[..won.size - 3] + [:build_cottage(at(0, 5)), :end_season, :build_cottage(at(7, 5))]),
+    (
+      :abandoned,
+      [Move.build_cottage(at(3, 1)), :build_cottage(at(4, 1))]
+        + idle(3)
+        + [:relocate(at(6, 4), at(6, 2)), :end_season],
+    ),
+    (:out_of_time, crowded_moves() + [:relocate(at(4, 4), at(5, 5)), :end_season]),
+  ]
+
+  tab = open_game()
+  var at_odds = List<Ending?>()
+  for (ending, moves) in endings {
+    last = replay(moves)
+    expect last.ending() == ending and not last.village.threatened(last.cliff).is_empty()
+    for played in [moves.size - 1, moves.size] {
+      game = replay(moves[..played])
+      switch_to(tab, moves[..played].list())
+      plots = game.village.buildings.keys()
+      warnings = tab.count(css(".threat"))
+      signs = plots.count(plot => has_sign(tab, plot))
+      hints = plots.count(plot => describe(game, plot).contains("It falls"))
+      if signs != warnings or hints != warnings { at_odds.push(game.ending()) }
+    }
+  }
+
+  expect at_odds == []
 }
 
 fn has_sign(tab: BrowserTab, plot: Plot) -> Bool {
