@@ -90,6 +90,6 @@ pub fn describe(game: Game, plot: Plot) -> Text {
     }
   }
 
-  warning = if game.cliff.is_cracked(plot) { " It falls when the season ends!" } else { "" }
+  warning = if game.will_fall(plot) { " It falls when the season ends!" } else { "" }
   "{what} {ground(game, plot)}{warning}"
 }

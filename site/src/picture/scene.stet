@@ -43,7 +43,7 @@ pub fn Painter.draw(edit self, pen: Pen, scene: Scene, time: F64) {
   }
 
   draw_cursor(pen, scene.cursor, scene.game, outline, time)
-  faded(pen, scene.crack_opacity(), () => town.draw_warnings(pen, game.village, game.cliff, time))
+  faded(pen, scene.crack_opacity(), () => town.draw_warnings(pen, game, time))
 }
 
 fn Painter.draw_bay(self, pen: Pen, scene: Scene, outline: Outline, time: F64) {

@@ -1,6 +1,7 @@
 // Puts the village on the coast, with the cracks and flags that warn it.
 import browser
 import ../rules/cliff { Cliff }
+import ../rules/game { Game }
 import ../rules/grid { Plot, Stretch, stretch_count }
 import ../rules/village { Village }
 import ./buildings
@@ -79,9 +80,9 @@ fn draw_undercut(pen: Pen) {
 }
 
 // A red sign bobs over each building that will fall.
-pub fn draw_warnings(pen: Pen, village: Village, cliff: Cliff, time: F64) {
-  for plot, _ in village.buildings {
-    if not cliff.is_cracked(plot) { continue }
+pub fn draw_warnings(pen: Pen, game: Game, time: F64) {
+  for plot, _ in game.village.buildings {
+    if not game.will_fall(plot) { continue }
     door = doorstep(plot)
     placed(pen, door.x - 8.0, door.y - 56.0 + 2.0 * (time * 4.0).sin(), () => {
       oval(pen, "#fff", 0.0, 0.0, 13.0, 13.0)

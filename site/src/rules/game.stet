@@ -85,6 +85,9 @@ pub fn Game.ending(self) -> Ending? {
   none
 }
 
+// Once the game is over no season will end, so even cracked ground stays where it is.
+pub fn Game.will_fall(self, plot: Plot) -> Bool { @ending() is none and @cliff.is_cracked(plot) }
+
 // A win earns one star, and each of these earns another.
 pub fn Game.is_unscathed(self) -> Bool { @homes_lost == 0 }
 
