@@ -1,7 +1,7 @@
 import test_tabs { css }
 import ./player { click_at, finish_season, open_game, text }
-import ./rules/examples { at, idle, winning_moves }
-import ./rules/game { Move }
+import ./rules/examples { at, crowded_moves, idle, winning_moves }
+import ./rules/game { Move, replay }
 
 with test_tabs
 
@@ -62,4 +62,10 @@ test "a game in progress is only thrown away after asking" {
   tab.click("New game")
   tab.click("Start again")
   expect text(tab, "#coins") == "40 coins" and tab.is_disabled("New game")
+}
+
+test "a village that runs out of time with homes to spare is told that it had enough" {
+  game = replay(crowded_moves() + [:relocate(at(4, 4), at(5, 5)), :end_season])
+  expect story(game, :out_of_time)
+    == "The village has 23 of the 25 bones, and the 12 homes that it hoped for."
 }
