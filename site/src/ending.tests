@@ -69,3 +69,17 @@ test "a village that runs out of time with homes to spare is told that it had en
   expect story(game, :out_of_time)
     == "The village has 23 of the 25 bones, and the 12 homes that it hoped for."
 }
+
+test "no ending gives a part that's more than its whole, whatever the village's size" {
+  moves = crowded_moves()
+  for played in 0..=moves.size {
+    for ending in Ending.all {
+      words = story(replay(moves[..played]), ending).words().list()
+      for i in 3..words.size {
+        if words[i - 3].to_int() is some(part) and words[i].to_int() is some(whole) {
+          expect words[i - 2] != "of" or part <= whole
+        }
+      }
+    }
+  }
+}
