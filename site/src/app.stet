@@ -16,7 +16,9 @@ view Page() {
   <div class="game dark" on.keydown={keys.press(event)}>
     <Masthead/>
     <main>
-      <div id="stage" class="stage" role="application" aria-label="The village"><Coast/><Gauges/></div>
+      <div id="stage" class="stage" role="application" aria-label="The village">
+        <Coast/><Gauges/>
+      </div>
       <small class="swipe">"Swipe sideways for the rest of the coast."</small>
       <Toolbar/>
     </main>

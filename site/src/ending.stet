@@ -15,13 +15,13 @@ table headline(ending: Ending) -> Str {
 
 fn story(game: Game, ending: Ending) -> Text {
   bones = "{game.collection.bones().size} of the {bone_count} bones"
-  homes = "{game.village.homes()} of the {homes_wanted} homes"
   match ending {
     :won => "Every bone is in its place after {game.season} seasons, and {game.village.homes()} chimneys are smoking on the cliff."
     :abandoned => "With {game.homes_lost} homes lost to the sea, nobody dares to stay. They had collected {bones}."
     :out_of_time => {
+      share = if game.village.homes() < homes_wanted { "{game.village.homes()} of " } else { "" }
       museum = if game.village.has_museum() { "" } else { " It has no museum." }
-      "The village has {bones}, and {homes} that it hoped for.{museum}"
+      "The village has {bones}, and {share}the {homes_wanted} homes that it hoped for.{museum}"
     }
   }
 }

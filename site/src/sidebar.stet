@@ -31,6 +31,8 @@ view Welcome() {
 }
 
 view Goals() {
+  live homes = session.shown.village.homes()
+
   <section id="goals" aria-label="Goals">
     <Gallery/>
     <dl>
@@ -38,7 +40,10 @@ view Goals() {
         label="Bones collected"
         figure="{session.shown.collection.bones().size} of {bone_count}"
       />
-      <Figure label="Homes standing" figure="{session.shown.village.homes()} of {homes_wanted}"/>
+      <Figure
+        label="Homes standing"
+        figure={if @homes <= homes_wanted { "{@homes} of {homes_wanted}" } else { "{@homes}" }}
+      />
       <Figure
         label="Homes lost ({losses_to_abandon} ends the game)"
         figure="{session.shown.homes_lost}"
@@ -83,7 +88,10 @@ view Almanac() {
 view Outlook(season: Season) {
   live weather = weather_in(season)
 
-  <li tabindex="0" data-tip="Brings ashore up to {Int(@weather.supply).with_noun("load", "loads")} of sand">
+  <li
+    tabindex="0"
+    data-tip="Brings ashore up to {Int(@weather.supply).with_noun("load", "loads")} of sand"
+  >
     <small>"{quarter_of(season).title} "</small>
     <Icon
       name={match @weather {

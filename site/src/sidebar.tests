@@ -25,6 +25,10 @@ test "the cards give the goals, the weather and the visitors" {
     and text(tab, "#visitors h2") == "Visitors +5 coins"
 }
 
+test "a village with homes to spare just counts them" {
+  expect text(open_game(crowded_moves()), "#goals dd") == "23 of 25 | 16 | 1"
+}
+
 // Three bones and four wide beaches are in reach, and one of the three cottages has a sea view.
 test "visitors who find no bed pay nothing" {
   tab = open_game([:relocate(at(4, 3), at(4, 6)), :build_steps(1)] + idle(2))
