@@ -2,7 +2,10 @@
 import json { Json }
 import ./cliff { Cliff }
 import ./grid { Plot, Stretch, stretch_count }
-import ./shore { Shore, barriers_keep_their_sand, barriers_starve_the_next, sand_drifts_east }
+import ./shore {
+  Shore, barriers_keep_their_sand, barriers_starve_the_next, sand_drifts_east,
+  sand_lands_where_it_can,
+}
 import ./skeleton { Bone, Collection, bone_count }
 import ./tourism { Trade }
 import ./village { Refusal, Village }
@@ -142,6 +145,7 @@ pub fn Game.play(edit self, move: Move) {
     barriers_keep_their_sand(barriers, old @shore.beaches, @shore.beaches)
       and barriers_starve_the_next(barriers, old @shore.beaches, @shore.beaches)
       and sand_drifts_east(barriers, weather_in(old @season).supply, old @shore, @shore)
+      and sand_lands_where_it_can(barriers, weather_in(old @season).supply, old @shore, @shore)
   }
 
   // Just the cracked stretches retreat, by one row each, so the plots that go are the cracked ones.

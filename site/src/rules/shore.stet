@@ -55,12 +55,35 @@ pub spec fn sand_drifts_east(barriers: Marks, supply: Loads, before: Shore, afte
   }
 }
 
+// Sand stops at the first beach that can take it. So all that goes on east from an open beach is
+// the half that it gave up, and nothing at all gets past a barrier that has room.
+pub spec fn sand_lands_where_it_can(
+  barriers: Marks,
+  supply: Loads,
+  before: Shore,
+  after: Shore,
+) -> Bool {
+  every stretch in 0..stretch_count {
+    gone_east = min(supply, before.bank)
+      + before.beaches[..stretch + 1].sum()
+      - after.beaches[..stretch + 1].sum()
+    if stretch == 0 or not barriers[stretch - 1] {
+      if barriers[stretch] {
+        gone_east == 0 or (gone_east > 0 and after.beaches[stretch] == 6)
+      } else {
+        gone_east == (before.beaches[stretch] + 1) / 2
+      }
+    }
+  }
+}
+
 // Moves the sand for one season, in which the bank gives up to `supply` loads. An open beach passes
 // on half of what it had, rounded up. Sand that can't land on a starved beach goes on to the next.
 pub fn Shore.drift(edit self, barriers: Marks, supply: Loads) {
   claim barriers_keep_their_sand(barriers, old @beaches, @beaches)
   claim barriers_starve_the_next(barriers, old @beaches, @beaches)
   claim sand_drifts_east(barriers, supply, old self, self)
+  claim sand_lands_where_it_can(barriers, supply, old self, self)
 
   var afloat: Int = min(supply, @bank)
   @bank -= afloat
