@@ -188,6 +188,14 @@ pub fn Game.play(edit self, move: Move) {
     }
   }
 
+  // Nothing goes up but what the move paid for.
+  claim every plot, _ in @village.buildings {
+    (old @village.buildings).has(plot) or match move {
+      :build_cottage(site) | :build_museum(site) | :relocate(_, site) => site == plot
+      else => false
+    }
+  }
+
   // No building comes under threat during a turn, so one that falls was warned for a whole turn.
   claim every plot, building in @village.buildings {
     if move != :end_season and @cliff.is_cracked(plot) {
