@@ -57,3 +57,20 @@ test "a tab only changes the game that it's showing, and catches up if that's ou
 
   expect blind == []
 }
+
+// This text has each kind of move, as the page saves it. If this fails after a change to the rules
+// or the format, then that change would rewrite the games that people have in progress.
+test "a game that was saved earlier opens as it was left" {
+  tab = open_game()
+  tab.store(
+    :local,
+    "village",
+    `{"moves":[{"relocate":[{"stretch":2,"row":0},{"stretch":9,"row":6}]},{"build_barrier":4},`
+      + `"end_season",{"build_museum":{"stretch":6,"row":3}},{"remove_barrier":4},"end_season",`
+      + `{"build_steps":1},"end_season","end_season",{"build_cottage":{"stretch":0,"row":6}}]}`,
+  )
+
+  tab.reload()
+  expect text(tab, "#date").starts_with("Spring, year 2") and text(tab, "#coins") == "5 coins"
+  expect text(tab, "#goals dd") == "3 of 25 | 5 of 12 | 0"
+}
