@@ -44,9 +44,9 @@ body { background: var(--deep); }
 
 main { display: grid; grid-template-columns: minmax(0, 1fr); align-content: start; gap: 0.55rem; }
 
-.stage { overflow-x: auto; border-radius: var(--radius); background: var(--panel); }
+#stage { overflow-x: auto; border-radius: var(--radius); background: var(--panel); }
 
-.stage > * { min-width: 47rem; }
+#stage > * { min-width: 47rem; }
 
 .swipe { display: none; text-align: end; color: var(--quiet); }
 

@@ -16,7 +16,7 @@ view Page() {
   <div class="game dark" on.keydown={keys.press(event)}>
     <Masthead/>
     <main>
-      <div id="stage" class="stage" role="application" aria-label="The village">
+      <div id="stage" role="application" aria-label="The village">
         <Coast/><Gauges/>
       </div>
       <small class="swipe">"Swipe sideways for the rest of the coast."</small>

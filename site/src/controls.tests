@@ -114,7 +114,7 @@ test "wherever the arrow keys go, the whole of that stretch is in sight" {
   var hidden = List<(Int, Text)>()
   for width in [320, 600] {
     tab.resize(width, 800)
-    stage = tab.bounding_box(css(".stage"))
+    stage = tab.bounding_box(css("#stage"))
     for key in List.filled(9, "right") + List.filled(9, "left") {
       tab.press(key)
       gauge = tab.bounding_box(css(".pointed"))
