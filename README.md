@@ -11,9 +11,21 @@ It's written in Stet, whose pages are experimental. It has only been tried in Ch
     stet test           # runs the tests, many of them in Chromium
     stet release        # writes the site to site/dist
 
+## Questions for the owner
+
+The brief doesn't settle these. Each says what the game does today, and then the alternative.
+
+1. **Should every fall uncover a bone?** The brief says that it does, but also that the sea needs steering. Once a stretch has no bones left, its falls only cost land: 5 of the 13 in a game that nobody steers. Or a stretch could stop falling once it's dug out.
+2. **Must a warned home always be savable?** Moving it costs 8 coins, which the village may not have. Two cottages in the first season leave it 6. Or a move off a crack could be free.
+3. **Should a home on a crack count toward the win?** It does, so a village can win, with the star for losing no home, just before one would fall. Or only buildings on sound ground could count.
+4. **Does "within 20 seasons" include building in the 21st?** It does, until that season is ended. The limit of 24 has no such grace. Or the star could stop as the 20th ends.
+5. **Should a game that can't be won any more say so?** It plays on to the 24th season, and so does the advice. Or it could end early.
+6. **Should a barrier fall with the cliff above it?** It can be built below a crack, doesn't stop the fall, and outlasts it. Or it could be refused there and lost, as steps are.
+7. **May a new version change games in progress?** A save is only its moves, so new weather or prices would replay it differently. A test opens one short saved game, and fails if its figures change. Or a save could name its rules, and the page keep the old ones.
+
 ## How to play
 
-Choose a tool, click the coast, and press **End season**. The row under the picture says what the season holds for each stretch, and pointing with a barrier shows what that would change. Anything can be undone until the season ends. The game is saved in the browser.
+Choose a tool, click the coast, and press **End season**. The row under the picture says what the season holds for each stretch, and pointing with a barrier shows what that would change. Anything can be undone until the season ends. The button says how many buildings will fall. The game is saved in the browser, and every tab plays the same one. If a tab has slept through another's moves, its first move only brings it up to date.
 
 | Tool | Key | Coins | What it does |
 |-|-|-|-|
@@ -30,19 +42,19 @@ When a season ends, the visitors pay, bones go to the museum, the sand drifts, c
 These are proved, for every game that can be played. Most of the claims are on `Game.play`, in site/src/rules/game.stet, which every move goes through. Each rule ends with where its proof stops.
 
 - **Sand is conserved in whole loads.** The beaches and the bank offshore always hold 48 between them, and sand only moves when a season ends.
-- **Protecting one stretch starves the next.** In every season, a beach with a barrier keeps its sand, up to 6 loads. The next beach gains none, and loses half of its own unless it has a barrier too. Away from barriers, each beach passes half of its sand east. Only the player builds or removes a barrier. How much a barrier catches, and where the sand lands that passes a starved beach, are only tested.
+- **Protecting one stretch starves the next.** In every season, a beach with a barrier keeps its sand, up to 6 loads. The next beach gains none, and loses half of its own unless it has a barrier too. Each beach with no barrier passes half of its sand east, where it lands on the first beach that isn't starved or full. So a barrier that isn't starved catches all that reaches it, until it has 6. Only the player builds or removes a barrier.
 - **Storms cut the least protected cliff first.** No cliff is cut while one with less sand is spared, unless that one is down to bedrock. A tie goes to the headland, and then to the west. Four loads shield a cliff. Each season's storm makes as many cuts as the almanac says, if that many cliffs are exposed. What the almanac says is only tested, for all 24 seasons.
-- **A threatened home always gets a turn's warning.** When a season ends, the buildings on cracked ground are lost, and no others, then or at any other time. The count of lost homes goes up by just the homes that went. Nothing cracks during a turn, no building can be put on a crack, and no steps on a cracked stretch. While the game is on, the list of warnings has one for each building on a crack and no more, and 8 coins will move that building to any sound, empty plot. The warnings' words, that the page shows them, and the red signs are only tested.
+- **A threatened home always gets a turn's warning.** When a season ends, the buildings on cracked ground are lost, and no others, then or at any other time. The count of lost homes goes up by just the homes that went. Nothing cracks during a turn, no building can be put on a crack, and no steps on a cracked stretch. While the game is on, the list of warnings has one for each building on a crack and no more, and 8 coins will move that building to any sound, empty plot. The advice never says that all is in hand if ending the season on a copy of the game loses a building. The warnings' words, that the page shows them, their count on the button and the red signs are only tested.
 - **Each bone is found once and fills its own place.** No two bones lie under the same plot. A bone is found once its plot has fallen, and is never buried again. It's collected in the first later season that ends with a museum standing and steps in reach, and in no other way. That fills its own place and no other, and it's never lost. That the page draws each place with the right bone is only tested.
 - **The forecast is exact.** Its sand and its word for each stretch are true of the season that it plays on a copy of the game. That the copy plays as the game does, and that the forecast allows for the move under the cursor, are only tested.
 - **Undo never takes back a season.** It drops the last move unless that ended one, and leaves the date, the sand, the cliff and the lost homes as they were. That the button and the key use this rule is only tested.
-- **A move is allowed just when it should be:** the game is on, its site is fit and the village has the price in the table above. It then costs that price, and a refused one changes nothing. The coins never go below zero, no building hangs over the sea, and no list of moves makes the rules panic. Which reason a refusal gives is only tested.
+- **A move is allowed just when it should be:** the game is on, its site is fit and the village has the price in the table above. It then costs that price and puts up no building but its own, and a refused one changes nothing. The coins never go below zero, no building hangs over the sea, and no list of moves makes the rules panic. Which reason a refusal gives is only tested.
 - **The game ends as promised.** The third lost home ends it. Otherwise it's won just when a museum stands, with all 25 bones collected and 12 homes, and it runs out after 24 seasons. Counting the homes, and the stars, are only tested.
 
-These are only tested too: the starting coast, the visitors and their beds, the advice and the news, saving, and all that's drawn.
+These are only tested too: the starting coast, the visitors and their beds, the rest of the advice, the news, saving, and all that's drawn.
 
 - site/src/rules/model.tests has a plain second version of the game. Random games are played in both, and compared after every move. It borrows the almanac.
-- The page tests read back the figures, the museum's shapes and some of the canvas's pixels. One wins a whole game by keys and clicks, and two have a pair of tabs play the same game.
+- The page tests read back the figures, the museum's shapes and some of the canvas's pixels. One wins a whole game by keys and clicks, and two have a pair of tabs play the same game. Others try every control in a tab that's out of date, and the warnings and the arrow keys in small windows.
 - Another test shows that the sea uncovers just 9 bones if nobody steers it.
 
 The storm's animation, the scenery, the museum's colors and which bone's shape shows in a cliff were only checked by eye.
@@ -51,10 +63,8 @@ No rule relies on a check at run time, except that a save has to be a list of mo
 
 ## Where the brief was silent
 
-- Each fall uncovers a bone until its stretch has no more. After that a fall only costs land, which is why the sea needs steering.
 - A town worth staying in is one of 12 homes that has lost fewer than three.
 - The weather is the same in every game, so the forecast is exact and a game is a puzzle. The stars, for losing no home and for winning within 20 seasons, are the reason to try again.
-- A barrier stands on the shore, so it can be built below a crack, and outlasts the fall.
 - A bone that nobody can reach waits on the shore. If the museum falls, its bones are kept for the next one.
 - There are 16 names for cottages. After that they come round again with a number, so that a warning names just one home.
 - A fall makes no sand. What leaves the east end settles on the bank, which feeds the west end.
