@@ -11,17 +11,13 @@ It's written in Stet, whose pages are experimental. It has only been tried in Ch
     stet test           # runs the tests, many of them in Chromium
     stet release        # writes the site to site/dist
 
-## Questions for the owner
+## Rules that the owner has settled
 
-The brief doesn't settle these. Each says what the game does today, and then the alternative.
-
-1. **Should every fall uncover a bone?** The brief says that it does, but also that the sea needs steering. Once a stretch has no bones left, its falls only cost land: 5 of the 13 in a game that nobody steers. Or a stretch could stop falling once it's dug out.
-2. **Must a warned home always be savable?** Moving it costs 8 coins, which the village may not have. Two cottages in the first season leave it 6. Or a move off a crack could be free.
-3. **Should a home on a crack count toward the win?** It does, so a village can win, with the star for losing no home, just before one would fall. Or only buildings on sound ground could count.
-4. **Does "within 20 seasons" include building in the 21st?** It does, until that season is ended. The limit of 24 has no such grace. Or the star could stop as the 20th ends.
-5. **Should a game that can't be won any more say so?** It plays on to the 24th season, and so does the advice. Or it could end early.
-6. **Should a barrier fall with the cliff above it?** It can be built below a crack, doesn't stop the fall, and outlasts it. Or it could be refused there and lost, as steps are.
-7. **May a new version change games in progress?** A save is only its moves, so new weather or prices would replay it differently. A test opens one short saved game, and fails if its figures change. Or a save could name its rules, and the page keep the old ones.
+- A dug-out stretch goes on falling and uncovers nothing. That's why steering matters.
+- The star for winning within 20 seasons holds until the 21st is ended.
+- A game that can't be won any more plays on.
+- A barrier may stand below a crack, and outlasts the fall.
+- A new version must never change the coast, coins or buildings of a game in progress. A save is only its moves, so new weather or prices mustn't apply to an old one.
 
 ## How to play
 
