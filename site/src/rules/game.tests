@@ -1,4 +1,4 @@
-import ./examples { at, idle, winning_moves }
+import ./examples { at, crowded_moves, idle, winning_moves }
 
 test "a move costs its price, and is refused without it" {
   var game = Game()
@@ -102,4 +102,20 @@ test "a home that's lost was listed as threatened all through that turn" (moves:
     warned = if move == :end_season { threatened } else { warned.filter(it => threatened.has(it)) }
     game = next
   }
+}
+
+// These figures came from a version that people have played. If they change, so do saved games.
+test "a game in its last season has the coast, coins and buildings that it always had" {
+  game = replay(crowded_moves())
+  expect game.ending() is none and game.season == 23 and game.coins == 50
+  expect game.shore.beaches == [3, 5, 4, 6, 1, 5, 4, 4, 6, 1]
+  expect game.cliff.edges == [7, 4, 5, 6, 4, 5, 3, 4, 4, 5]
+
+  stretches = List.filled_by(stretch_count, stretch => stretch)
+  expect stretches.filter(it => game.cliff.cracks[it]) == [4, 9]
+  expect stretches.filter(it => game.village.steps[it]) == [4]
+  expect stretches.filter(it => game.village.barriers[it]) == [3, 8]
+  expect game.village.museum() == at(6, 3)
+  expect game.village.buildings.map((plot, _) => "{plot.stretch},{plot.row}").sorted().join(" ")
+    == "1,5 1,6 2,6 3,6 4,4 4,5 4,6 5,6 6,3 6,4 6,6 7,4 7,5 7,6 8,4 8,6 9,5"
 }
