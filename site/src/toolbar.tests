@@ -1,6 +1,8 @@
 import test_tabs { BrowserTab, css, wait }
 import ./player { click_at, open_game, switch_to, text }
-import ./rules/examples { at, crowded_moves, idle, museum_threatened, two_homes_threatened }
+import ./rules/examples {
+  at, crowded_moves, idle, museum_threatened, three_homes_threatened, two_homes_threatened,
+}
 import ./rules/game { Move }
 
 with test_tabs
@@ -66,4 +68,10 @@ test "End season counts the buildings that will fall, and stays put as they're m
   click_at(tab, 4, 1)
   click_at(tab, 1, 6)
   expect tab.count(css(".toll")) == 0 and tab.bounding_box("End season") == place
+}
+
+test "End season counts all three homes, when losing them would end the game" {
+  tab = open_game(three_homes_threatened())
+  expect tab.count(css(".threat")) == 3 and text(tab, ".toll") == "3 buildings will fall"
+  expect tab.attribute("End season", "aria-description") == "3 buildings will fall"
 }

@@ -37,6 +37,11 @@ pub fn two_homes_threatened() -> List<Move> {
   [Move.build_cottage(at(3, 2)), :build_cottage(at(4, 1))] + idle(3)
 }
 
+// No storm makes more than three cuts, so no more buildings than this can fall at once.
+pub fn three_homes_threatened() -> List<Move> {
+  [Move.relocate(at(2, 0), at(6, 2)), :relocate(at(4, 3), at(4, 2)), :build_cottage(at(0, 3))] + idle(4)
+}
+
 pub fn museum_threatened() -> List<Move> { [Move.build_museum(at(3, 1))] + idle(1) }
 
 // The winning game, but with bones left on the shore so that it goes on. By its last season it
