@@ -26,6 +26,17 @@ fn warning_about(building: Building) -> Text {
   "{building.title()} falls when this season ends, unless you move it."
 }
 
+// The warnings in a few words, or none if nothing will fall.
+pub fn toll(game: Game) -> Text? {
+  spec falling = game.village.buildings.count((plot, _) => game.cliff.is_cracked(plot))
+  claim (result is none) == (falling == 0 or game.ending() is not none)
+  claim if result is some(words) { words == "{falling.with_noun("building", "buildings")} will fall" }
+
+  threats = warnings(game).size
+  if threats == 0 { return none }
+  "{threats.with_noun("building", "buildings")} will fall"
+}
+
 const all_clear = "All is in hand. End the season when you're ready."
 
 // The one thing that would help most just now.

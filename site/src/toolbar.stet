@@ -21,12 +21,7 @@ pub view Toolbar() {
 // The button counts the warnings, since in a small window they and the red signs can be out of
 // sight.
 view EndSeason() {
-  live threats = bulletin.warnings(session.shown).size
-  live toll = if @threats > 0 {
-    "{@threats.with_noun("building", "buildings")} will fall"
-  } else {
-    none
-  }
+  live toll = bulletin.toll(session.shown)
 
   <button
     class="primary"
