@@ -92,6 +92,21 @@ test "a warning lasts until the home is moved, and the news comes after the seas
     == "Uncovered: the right hind paddle. The storm cracked Blue Lias. Visitors spent 6 coins."
 }
 
+test "a warning offers a move only while there are the coins for it" {
+  tab = open_game()
+  tab.click("Cottage")
+  click_at(tab, 3, 1)
+  click_at(tab, 1, 6)
+  expect text(tab, ".threat")
+    == "Samphire Cottage falls when this season ends. Moving it costs 8 coins, and the village has 0."
+  tab.click("Undo")
+  expect text(tab, ".threat") == "Samphire Cottage falls when this season ends, unless you move it."
+  click_at(tab, 1, 6)
+  finish_season(tab)
+  expect text(tab, ".threat")
+    == "Tamarisk Cottage falls when this season ends. Moving it costs 8 coins, and the village has 6."
+}
+
 test "each threatened home has its own warning, and so does the museum" {
   tab = open_game(two_homes_threatened())
   expect tab.texts(css(".threat")).sorted() == [
