@@ -18,6 +18,9 @@ pub fn warnings(game: Game) -> List<Text> {
       0
     }
 
+  // A move is offered just when the village can pay for one.
+  claim every warning in result { warning.ends_with("unless you move it.") == (game.coins >= 8) }
+
   if game.ending() is not none { return [] }
   game.village.threatened(game.cliff).map(warning_about)
 }
