@@ -21,7 +21,7 @@ It's written in Stet, whose pages are experimental. It has only been tried in Ch
 
 ## How to play
 
-Choose a tool, click the coast, and press **End season**. The row under the picture says what the season holds for each stretch, and pointing with a barrier shows what that would change. Anything can be undone until the season ends. The button says how many buildings will fall. The game is saved in the browser, and every tab plays the same one. If a tab has slept through another's moves, its first move only brings it up to date.
+Choose a tool, click the coast, and press **End season**. The row under the picture says what the season holds for each stretch, and pointing with a barrier shows what that would change. Anything can be undone until the season ends. The button says how many buildings will fall. If the village can't pay for a move, each warning gives the price and the coins in hand. The game is saved in the browser, and every tab plays the same one. If a tab has slept through another's moves, its first move only brings it up to date.
 
 | Tool | Key | Coins | What it does |
 |-|-|-|-|
@@ -40,7 +40,7 @@ These are proved, for every game that can be played. Most of the claims are on `
 - **Sand is conserved in whole loads.** The beaches and the bank offshore always hold 48 between them, and sand only moves when a season ends.
 - **Protecting one stretch starves the next.** In every season, a beach with a barrier keeps its sand, up to 6 loads. The next beach gains none, and loses half of its own unless it has a barrier too. Each beach with no barrier passes half of its sand east, where it lands on the first beach that isn't starved or full. So a barrier that isn't starved catches all that reaches it, until it has 6. Only the player builds or removes a barrier.
 - **Storms cut the least protected cliff first.** No cliff is cut while one with less sand is spared, unless that one is down to bedrock. A tie goes to the headland, and then to the west. Four loads shield a cliff. Each season's storm makes as many cuts as the almanac says, if that many cliffs are exposed. What the almanac says is only tested, for all 24 seasons.
-- **A threatened home always gets a turn's warning.** When a season ends, the buildings on cracked ground are lost, and no others, then or at any other time. The count of lost homes goes up by just the homes that went. Nothing cracks during a turn, no building can be put on a crack, and no steps on a cracked stretch. While the game is on, the list of warnings has one for each building on a crack and no more, and 8 coins will move that building to any sound, empty plot. The advice never says that all is in hand if ending the season on a copy of the game loses a building. The warnings' words, that the page shows them, their count on the button and the red signs are only tested.
+- **A threatened home always gets a turn's warning.** When a season ends, the buildings on cracked ground are lost, and no others, then or at any other time. The count of lost homes goes up by just the homes that went. Nothing cracks during a turn, no building can be put on a crack, and no steps on a cracked stretch. While the game is on, the list of warnings has one for each building on a crack and no more, and 8 coins will move that building to any sound, empty plot. A warning ends "unless you move it" just when the village has those coins. The advice never says that all is in hand if ending the season on a copy of the game loses a building. The count in "3 buildings will fall" is exact. The rest of the warnings' words, that the page shows them and the count, and the red signs are only tested.
 - **Each bone is found once and fills its own place.** No two bones lie under the same plot. A bone is found once its plot has fallen, and is never buried again. It's collected in the first later season that ends with a museum standing and steps in reach, and in no other way. That fills its own place and no other, and it's never lost. That the page draws each place with the right bone is only tested.
 - **The forecast is exact.** Its sand and its word for each stretch are true of the season that it plays on a copy of the game. That the copy plays as the game does, and that the forecast allows for the move under the cursor, are only tested.
 - **Undo never takes back a season.** It drops the last move unless that ended one, and leaves the date, the sand, the cliff and the lost homes as they were. That the button and the key use this rule is only tested.

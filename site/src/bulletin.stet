@@ -1,5 +1,5 @@
 // What the coastguard has to say: warnings, advice, and the news of the last season.
-import ./rules/game { Game, homes_wanted }
+import ./rules/game { Game, homes_wanted, moving_price }
 import ./rules/grid { stretch_count, stretch_name }
 import ./rules/skeleton { Bone, buried_in }
 import ./rules/village { Building }
@@ -8,7 +8,9 @@ import ./rules/weather { weather_in }
 pub fn warnings(game: Game) -> List<Text> {
   // While the game is on, each building on a crack has its warning, and there are no others.
   claim every plot, building in game.village.buildings {
-    if game.ending() is none and game.cliff.is_cracked(plot) { result.has(warning_about(building)) }
+    if game.ending() is none and game.cliff.is_cracked(plot) {
+      result.has(warning_about(building, game.coins))
+    }
   }
 
   claim result.size
@@ -19,21 +21,27 @@ pub fn warnings(game: Game) -> List<Text> {
     }
 
   // A move is offered just when the village can pay for one.
-  claim every warning in result { warning.ends_with("unless you move it.") == (game.coins >= 8) }
+  claim every warning in result {
+    warning.ends_with("unless you move it.") == (game.coins >= 8)
+  }
 
   if game.ending() is not none { return [] }
-  game.village.threatened(game.cliff).map(warning_about)
+  game.village.threatened(game.cliff).map(building => warning_about(building, game.coins))
 }
 
-fn warning_about(building: Building) -> Text {
-  "{building.title()} falls when this season ends, unless you move it."
+fn warning_about(building: Building, coins: Int) -> Text {
+  fate = "{building.title()} falls when this season ends"
+  if coins >= moving_price { return "{fate}, unless you move it." }
+  "{fate}. Moving it costs {moving_price} coins, and the village has {coins}."
 }
 
 // The warnings in a few words, or none if nothing will fall.
 pub fn toll(game: Game) -> Text? {
   spec falling = game.village.buildings.count((plot, _) => game.cliff.is_cracked(plot))
   claim (result is none) == (falling == 0 or game.ending() is not none)
-  claim if result is some(words) { words == "{falling.with_noun("building", "buildings")} will fall" }
+  claim if result is some(words) {
+    words == "{falling.with_noun("building", "buildings")} will fall"
+  }
 
   threats = warnings(game).size
   if threats == 0 { return none }

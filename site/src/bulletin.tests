@@ -1,5 +1,6 @@
 import ./rules/examples {
-  at, crowded_moves, idle, museum_threatened, two_homes_threatened, winning_moves,
+  at, crowded_moves, idle, museum_threatened, three_homes_threatened, two_homes_threatened,
+  winning_moves,
 }
 import ./rules/game { Move, replay }
 
@@ -42,6 +43,17 @@ test "the advice follows what the village lacks" {
   expect advice(replay(later))
     == "The storm will cut Crab Hole and find no bone. Steer it with barriers."
   expect advice(replay(later + idle(4))).starts_with("The storm has force to spare")
+}
+
+test "eight coins are enough to be offered a move, and with seven every warning gives the price" {
+  exact = replay([:build_museum(at(0, 6)), :build_barrier(0)])
+  expect exact.coins == 8
+  expect warnings(exact) == ["Samphire Cottage falls when this season ends, unless you move it."]
+
+  short = replay(three_homes_threatened() + [:build_cottage(at(0, 6)), :build_barrier(0)])
+  expect warnings(short).sorted() == ["Samphire", "Tamarisk", "Thrift"].map(name => {
+    "{name} Cottage falls when this season ends. Moving it costs 8 coins, and the village has 7."
+  })
 }
 
 test "nobody is warned once the game is over" {
