@@ -32,6 +32,13 @@ pub fn winning_moves() -> List<Move> {
     + [:build_cottage(at(7, 5)), :build_cottage(at(3, 6))]
 }
 
+// The winning game, but with one building moved to (0, 5), just before the 17th storm cracks that.
+pub fn won_but_for_a_crack(moved: Plot) -> List<Move> {
+  var moves = winning_moves()
+  moves.insert(moves.size - 3, :relocate(moved, at(0, 5)))
+  moves
+}
+
 // Two cottages are on cracks, at Blue Lias and Black Ven, and a third is two rows behind one.
 pub fn two_homes_threatened() -> List<Move> {
   [Move.build_cottage(at(3, 2)), :build_cottage(at(4, 1))] + idle(3)

@@ -1,4 +1,4 @@
-import ./examples { at, crowded_moves, idle, winning_moves }
+import ./examples { at, crowded_moves, idle, winning_moves, won_but_for_a_crack }
 
 test "a move costs its price, and is refused without it" {
   var game = Game()
@@ -60,6 +60,14 @@ test "the game can be won with three stars, and only by its last move" {
 
   expect game.ending() == :won and game.season == 17
   expect game.is_unscathed() and game.is_quick()
+}
+
+test "a home on a crack holds up the win, until the move that clears it" {
+  var game = replay(won_but_for_a_crack(at(4, 6)))
+  expect game.is_skeleton_on_show() and game.village.homes() == 12 and game.coins == 12
+  expect game.cliff.is_cracked(at(0, 5)) and game.ending() is none
+  game.play(:relocate(at(0, 5), at(4, 6)))
+  expect game.ending() == :won and game.coins == 4 and game.is_unscathed() and game.is_quick()
 }
 
 test "a win loses a star for a lost home, and another for taking over five years" {
