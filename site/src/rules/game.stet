@@ -82,6 +82,11 @@ pub fn Game.ending(self) -> Ending? {
   claim (result == :won) == (is_whole and @village.homes() >= 12 and @homes_lost < 3)
   claim if result is none | some(:out_of_time) { (result is none) == (@season < 24) }
 
+  // While a season is left to play, a won village has no building on a crack.
+  claim if result == :won and @season < 24 {
+    every plot, _ in @village.buildings { not @cliff.is_cracked(plot) }
+  }
+
   if @homes_lost >= losses_to_abandon { return :abandoned }
   if @is_skeleton_on_show() and @village.homes() >= homes_wanted { return :won }
   if @season == season_count { return :out_of_time }
