@@ -2,7 +2,7 @@
 
 A turn-based game on a canvas. A plesiosaur lies under a seaside village, and only the sea can dig it out. Timber barriers trap the sand on one stretch of the coast and starve the next, so they steer the storms toward the bones, or toward your cottages.
 
-You have 24 seasons to get all 25 bones into a museum, with 12 homes standing. Lose three homes and the villagers leave.
+You have 24 seasons to get all 25 bones into a museum, with 12 homes standing and no building on cracked ground. The move that clears the last crack wins at once, and cracks from the 24th season's storm don't count. Lose three homes and the villagers leave.
 
 It's written in Stet, whose pages are experimental. It has only been tried in Chromium.
 
@@ -45,7 +45,7 @@ These are proved, for every game that can be played. Most of the claims are on `
 - **The forecast is exact.** Its sand and its word for each stretch are true of the season that it plays on a copy of the game. That the copy plays as the game does, and that the forecast allows for the move under the cursor, are only tested.
 - **Undo never takes back a season.** It drops the last move unless that ended one, and leaves the date, the sand, the cliff and the lost homes as they were. That the button and the key use this rule is only tested.
 - **A move is allowed just when it should be:** the game is on, its site is fit and the village has the price in the table above. It then costs that price and puts up no building but its own, and a refused one changes nothing. The coins never go below zero, no building hangs over the sea, and no list of moves makes the rules panic. Which reason a refusal gives is only tested.
-- **The game ends as promised.** The third lost home ends it. Otherwise it's won just when a museum stands, with all 25 bones collected and 12 homes, and it runs out after 24 seasons. Counting the homes, and the stars, are only tested.
+- **The game ends as promised.** The third lost home ends it. Otherwise it's won just when a museum stands, with all 25 bones collected, 12 homes and no building on a crack. Once the 24th season has ended the cracks don't count, and a game that isn't won has run out. Counting the homes, and the stars, are only tested.
 
 These are only tested too: the starting coast, the visitors and their beds, the rest of the advice, the news, saving, and all that's drawn.
 
@@ -59,7 +59,7 @@ No rule relies on a check at run time, except that a save has to be a list of mo
 
 ## Where the brief was silent
 
-- A town worth staying in is one of 12 homes that has lost fewer than three.
+- A town worth staying in is one of 12 homes that has lost fewer than three, and has no building about to fall.
 - The weather is the same in every game, so the forecast is exact and a game is a puzzle. The stars, for losing no home and for winning within 20 seasons, are the reason to try again.
 - A bone that nobody can reach waits on the shore. If the museum falls, its bones are kept for the next one.
 - There are 16 names for cottages. After that they come round again with a number, so that a warning names just one home.

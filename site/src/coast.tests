@@ -2,7 +2,7 @@ import test_tabs { BrowserTab, css }
 import ./picture/anatomy { figure_of }
 import ./player { color, colors, finish_season, is_sand, is_sea, is_turf, open_game, switch_to }
 import ./rules/examples {
-  at, crowded_moves, idle, museum_threatened, two_homes_threatened, winning_moves,
+  at, crowded_moves, idle, museum_threatened, two_homes_threatened, winning_moves, won_at_the_last,
 }
 import ./rules/game { Ending, Move, replay }
 import ./rules/grid { Plot }
@@ -92,8 +92,9 @@ test "no sign says that a home will fall once time has run out" {
 test "however a game ends, its signs, written warnings and hints agree on what will fall" {
   set_time_limit(120s)
   won = winning_moves()
-  endings: List<(Ending, List<Move>)> = [
-    (:won, won[..won.size - 3] + [:build_cottage(at(0, 5)), :end_season, :build_cottage(at(7, 5))]),
+  endings: List<(Ending?, List<Move>)> = [
+    (none, won[..won.size - 3] + [:build_cottage(at(0, 5)), :end_season, :build_cottage(at(7, 5))]),
+    (:won, won_at_the_last()),
     (
       :abandoned,
       [Move.build_cottage(at(3, 1)), :build_cottage(at(4, 1))]

@@ -23,7 +23,8 @@ pub view Help() {
       </header>
       <p class="aim">
         "A plesiosaur lies under the turf, and only the sea can dig it out. "
-        "You have {season_count} seasons to get all {bone_count} bones into a museum, with {homes_wanted} homes standing. "
+        "You have {season_count} seasons to get all {bone_count} bones into a museum, with {homes_wanted} homes standing and no building on cracked ground. "
+        "Cracks from the last season's storm don't count. "
         "Lose {losses_to_abandon} homes and the villagers leave."
       </p>
       <Rules/>

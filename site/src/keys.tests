@@ -25,6 +25,8 @@ test "the help gives the rules, and no season ends behind it" {
   tab = open_game()
   tab.click("How to play")
   expect tab.has_text(css("dialog"), "24 seasons to get all 25 bones into a museum, with 12 homes")
+  expect tab.has_text(css(".aim"), "and no building on cracked ground.")
+  expect tab.has_text(css(".aim"), "Cracks from the last season's storm don't count.")
   tab.press("e")
   tab.click("Close")
   wait(4s)

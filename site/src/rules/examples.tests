@@ -39,6 +39,15 @@ pub fn won_but_for_a_crack(moved: Plot) -> List<Move> {
   moves
 }
 
+// A game that's won as its last season ends, by a storm that cracks (3, 6) under a home.
+pub fn won_at_the_last() -> List<Move> {
+  opening = winning_moves()
+  opening[..opening.size - 6] + idle(7) + [
+    :build_steps(2), :build_steps(8), :build_cottage(at(1, 6)), :build_cottage(at(2, 6)),
+    :build_cottage(at(3, 6)), :build_barrier(2), :end_season,
+  ]
+}
+
 // Two cottages are on cracks, at Blue Lias and Black Ven, and a third is two rows behind one.
 pub fn two_homes_threatened() -> List<Move> {
   [Move.build_cottage(at(3, 2)), :build_cottage(at(4, 1))] + idle(3)
@@ -46,7 +55,8 @@ pub fn two_homes_threatened() -> List<Move> {
 
 // No storm makes more than three cuts, so no more buildings than this can fall at once.
 pub fn three_homes_threatened() -> List<Move> {
-  [Move.relocate(at(2, 0), at(6, 2)), :relocate(at(4, 3), at(4, 2)), :build_cottage(at(0, 3))] + idle(4)
+  [Move.relocate(at(2, 0), at(6, 2)), :relocate(at(4, 3), at(4, 2)), :build_cottage(at(0, 3))]
+    + idle(4)
 }
 
 pub fn museum_threatened() -> List<Move> { [Move.build_museum(at(3, 1))] + idle(1) }

@@ -76,10 +76,17 @@ pub fn Game.is_skeleton_on_show(self) -> Bool {
   @village.has_museum() and @collection.bones().size == bone_count
 }
 
+// All that a win needs, apart from sound ground.
+pub fn Game.has_met_goals(self) -> Bool {
+  @is_skeleton_on_show() and @village.homes() >= homes_wanted
+}
+
 pub fn Game.ending(self) -> Ending? {
   spec is_whole = @village.has_museum() and every bone: Bone { @collection.has(bone) }
+  spec is_sound = every plot, _ in @village.buildings { not @cliff.is_cracked(plot) }
   claim (result == :abandoned) == (@homes_lost >= 3)
-  claim (result == :won) == (is_whole and @village.homes() >= 12 and @homes_lost < 3)
+  claim (result == :won)
+    == (is_whole and @village.homes() >= 12 and @homes_lost < 3 and (is_sound or @season == 24))
   claim if result is none | some(:out_of_time) { (result is none) == (@season < 24) }
 
   // While a season is left to play, a won village has no building on a crack.
@@ -88,8 +95,13 @@ pub fn Game.ending(self) -> Ending? {
   }
 
   if @homes_lost >= losses_to_abandon { return :abandoned }
-  if @is_skeleton_on_show() and @village.homes() >= homes_wanted { return :won }
-  if @season == season_count { return :out_of_time }
+
+  // No turn is left to answer the last storm, so its cracks don't count.
+  if @season == season_count {
+    return if @has_met_goals() { :won } else { :out_of_time }
+  }
+
+  if @has_met_goals() and @village.threatened(@cliff).is_empty() { return :won }
   none
 }
 

@@ -1,4 +1,4 @@
-import ./examples { at, crowded_moves, idle, winning_moves, won_but_for_a_crack }
+import ./examples { at, crowded_moves, idle, winning_moves, won_at_the_last, won_but_for_a_crack }
 
 test "a move costs its price, and is refused without it" {
   var game = Game()
@@ -68,6 +68,32 @@ test "a home on a crack holds up the win, until the move that clears it" {
   expect game.cliff.is_cracked(at(0, 5)) and game.ending() is none
   game.play(:relocate(at(0, 5), at(4, 6)))
   expect game.ending() == :won and game.coins == 4 and game.is_unscathed() and game.is_quick()
+}
+
+test "a home that holds up the win falls like any other, and the game goes on" {
+  game = replay(won_but_for_a_crack(at(4, 6)) + idle(1))
+  expect game.ending() is none
+  expect game.village.homes() == 11 and game.homes_lost == 1 and game.coins == 46
+}
+
+test "the museum on a crack holds up the win too" {
+  var game = replay(won_but_for_a_crack(at(6, 3)))
+  expect game.ending() is none and game.coins == 10
+  game.play(:relocate(at(0, 5), at(6, 3)))
+  expect game.ending() == :won and game.coins == 2
+}
+
+test "homes to spare don't make up for one on a crack" {
+  var game = Game { ..replay(won_but_for_a_crack(at(4, 6))), coins: 20 }
+  game.play(:build_cottage(at(6, 6)))
+  expect game.village.homes() == 13 and game.ending() is none
+}
+
+test "the last storm's cracks don't count" {
+  game = replay(won_at_the_last())
+  expect game.cliff.is_cracked(at(3, 6)) and game.village.buildings.has(at(3, 6))
+  expect game.ending() == :won and game.season == 24
+  expect game.village.homes() == 12 and game.coins == 210
 }
 
 test "a win loses a star for a lost home, and another for taking over five years" {

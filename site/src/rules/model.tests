@@ -1,7 +1,7 @@
 // A slow, plain second version of the game, from README.md and the help, to play beside the real
 // one. It borrows only the moves and the weather, and has to stay apart from the rest of the rules.
 import random
-import ./examples { at, crowded_moves, winning_moves }
+import ./examples { at, crowded_moves, idle, winning_moves, won_at_the_last, won_but_for_a_crack }
 import ./game { Ending, Game, Move, replay }
 import ./grid { Plot }
 import ./weather { weather_in }
@@ -64,7 +64,8 @@ fn Model.visitors(self) -> Int {
 
 fn Model.ending(self) -> Ending? {
   if @homes_lost >= 3 { return :abandoned }
-  if @museum is not none and @collected.size == 25 and @homes.size >= 12 { return :won }
+  is_safe = @season == 24 or not plots().any(plot => @will_fall(plot) and @is_taken(plot))
+  if @museum is not none and @collected.size == 25 and @homes.size >= 12 and is_safe { return :won }
   if @season == 24 { :out_of_time } else { none }
 }
 
@@ -178,7 +179,15 @@ fn choose_move(edit dice: random.Rng, model: Model) -> Move {
 }
 
 test "the examples play out as the plain version does" {
-  for moves in [winning_moves(), crowded_moves()] {
+  games = [
+    winning_moves(),
+    crowded_moves(),
+    won_but_for_a_crack(at(4, 6)) + idle(1),
+    won_but_for_a_crack(at(6, 3)) + [:relocate(at(0, 5), at(6, 3))],
+    won_at_the_last(),
+  ]
+
+  for moves in games {
     var game = Game(), model = Model {}
     for move in moves { play_both(edit game, edit model, move) }
     expect game == replay(moves) and game.season >= 17
