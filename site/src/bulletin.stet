@@ -48,6 +48,7 @@ pub fn toll(game: Game) -> Text? {
   "{threats.with_noun("building", "buildings")} will fall"
 }
 
+const move_to_win = "Move what's on cracked ground, and the game is won."
 const all_clear = "All is in hand. End the season when you're ready."
 
 // The one thing that would help most just now.
@@ -57,6 +58,10 @@ pub fn advice(game: Game) -> Text {
     every plot, building in game.village.buildings { next.village.buildings.get(plot) == building }
   }
 
+  // No other advice comes before a win that's there for the moving, and none is promised otherwise.
+  claim (result == move_to_win) == game.can_win_by_moving()
+
+  if game.can_win_by_moving() { return move_to_win }
   if not game.village.has_museum() {
     return "Build a museum, well back from the brink, to take in the bones."
   }

@@ -1,6 +1,6 @@
 import ./rules/examples {
   at, crowded_moves, idle, museum_threatened, three_homes_threatened, two_homes_threatened,
-  winning_moves,
+  winning_moves, won_at_the_last, won_but_for_a_crack,
 }
 import ./rules/game { Move, replay }
 
@@ -71,4 +71,16 @@ test "the advice doesn't give the all-clear for a season that would empty the vi
   expect game.after(:end_season)?.ending() == :abandoned
   expect game.after(:relocate(at(4, 4), at(5, 5)))?.after(:end_season)?.ending() == :won
   expect advice(game) == "Move what's on cracked ground before you end the season."
+}
+
+test "the advice promises a win for moving only while that would win" {
+  home = won_but_for_a_crack(at(4, 6))
+  promise = "Move what's on cracked ground, and the game is won."
+  expect advice(replay(home)) == promise
+    and advice(replay(won_but_for_a_crack(at(6, 3)))) == promise
+
+  // These are short of coins, short of a home, and over.
+  for moves in [home + [:build_barrier(5)], home[..home.size - 1].list(), won_at_the_last()] {
+    expect advice(replay(moves)) != promise
+  }
 }

@@ -1,4 +1,4 @@
-import test_tabs { BrowserTab, wait }
+import test_tabs { BrowserTab, css, wait }
 import ./player { make_move, open_game, saved_text, switch_to, text }
 import ./rules/examples { at, idle }
 import ./rules/game { Move }
@@ -73,4 +73,36 @@ test "a game that was saved earlier opens as it was left" {
   tab.reload()
   expect text(tab, "#date").starts_with("Spring, year 2") and text(tab, "#coins") == "5 coins"
   expect text(tab, "#goals dd") == "3 of 25 | 5 of 12 | 0"
+}
+
+// An earlier version wrote this, and called it a win.
+const won_on_a_crack =
+  `{"moves":[{"relocate":[{"stretch":2,"row":0},{"stretch":9,"row":6}]},"end_season",`
+    + `{"build_museum":{"stretch":6,"row":3}},"end_season",{"build_steps":1},"end_season",`
+    + `"end_season",{"build_steps":3},"end_season",`
+    + `{"relocate":[{"stretch":4,"row":3},{"stretch":4,"row":6}]},{"build_steps":5},"end_season",`
+    + `{"build_barrier":4},{"build_barrier":8},"end_season",{"build_barrier":0},"end_season",`
+    + `{"remove_barrier":8},{"build_steps":4},{"build_steps":8},"end_season",{"remove_barrier":0},`
+    + `{"remove_barrier":4},{"build_steps":0},"end_season",{"build_cottage":{"stretch":1,"row":5}},`
+    + `"end_season",{"build_barrier":1},{"build_barrier":4},"end_season",{"remove_barrier":4},`
+    + `{"build_cottage":{"stretch":7,"row":4}},"end_season",`
+    + `{"build_cottage":{"stretch":9,"row":5}},"end_season",{"remove_barrier":1},`
+    + `{"build_barrier":7},{"build_cottage":{"stretch":5,"row":6}},"end_season",`
+    + `{"remove_barrier":7},{"build_cottage":{"stretch":4,"row":5}},"end_season",{"build_steps":1},`
+    + `{"build_steps":7},{"build_cottage":{"stretch":8,"row":5}},`
+    + `{"relocate":[{"stretch":4,"row":6},{"stretch":0,"row":5}]},"end_season",`
+    + `{"build_cottage":{"stretch":7,"row":5}},{"build_cottage":{"stretch":3,"row":6}}]}`
+
+test "a saved game that was won on a crack opens at that turn, and one move wins it" {
+  tab = open_game()
+  tab.store(:local, "village", won_on_a_crack)
+  tab.reload()
+  expect text(tab, "#date").starts_with("Summer, year 5") and text(tab, "#coins") == "12 coins"
+  expect text(tab, "#goals dd") == "25 of 25 | 12 of 12 | 0" and tab.count(css("dialog")) == 0
+  expect text(tab, ".threat") == "Thrift Cottage falls when this season ends, unless you move it."
+  expect text(tab, "#advice") == "Move what's on cracked ground, and the game is won."
+
+  make_move(tab, :relocate(at(0, 5), at(4, 6)))
+  expect text(tab, "dialog h2") == "The giant is whole" and tab.count(css(".earned")) == 3
+  expect text(tab, "#coins") == "4 coins"
 }

@@ -1,7 +1,7 @@
 // A whole game. `Game.play` is the only way to change one, so its claims cover all that can happen.
 import json { Json }
 import ./cliff { Cliff }
-import ./grid { Plot, Stretch, stretch_count }
+import ./grid { Plot, Stretch, all_plots, stretch_count }
 import ./shore {
   Shore, barriers_keep_their_sand, barriers_starve_the_next, sand_drifts_east,
   sand_lands_where_it_can,
@@ -77,9 +77,7 @@ pub fn Game.is_skeleton_on_show(self) -> Bool {
 }
 
 // All that a win needs, apart from sound ground.
-pub fn Game.has_met_goals(self) -> Bool {
-  @is_skeleton_on_show() and @village.homes() >= homes_wanted
-}
+fn Game.has_met_goals(self) -> Bool { @is_skeleton_on_show() and @village.homes() >= homes_wanted }
 
 pub fn Game.ending(self) -> Ending? {
   spec is_whole = @village.has_museum() and every bone: Bone { @collection.has(bone) }
@@ -107,6 +105,25 @@ pub fn Game.ending(self) -> Ending? {
 
 // Once the game is over no season will end, so even cracked ground stays where it is.
 pub fn Game.will_fall(self, plot: Plot) -> Bool { @ending() is none and @cliff.is_cracked(plot) }
+
+// Whether only cracks stand in the way of a win, with the coins and the land to clear them all.
+pub fn Game.can_win_by_moving(self) -> Bool {
+  spec is_whole = @village.has_museum() and every bone: Bone { @collection.has(bone) }
+  spec on_cracks = @village.buildings.count((plot, _) => @cliff.is_cracked(plot))
+  spec has_room = all_plots.count(plot => @is_sound_and_empty(plot)) >= on_cracks
+  claim result
+    == (@ending() is none
+      and is_whole
+      and @village.homes() >= 12
+      and @coins >= 8 * on_cracks
+      and has_room)
+
+  moves = @village.threatened(@cliff).size
+  @ending() is none
+    and @has_met_goals()
+    and @coins >= moves * moving_price
+    and @village.free_sites(@cliff) >= moves
+}
 
 // A win earns one star, and each of these earns another.
 pub fn Game.is_unscathed(self) -> Bool { @homes_lost == 0 }

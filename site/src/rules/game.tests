@@ -89,6 +89,37 @@ test "homes to spare don't make up for one on a crack" {
   expect game.village.homes() == 13 and game.ending() is none
 }
 
+// Tries each building that's on a crack on every plot in turn, and leaves the rest to the rules.
+fn after_clearing_the_cracks(take game: Game) -> Game {
+  for from in all_plots.filter(plot => game.cliff.is_cracked(plot)) {
+    for to in all_plots {
+      game.play(:relocate(from, to)) catch _ { continue }
+    }
+  }
+
+  game
+}
+
+// A home and the museum are on cracks, and new cottages fill the sound land one plot at a time.
+test "a win by moving is promised just when moving wins, whatever the coins and the room" {
+  moves = won_but_for_a_crack(at(4, 6))
+  var game = replay(moves[..moves.size - 3] + [:relocate(at(6, 3), at(3, 5)), :end_season])
+  expect game.village.threatened(game.cliff).size == 2
+
+  var promises = 0
+  for plot in all_plots {
+    for coins in [0, 8, 15, 16, 99] {
+      trial = Game { ..game, coins }
+      expect trial.can_win_by_moving() == (after_clearing_the_cracks(trial).ending() == :won)
+      if trial.can_win_by_moving() { promises += 1 }
+    }
+
+    game = Game { ..game, coins: 20 }.after(:build_cottage(plot)) else continue
+  }
+
+  expect promises > 0 and game.village.free_sites(game.cliff) == 0
+}
+
 test "the last storm's cracks don't count" {
   game = replay(won_at_the_last())
   expect game.cliff.is_cracked(at(3, 6)) and game.village.buildings.has(at(3, 6))

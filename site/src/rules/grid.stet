@@ -9,6 +9,13 @@ pub type Stretch = Int where 0 <= it < stretch_count
 pub type Row = Int where 0 <= it < row_count
 pub data Plot is Json { stretch: Stretch, row: Row }
 
+pub const all_plots: List<Plot> = List.filled_by(stretch_count * row_count, i => Plot {
+  stretch: i / row_count,
+  row: i % row_count,
+})
+
+expect all_plots.size == 70 and Set.of(all_plots).size == 70
+
 // Says for each stretch whether it has something, such as a barrier or a crack.
 pub type Marks = [Bool; stretch_count]
 

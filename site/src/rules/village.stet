@@ -1,6 +1,6 @@
 // What has been built, on the clifftop and on the shore. What it costs is in game.stet.
 import ./cliff { Cliff }
-import ./grid { Marks, Plot, Stretch, no_marks, stretch_count }
+import ./grid { Marks, Plot, Stretch, all_plots, no_marks, stretch_count }
 
 // A cottage's number gives it its name and its colors, which it keeps when it's moved.
 pub type Building = cottage(number: Size) | museum
@@ -68,6 +68,12 @@ fn Village.check_site(self, cliff: Cliff, plot: Plot) {
   if not cliff.has_land(plot) { fail Refusal.in_the_sea }
   if @buildings.has(plot) { fail Refusal.occupied }
   if cliff.is_cracked(plot) { fail Refusal.cracked }
+}
+
+pub fn Village.free_sites(self, cliff: Cliff) -> Int {
+  all_plots.count(
+    plot => cliff.has_land(plot) and not cliff.is_cracked(plot) and not @buildings.has(plot)
+  )
 }
 
 pub fn Village.build(edit self, cliff: Cliff, plot: Plot, building: Building) {
