@@ -80,3 +80,14 @@ fn use_tool(tab: BrowserTab, key: Str, stretch: Int, row: Int) {
   tab.press(key)
   click_at(tab, stretch, row)
 }
+
+// Whether any words about a fall are wholly inside a window of this size.
+pub fn is_fall_in_sight(tab: BrowserTab, width: Int, height: Int) -> Bool {
+  words = css("p, button", showing: "fall")
+  tab.count(words) > 0 and tab.bounding_boxes(words).any(box => {
+    box.x >= 0.0
+      and box.y >= 0.0
+      and box.x + box.width <= F64(width)
+      and box.y + box.height <= F64(height) + 1.0
+  })
+}

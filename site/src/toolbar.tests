@@ -1,22 +1,11 @@
 import test_tabs { BrowserTab, css, wait }
-import ./player { click_at, open_game, switch_to, text }
+import ./player { click_at, is_fall_in_sight, open_game, switch_to, text }
 import ./rules/examples {
   at, crowded_moves, idle, museum_threatened, three_homes_threatened, two_homes_threatened,
 }
 import ./rules/game { Move }
 
 with test_tabs
-
-// Whether any words about a fall are wholly inside a window of this size.
-fn is_fall_in_sight(tab: BrowserTab, width: Int, height: Int) -> Bool {
-  words = css("p, button", showing: "fall")
-  tab.count(words) > 0 and tab.bounding_boxes(words).any(box => {
-    box.x >= 0.0
-      and box.y >= 0.0
-      and box.x + box.width <= F64(width)
-      and box.y + box.height <= F64(height) + 1.0
-  })
-}
 
 // A phone shows the five western stretches, so the red sign at Crab Hole is out of sight.
 test "a phone warns of a home on the part of the coast that it isn't showing" {
