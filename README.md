@@ -21,7 +21,7 @@ It's written in Stet, whose pages are experimental. It has only been tried in Ch
 
 ## How to play
 
-Choose a tool, click the coast, and press **End season**. The row under the picture says what the season holds for each stretch, and pointing with a barrier shows what that would change. Anything can be undone until the season ends. The button says how many buildings will fall. If the village can't pay for a move, each warning gives the price and the coins in hand. The game is saved in the browser, and every tab plays the same one. If a tab has slept through another's moves, its first move only brings it up to date.
+Choose a tool, click the coast, and press **End season**. The row under the picture says what the season holds for each stretch, and pointing with a barrier shows what that would change. Anything can be undone until the season ends. The button says how many buildings will fall, and so does a red alarm that stays in any window of 320 by 390 or more, wherever the page is scrolled. A dialog can cover the alarm, but no season ends behind one. If the village can't pay for a move, each warning gives the price and the coins in hand. The game is saved in the browser, and every tab plays the same one. If a tab has slept through another's moves, its first move only brings it up to date.
 
 | Tool | Key | Coins | What it does |
 |-|-|-|-|
@@ -75,4 +75,4 @@ It uses Stet's look, icons, dialogs, tooltips and shortcuts. It leaves out these
 - extra/data_table, since the figures under the picture have to line up with its stretches, and mustn't be sorted.
 - extra/undo, since undoing is just dropping the last saved move, which also works after a reload.
 - extra/zoomable, since a click on the coast builds, and its double click zooms. On a phone the picture scrolls sideways.
-- widgets/toasts, since a warning has to stay for the whole turn.
+- widgets/toasts, since a warning or the alarm mustn't be dismissed, and has to go just when the threat does.

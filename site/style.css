@@ -20,11 +20,15 @@ dialog { border-color: var(--line); background: var(--panel); }
 dialog button:not(.primary, .danger) { border-color: var(--line); background: var(--deep); }
 dialog h2 { font-family: var(--font-heading); font-size: 1.5rem; color: var(--bone); }
 
+/* Whatever takes the focus is scrolled clear of the alarm. */
+html { scroll-padding-top: 2.5rem; }
+
 body { background: var(--deep); }
 
 /* The picture is as large as it can be while the controls below it stay in the window. */
 .game {
   --stage-width: max(47rem, (100dvh - 14.6rem) * 1000 / 560);
+  position: relative;
   display: grid;
   grid-template-columns: minmax(0, var(--stage-width)) clamp(19rem, 21vw, 26rem);
   justify-content: center;

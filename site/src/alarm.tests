@@ -1,7 +1,9 @@
-import test_tabs { BrowserTab, css, wait }
-import ./player { is_fall_in_sight, make_move, open_game, saved_text, switch_to }
+import test_tabs { BrowserTab, css, role, wait }
+import ./player { is_fall_in_sight, make_move, open_game, saved_text, switch_to, text }
 import ./rules/examples { at, idle, museum_threatened, three_homes_threatened, won_but_for_a_crack }
 import ./rules/game { Move, replay }
+import ./rules/grid { all_plots }
+import ./tools { describe }
 
 with test_tabs
 
@@ -55,4 +57,67 @@ test "in any window, one press ends the season, and fells a building just if tha
     make_move(tab, :end_season)
     expect tab.stored(:local, "village") == saved_text(moves + idle(1))
   }
+}
+
+test "the alarm counts the buildings, and the coast stays put when it goes" {
+  tab = open_game(three_homes_threatened())
+  coast = tab.bounding_box(css("#coast"))
+  expect text(tab, "#alarm") == "3 buildings will fall this season"
+  switch_to(tab, museum_threatened())
+  expect text(tab, "#alarm") == "1 building will fall this season"
+  switch_to(tab, idle(1))
+  expect tab.count(css("#alarm")) == 0 and tab.bounding_box(css("#coast")) == coast
+}
+
+test "the pointer reaches every plot while the alarm shows" {
+  set_time_limit(180s)
+  tab = open_game(three_homes_threatened())
+  game = replay(three_homes_threatened())
+  tab.resize(320, 390)
+  for plot in all_plots {
+    // Going to its gauge scrolls each stretch into the window.
+    if plot.row == 0 {
+      tab.hover(css(".gauges li:nth-child({plot.stretch + 1}) strong"))
+    }
+
+    player.point_at(tab, plot.stretch, plot.row)
+    expect text(tab, "#hint") == describe(game, plot)
+  }
+}
+
+// The coast can be higher than the window, so it needs only to show.
+fn is_focus_in_sight(tab: BrowserTab, height: Int) -> Bool {
+  focus = tab.bounding_box(css(":focus"))
+  if tab.is_focused(css("#coast")) { return 0.0 < focus.y + focus.height / 2.0 < F64(height) }
+  focus.y >= 0.0
+    and focus.y + focus.height <= F64(height) + 1.0
+    and not focus.overlaps(tab.bounding_box(css("#alarm")))
+}
+
+test "going either way by Tab, the alarm never hides the focus, and no tooltip hides the alarm" {
+  set_time_limit(180s)
+  tab = open_game([:build_steps(1)])
+  for (width, height) in small_windows {
+    tab.resize(width, height)
+    tab.focus("How to play")
+    for key in List.filled(14, "tab") + List.filled(14, "shift+tab") {
+      tab.press(key)
+      wait(500ms)
+      expect is_focus_in_sight(tab, height)
+      if tab.count(role(:tooltip)) > 0 {
+        expect not tab.bounding_box(role(:tooltip)).overlaps(tab.bounding_box(css("#alarm")))
+      }
+    }
+
+    expect tab.is_focused("How to play")
+  }
+}
+
+test "a dialog can cover the alarm, so no season ends behind one" {
+  tab = open_game([:build_steps(1)])
+  tab.click(each("How to play", "New game", "Visit the museum"))
+  tab.press("e")
+  tab.click(css("dialog h2"))
+  tab.press("e")
+  expect tab.stored(:local, "village") == saved_text([:build_steps(1)])
 }

@@ -1,6 +1,7 @@
 import icons { Icon }
 import widgets/dialog
 import widgets/tooltips { Tooltips }
+import ./alarm { Alarm }
 import ./coast { Coast }
 import ./controls
 import ./ending { Finale }
@@ -15,6 +16,7 @@ import ./toolbar { Toolbar }
 view Page() {
   <div class="game dark" on.keydown={keys.press(event)}>
     <Masthead/>
+    <Alarm/>
     <main>
       <div id="stage" role="application" aria-label="The village">
         <Coast/><Gauges/>
