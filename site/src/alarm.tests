@@ -121,3 +121,46 @@ test "a dialog can cover the alarm, so no season ends behind one" {
   tab.press("e")
   expect tab.stored(:local, "village") == saved_text([:build_steps(1)])
 }
+
+test "an alarm that comes up over the focus moves it clear" {
+  tab = open_game([:build_steps(1), :relocate(at(2, 0), at(2, 6))])
+  tab.resize(320, 390)
+  tab.focus("Undo")
+  scroll_to(tab, tab.bounding_box("Undo").y - tab.bounding_box(css("body")).y)
+  tab.press("enter")
+  wait(500ms)
+  expect tab.is_focused("Undo") and is_focus_in_sight(tab, 390)
+}
+
+// The picture is 560 high. Row 0 ends at 404, and each row is 44 deep.
+test "the arrow keys keep their plot in the window, and out from under the alarm" {
+  set_time_limit(180s)
+  tab = open_game()
+  tab.focus(css("#coast"))
+  for (width, height) in small_windows {
+    tab.resize(width, height)
+    for (top, key, rows) in [(300.0, "up", [3, 4, 5, 6]), (0.0, "down", [3, 2, 1, 0])] {
+      scroll_to(tab, top)
+
+      // That takes the pointer off the coast, so the cursor starts again from row 3.
+      tab.point_at(css("body"), 1.0, top + 100.0)
+      for row in rows {
+        tab.press(key)
+        (coast, alarm) = (tab.bounding_box(css("#coast")), tab.bounding_box(css("#alarm")))
+        scale = coast.height / 560.0
+        foot = coast.y + F64(404 - row * 44) * scale
+        expect foot - 44.0 * scale >= alarm.y + alarm.height and foot <= F64(height) + 1.0
+      }
+    }
+  }
+}
+
+test "a tooltip at the top of the window keeps clear of the alarm" {
+  tab = open_game()
+  tab.resize(390, 390)
+  sand = tab.bounding_box(css(".gauges li:first-child .sand"))
+  scroll_to(tab, sand.y + 5.0)
+  tab.point_at(css("body"), sand.x + 5.0, sand.y + 10.0)
+  wait(1s)
+  expect not tab.bounding_box(role(:tooltip)).overlaps(tab.bounding_box(css("#alarm")))
+}
