@@ -52,6 +52,8 @@ These are only tested too: the starting coast, the visitors and their beds, the 
 
 - site/src/rules/model.tests has a plain second version of the game. Random games are played in both, and compared after every move. It borrows the almanac.
 - The page tests read back the figures, the museum's shapes and some of the canvas's pixels. One wins a whole game by keys and clicks, and two have a pair of tabs play the same game. Others try every control in a tab that's out of date, and the warnings and the arrow keys in small windows.
+- That the alarm is in the window is only tested: at the top, middle and foot of the page, in eight windows from 320 by 390 up. So is that it keeps clear of the focus, the arrow keys' plot and the tooltips. Pinching a touch screen magnifies the page without making its window smaller, so that can still put the alarm out of view.
+- Two saves from earlier versions, and the coast, coins and buildings of a game in its last season, are written out in tests.
 - Another test shows that the sea uncovers just 9 bones if nobody steers it.
 
 The storm's animation, the scenery, the museum's colors and which bone's shape shows in a cliff were only checked by eye.

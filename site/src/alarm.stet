@@ -1,13 +1,44 @@
 // Words about a coming fall that never leave the window, since a key can end the season from
 // anywhere.
 import icons { Icon }
+import page
+import widgets/floating { Placement }
 import ./bulletin
 import ./session
+
+const focus_ring = 4.0
+
+// Tooltips are drawn over everything, so they keep out of the top of the window.
+pub const tip_placement = Placement { align: :center, window_padding: 40 }
 
 pub view Alarm() {
   if bulletin.toll(session.shown) is some(toll) {
     <div class="track">
-      <p id="alarm"><Icon name={icons.triangle_alert}/>"{toll} this season"</p>
+      <p id="alarm" on.mount={uncover_focus()}>
+        <Icon name={icons.triangle_alert}/>"{toll} this season"
+      </p>
     </div>
+  }
+}
+
+fn uncover_focus() {
+  (some(alarm), some(focus)) =
+    (page.rect("#alarm"), page.rect(":is(.toolbar, aside) :focus")) else return
+  if alarm.overlaps(focus) { scroll_clear(focus.y, focus.y + focus.height) }
+}
+
+// Scrolls the page just enough that what's between these heights is in the window, and below any
+// alarm.
+pub fn scroll_clear(top: F64, bottom: F64) {
+  body = page.rect("body") else panic("a page has a body")
+  ceiling = page.rect("#alarm").map(alarm => alarm.y + alarm.height + focus_ring) else 0.0
+  shift = if top < ceiling {
+    (top - ceiling).floor()
+  } else {
+    max(bottom - F64(Window.size().1), 0.0).ceil()
+  }
+
+  if shift != 0.0 {
+    Window.scroll("html", 0, (shift - body.y).to_int() else panic("a page is finite"))
   }
 }

@@ -27,7 +27,7 @@ view Page() {
     <Sidebar/>
     if session.shown.ending() is some(ending) { <Finale game={session.shown} ending={ending}/> }
     <dialog.ConfirmDialog/>
-    <Tooltips/>
+    <Tooltips placement={alarm.tip_placement}/>
   </div>
 }
 

@@ -1,6 +1,7 @@
 // The canvas, the loop that paints it, and the pointer and keys that work on it.
 import browser
 import page
+import ./alarm
 import ./controls
 import ./picture/cursor { Cursor }
 import ./picture/layout { Point }
@@ -54,7 +55,7 @@ fn click(event: PointerEvent) {
   controls.use_tool()
 }
 
-// In a narrow window the stage scrolls sideways, and has to follow the cursor.
+// In a small window the stage has to follow the cursor sideways, and the page up and down.
 fn nudge(east: Int, inland: Int) {
   controls.nudge(east, inland)
   (some(plot), some(stage), some(coast)) = (
@@ -62,8 +63,11 @@ fn nudge(east: Int, inland: Int) {
     page.rect("#stage"),
     page.rect("#coast"),
   ) else panic("the coast is on the page, and a nudge leaves a cursor")
-  left = layout.middle_x(plot.stretch) * coast.width / layout.width - stage.width / 2.0
+  scale = coast.width / layout.width
+  left = layout.middle_x(plot.stretch) * scale - stage.width / 2.0
   Window.scroll("stage", left.to_int_clamped(0, 4000), 0)
+  foot = coast.y + layout.brink_y(F64(plot.row)) * scale
+  alarm.scroll_clear(foot - layout.plot_depth * scale, foot)
 }
 
 fn press(event: KeyEvent) {
