@@ -46,7 +46,7 @@ These are proved, for every game that can be played. Most of the claims are on `
 - **Undo never takes back a season.** It drops the last move unless that ended one, and leaves the date, the sand, the cliff and the lost homes as they were. That the button and the key use this rule is only tested.
 - **A move is allowed just when it should be:** the game is on, its site is fit and the village has the price in the table above. It then costs that price and puts up no building but its own, and a refused one changes nothing. The coins never go below zero, no building hangs over the sea, and no list of moves makes the rules panic. Which reason a refusal gives is only tested.
 - **The game ends as promised.** The third lost home ends it. Otherwise it's won just when a museum stands, with all 25 bones collected, 12 homes and no building on a crack. Once the 24th season has ended the cracks don't count, and a game that isn't won has run out. Counting the homes, and the stars, are only tested.
-- **A win is promised only when it's there.** The advice is "Move what's on cracked ground, and the game is won." just when the game is on, cracks alone stand in the way, and the village has 8 coins and a sound, empty plot for each building on one. That making all those moves then wins is only tested.
+- **A win is promised only when it's there.** The advice is "Move what's on cracked ground, and the game is won." just when the game is on, cracks alone stand in the way, and the village has 8 coins and a sound, empty plot for each building on one. The list of plots that it counts, and that making all those moves then wins, are only tested.
 
 These are only tested too: the starting coast, the visitors and their beds, the rest of the advice, the news, saving, and all that's drawn.
 
