@@ -11,6 +11,23 @@ It's written in Stet, whose pages are experimental. It has only been tried in Ch
     stet test           # runs the tests, many of them in Chromium
     stet release        # writes the site to site/dist
 
+## The four coasts
+
+| Coast | Its own rules |
+|-|-|
+| Fossil Cliffs | None |
+| Chapel Bay | Chapel |
+| Turning Sands | Turning drift |
+| Wreckers' Cove | Chapel, turning drift, one barrier |
+
+Each starts with a cliff of its own shape. All else is the same on every coast.
+
+- **The chapel** stands at Crab Hole. It's a building, but not a home, and can't be moved. When it falls the game is lost, and if the third home falls with it, the ending is that the villagers leave. Whenever ending the season would crack its plot, except in the 24th, a notice stays in the window as the alarm does. Once it's on a crack there's no advice.
+- **Turning drift.** In autumn and winter the sand drifts west, by the same rules mirrored. Storms break ties as they always do.
+- **One barrier.** While one stands, another is refused.
+
+**Coasts** lists all four, and every tab follows the choice. Each coast keeps its own game, with its Undo, and New game clears only that one. Each also keeps its best result, which has the most stars, and then the fewest seasons. A win counts the moment that it happens, and a best result never gets worse. A save from before there were four coasts is the game on Fossil Cliffs, and if it's won, that coast's best.
+
 ## Rules that the owner has settled
 
 - A dug-out stretch goes on falling and uncovers nothing. That's why steering matters.
