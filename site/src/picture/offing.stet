@@ -1,6 +1,6 @@
 // What's out on the water: stumps of the old coast, sand on the move, a boat and the gulls.
 import browser
-import ../rules/cliff { Cliff }
+import ../rules/coasts { Coast }
 import ../rules/grid { Marks, stretch_count }
 import ../rules/shore { is_starved }
 import ./layout {
@@ -9,8 +9,8 @@ import ./layout {
 import ./paint { Pen, oval, placed, polygon, stroke }
 
 // Rocks are left where the cliff first stood, to show how far it has come.
-pub fn draw_stumps(pen: Pen, outline: Outline, time: F64) {
-  for stretch, first_edge in Cliff().edges {
+pub fn draw_stumps(pen: Pen, coast: Coast, outline: Outline, time: F64) {
+  for stretch, first_edge in coast.first_edges() {
     foot = brink_y(F64(first_edge)) + cliff_height
     if foot < outline.water(stretch) + 16.0 { continue }
     for rock in 0..2 {

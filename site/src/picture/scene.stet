@@ -55,7 +55,7 @@ fn Painter.draw_bay(self, pen: Pen, scene: Scene, outline: Outline, time: F64) {
   if game.ending() == :won { bones.draw_ghost(pen, @casts, time) }
   sea.draw_beaches(pen, shoreline, time, fury)
   offing.draw_drift(pen, game.village.barriers, shoreline, time)
-  offing.draw_stumps(pen, shoreline, time)
+  offing.draw_stumps(pen, game.coast, shoreline, time)
 }
 
 fn Painter.draw_village(self, pen: Pen, scene: Scene, outline: Outline, time: F64) {

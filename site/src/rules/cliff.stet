@@ -1,4 +1,5 @@
 // The cliff. A storm cuts into its foot and cracks it, and what's cracked falls a season later.
+import ./coasts { Coast }
 import ./grid { Marks, Plot, Stretch, no_marks, row_count, stretch_count }
 import ./shore { Beaches }
 
@@ -15,10 +16,10 @@ pub type Cliff { pub readonly edges: [Edge; stretch_count], pub readonly cracks:
   }
 
 // Seal Point starts out cracked, so that the first season has a fall.
-pub fn Cliff.new() -> Cliff {
+pub fn Cliff.new(coast: Coast = :fossil_cliffs) -> Cliff {
   var cracks = no_marks
   cracks[2] = true
-  Cliff { edges: [3, 2, 0, 1, 1, 1, 2, 2, 3, 2], cracks }
+  Cliff { edges: coast.first_edges(), cracks }
 }
 
 pub fn Cliff.has_land(self, plot: Plot) -> Bool { plot.row >= @edges[plot.stretch] }

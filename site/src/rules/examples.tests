@@ -1,10 +1,48 @@
 // Games that several tests share.
+import ./coasts { Coast }
 import ./game { Move }
 import ./grid { Plot, Row, Stretch }
 
 pub fn at(stretch: Stretch, row: Row) -> Plot { Plot { stretch, row } }
 
 pub fn idle(seasons: Size) -> List<Move> { List.filled(seasons, Move.end_season) }
+
+// Reads moves in short. `e` ends the season, `c34` builds a cottage at (3, 4), `m36` the museum,
+// and `r2074` moves (2, 0) to (7, 4). `s2` builds steps, `b2` a barrier, and `x2` takes that down.
+pub fn moves_in(short: Str) -> List<Move> {
+  short.words().list().map(word => {
+    digits = word.bytes[1..].map(digit => Int(digit.to_digit(10) else panic("not a move: {word}")))
+    match (word[0], digits[..]) {
+      ('e', []) => Move.end_season
+      ('c', [stretch, row]) => :build_cottage(at(stretch, row))
+      ('m', [stretch, row]) => :build_museum(at(stretch, row))
+      ('r', [a, b, c, d]) => :relocate(at(a, b), at(c, d))
+      ('s', [stretch]) => :build_steps(stretch)
+      ('b', [stretch]) => :build_barrier(stretch)
+      ('x', [stretch]) => :remove_barrier(stretch)
+      else => panic("not a move: {word}")
+    }
+  })
+}
+
+// A game that earns three stars. On the later coasts, it's won as its 19th season ends.
+pub fn win_on(coast: Coast) -> List<Move> {
+  match coast {
+    :fossil_cliffs => winning_moves()
+    :chapel_bay => moves_in(
+      "r2074 m36 e s2 e b0 e e c34 e s6 b2 e b6 x0 e x6 x2 c15 e e r4344 s3 b4 b1 e c75 e x4 c85 e "
+        + "x1 c45 e s1 b1 b8 b4 e x1 c25 c35 e c05 e e s8 e e"
+    )
+    :turning_sands => moves_in(
+      "r2004 m16 e s2 e e c63 e r4334 s5 e b6 e c35 e c45 e s6 e b9 e b1 c75 e x6 b3 c55 e x3 x9 "
+        + "c56 e s0 s3 c85 e x1 c94 e e r9495 s8 e r8405 e e"
+    )
+    :wreckers_cove => moves_in(
+      "r2074 m36 e s2 e e e c46 e s6 e b2 e x2 b1 c34 e r4314 e s3 c35 e x1 b6 e c45 c04 e c94 e "
+        + "x6 c25 e c95 e b1 e r9456 x1 b0 e r8405 s0 s9 e r1496 e"
+    )
+  }
+}
 
 // A game that's won in the spring of year 5, with no home lost. Each line is a season.
 pub fn winning_moves() -> List<Move> {

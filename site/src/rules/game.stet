@@ -1,6 +1,7 @@
 // A whole game. `Game.play` is the only way to change one, so its claims cover all that can happen.
 import json { Json }
 import ./cliff { Cliff }
+import ./coasts { Coast }
 import ./grid { Plot, Stretch, all_plots, stretch_count }
 import ./shore {
   Shore, barriers_keep_their_sand, barriers_starve_the_next, sand_drifts_east,
@@ -48,10 +49,11 @@ pub fn Move.price(self) -> Int {
 }
 
 pub type Game {
+  pub readonly coast: Coast,
   pub readonly season: Season = 0,
   pub readonly coins: Int = 40,
   pub readonly shore: Shore = Shore(),
-  pub readonly cliff: Cliff = Cliff(),
+  pub readonly cliff: Cliff,
   pub readonly village: Village = Village(),
   pub readonly collection: Collection = Collection(),
   pub readonly cottages_built: Size = 4,
@@ -68,7 +70,9 @@ pub type Game {
     if @collection.has(bone) { bone.is_found(@cliff) }
   }
 
-pub fn Game.new() -> Game { Game {} }
+pub fn Game.new(coast: Coast = :fossil_cliffs) -> Game {
+  Game { coast, cliff: Cliff(coast: coast) }
+}
 
 pub fn Game.trade(self) -> Trade { Trade.of(@village, @cliff, @shore, @collection) }
 
@@ -155,6 +159,7 @@ pub fn Game.play(edit self, move: Move) {
   claim never panics
   claim succeeds == (old self).allows(move)
   claim if fails { identical(self, old self) }
+  claim @coast == old @coast
 
   // A move costs its price and no more, and a season brings a coin for each visitor.
   claim if succeeds {
@@ -335,10 +340,10 @@ pub fn Game.after(self, move: Move) -> Game? {
 }
 
 // Plays moves from the start, and passes over any that are refused.
-pub fn replay(moves: [Move]) -> Game {
+pub fn replay(moves: [Move], coast: Coast = :fossil_cliffs) -> Game {
   claim never panics
 
-  var game = Game()
+  var game = Game(coast: coast)
   for move in moves {
     game.play(move) catch _ { continue }
   }

@@ -1,4 +1,5 @@
 // Taking moves back. A game is saved as its moves, so undoing one is dropping it from that list.
+import ./coasts { Coast }
 import ./game { Move, replay }
 
 pub fn can_take_back(moves: [Move]) -> Bool { moves.last() is some(move) and move != :end_season }
@@ -12,12 +13,14 @@ pub fn take_back(edit moves: List<Move>) {
   }
 
   // So nobody can turn the sea back: the date, the sand, the cliff and its toll stay as they were.
-  claim if replay(old moves) returns before {
-    if replay(moves) returns after {
-      after.season == before.season
-        and after.shore == before.shore
-        and after.cliff == before.cliff
-        and after.homes_lost == before.homes_lost
+  claim every coast: Coast {
+    if replay(old moves, coast: coast) returns before {
+      if replay(moves, coast: coast) returns after {
+        after.season == before.season
+          and after.shore == before.shore
+          and after.cliff == before.cliff
+          and after.homes_lost == before.homes_lost
+      }
     }
   }
 
@@ -25,9 +28,14 @@ pub fn take_back(edit moves: List<Move>) {
   _ = moves.pop()
 
   // The two replays go the same way until the last move.
-  prove every done in 0..old moves.size {
-    if replay.given(old moves).reaches(done) {
-      identical(replay.given(moves).after(done).game, replay.given(old moves).after(done).game)
+  prove every coast: Coast {
+    every done in 0..old moves.size {
+      if replay.given(old moves, coast: coast).reaches(done) {
+        identical(
+          replay.given(moves, coast: coast).after(done).game,
+          replay.given(old moves, coast: coast).after(done).game,
+        )
+      }
     }
   }
 }

@@ -1,7 +1,10 @@
 // A slow, plain second version of the game, from README.md and the help, to play beside the real
 // one. It borrows only the moves and the weather, and has to stay apart from the rest of the rules.
 import random
-import ./examples { at, crowded_moves, idle, winning_moves, won_at_the_last, won_but_for_a_crack }
+import ./coasts { Coast }
+import ./examples {
+  at, crowded_moves, idle, win_on, winning_moves, won_at_the_last, won_but_for_a_crack,
+}
 import ./game { Ending, Game, Move, replay }
 import ./grid { Plot }
 import ./weather { weather_in }
@@ -23,13 +26,22 @@ data Model {
   homes_lost: Int = 0,
   sand: List<Int> = [4, 5, 2, 3, 5, 2, 4, 5, 4, 4],
   bank: Int = 10,
-  rows_gone: List<Int> = [3, 2, 0, 1, 1, 1, 2, 2, 3, 2],
+  rows_gone: List<Int>,
   cracks: List<Int> = [2],
   steps: List<Int> = [4],
   barriers: List<Int> = [],
   homes: List<Plot> = [at(2, 0), at(4, 3), at(6, 4), at(8, 4)],
   museum: Plot? = none,
   collected: List<Plot> = [],
+}
+
+fn Model.new(coast: Coast) -> Model {
+  match coast {
+    :fossil_cliffs => Model { rows_gone: [3, 2, 0, 1, 1, 1, 2, 2, 3, 2] }
+    :chapel_bay => Model { rows_gone: [1, 1, 0, 2, 0, 1, 2, 3, 3, 1] }
+    :turning_sands => Model { rows_gone: [3, 1, 0, 2, 2, 1, 2, 1, 2, 0] }
+    :wreckers_cove => Model { rows_gone: [1, 2, 0, 1, 0, 2, 1, 3, 2, 2] }
+  }
 }
 
 fn stretches() -> List<Int> { List.filled_by(10, stretch => stretch) }
@@ -188,7 +200,7 @@ test "the examples play out as the plain version does" {
   ]
 
   for moves in games {
-    var game = Game(), model = Model {}
+    var game = Game(), model = Model(:fossil_cliffs)
     for move in moves { play_both(edit game, edit model, move) }
     expect game == replay(moves) and game.season >= 17
   }
@@ -197,8 +209,9 @@ test "the examples play out as the plain version does" {
 // Starting from each point of a good game brings the random moves to a rich village and a worn
 // cliff.
 test "random games play out to their ends as the plain version does" (seed: u32) {
-  var game = Game(), model = Model {}, dice = random.new(seed)
-  opening = winning_moves()
+  coast = each(Coast.all)
+  var game = Game(coast: coast), model = Model(coast), dice = random.new(seed)
+  opening = win_on(coast)
   for move in opening[..dice.below(opening.size)] { play_both(edit game, edit model, move) }
   while game.ending() is none {
     play_both(edit game, edit model, choose_move(edit dice, model))
