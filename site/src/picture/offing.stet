@@ -47,7 +47,7 @@ pub fn draw_drift(pen: Pen, barriers: Marks, outline: Outline, time: F64) {
   for grain in 0..120 {
     seed = F64(grain)
     x = (seed * width / 120.0 + time * mix(11.0, 19.0, noise(seed))).floor_mod(width)
-    if is_starved(barriers, (x / plot_width).floor().to_int_clamped(0, stretch_count - 1)) {
+    if is_starved(barriers, (x / plot_width).floor().to_int_clamped(0, stretch_count - 1), :east) {
       continue
     }
 

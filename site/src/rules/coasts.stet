@@ -1,12 +1,14 @@
 // The four puzzles. A save is only its moves, so a change here would rewrite games in progress.
 import ./cliff { Edge }
 import ./grid { stretch_count }
+import ./shore { Heading }
+import ./weather { Season, quarter_of }
 
-pub table Coast | title: Str {
-  fossil_cliffs | "Fossil Cliffs"
-  chapel_bay    | "Chapel Bay"
-  turning_sands | "Turning Sands"
-  wreckers_cove | "Wreckers' Cove"
+pub table Coast | title: Str       | has_turning_drift: Bool {
+  fossil_cliffs | "Fossil Cliffs"  | false
+  chapel_bay    | "Chapel Bay"     | false
+  turning_sands | "Turning Sands"  | true
+  wreckers_cove | "Wreckers' Cove" | true
 }
 
 // The rows that are gone when a game begins, from the west.
@@ -17,4 +19,10 @@ pub fn Coast.first_edges(self) -> [Edge; stretch_count] {
     :turning_sands => [3, 1, 0, 2, 2, 1, 2, 1, 2, 0]
     :wreckers_cove => [1, 2, 0, 1, 0, 2, 1, 3, 2, 2]
   }
+}
+
+pub fn Coast.heading_in(self, season: Season) -> Heading {
+  claim (result == :west) == (self is :turning_sands | :wreckers_cove and season % 4 >= 2)
+
+  if @has_turning_drift and quarter_of(season) is :autumn | :winter { :west } else { :east }
 }

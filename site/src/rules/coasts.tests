@@ -1,5 +1,6 @@
-import ./examples { win_on }
-import ./game { Game }
+import ./examples { at, moves_in, win_on }
+import ./forecast { forecast }
+import ./game { Game, replay }
 
 test "the coasts start alike, but for their cliffs and the bones that those have let go" {
   first = Game()
@@ -15,9 +16,28 @@ test "the coasts start alike, but for their cliffs and the bones that those have
 }
 
 test "each later coast can be won with three stars, as its 19th season ends" {
-  (coast, coins) = (Coast.chapel_bay, 144)
+  (coast, coins) =
+    each((Coast.chapel_bay, 144), (Coast.turning_sands, 156), (Coast.wreckers_cove, 122))
   var game = Game(coast: coast)
   for move in win_on(coast) { game.play(move) }
   expect game.ending() == :won and game.season == 19 and game.coins == coins
   expect game.is_unscathed() and game.is_quick()
+}
+
+fn cracked(game: Game) -> List<Int> {
+  List.filled_by(stretch_count, stretch => stretch).filter(stretch => game.cliff.cracks[stretch])
+}
+
+test "on Turning Sands the drift turns west in autumn, and east again in spring" {
+  autumn = replay(moves_in("r2096 e e"), coast: :turning_sands)
+  expect autumn.shore.beaches == [6, 5, 4, 3, 3, 4, 3, 4, 4, 5] and autumn.shore.bank == 7
+
+  winter = replay(moves_in("r2096 e e b5 e"), coast: :turning_sands)
+  expect winter.shore.beaches == [6, 4, 4, 3, 1, 6, 3, 4, 5, 4] and winter.shore.bank == 8
+  expect winter.coins == 54 and cracked(winter) == [4, 6]
+  expect forecast(replay(moves_in("r2096 e e b5"), coast: :turning_sands)).map(it => it.sand)
+    == [6, 4, 4, 3, 1, 6, 3, 4, 5, 4]
+
+  summer = replay(moves_in("r2096 e e b5 e e e"), coast: :turning_sands)
+  expect summer.shore.beaches == [5, 5, 4, 4, 2, 6, 1, 4, 5, 3] and summer.shore.bank == 9
 }

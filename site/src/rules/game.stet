@@ -3,10 +3,7 @@ import json { Json }
 import ./cliff { Cliff }
 import ./coasts { Coast }
 import ./grid { Plot, Stretch, all_plots, stretch_count }
-import ./shore {
-  Shore, barriers_keep_their_sand, barriers_starve_the_next, sand_drifts_east,
-  sand_lands_where_it_can,
-}
+import ./shore { Heading, Shore, has_drifted }
 import ./skeleton { Bone, Collection, bone_count }
 import ./tourism { Trade }
 import ./village { Refusal, Village }
@@ -75,6 +72,9 @@ pub fn Game.new(coast: Coast = :fossil_cliffs) -> Game {
 }
 
 pub fn Game.trade(self) -> Trade { Trade.of(@village, @cliff, @shore, @collection) }
+
+// The way that this season's sand drifts. Once time has run out, it stays as it last was.
+pub fn Game.heading(self) -> Heading { @coast.heading_in(min(@season, season_count - 1)) }
 
 pub fn Game.is_skeleton_on_show(self) -> Bool {
   @village.has_museum() and @collection.bones().size == bone_count
@@ -180,11 +180,8 @@ pub fn Game.play(edit self, move: Move) {
 
   // Each season's drift goes by the barriers that stood when it ended, and by its own weather.
   claim if succeeds and move == :end_season {
-    spec barriers = old @village.barriers
-    barriers_keep_their_sand(barriers, old @shore.beaches, @shore.beaches)
-      and barriers_starve_the_next(barriers, old @shore.beaches, @shore.beaches)
-      and sand_drifts_east(barriers, weather_in(old @season).supply, old @shore, @shore)
-      and sand_lands_where_it_can(barriers, weather_in(old @season).supply, old @shore, @shore)
+    spec (heading, supply) = (@coast.heading_in(old @season), weather_in(old @season).supply)
+    has_drifted(heading, old @village.barriers, supply, old @shore, @shore)
   }
 
   // Just the cracked stretches retreat, by one row each, so the plots that go are the cracked ones.
@@ -319,7 +316,7 @@ fn Game.end_season(edit self) {
   weather = weather_in(@season)
   @coins += @trade().visitors()
   if @village.has_museum() { @collection.gather(@cliff, @village.reach()) }
-  @shore.drift(@village.barriers, weather.supply)
+  @shore.drift(@village.barriers, weather.supply, heading: @heading())
 
   @homes_lost += @village.threatened(@cliff).count(building => building != :museum)
   @village.lose_cracked(@cliff)

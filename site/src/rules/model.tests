@@ -21,6 +21,7 @@ const giant: List<Text> = [
 ]
 
 data Model {
+  does_drift_turn: Bool = false,
   season: Int = 0,
   coins: Int = 40,
   homes_lost: Int = 0,
@@ -39,8 +40,8 @@ fn Model.new(coast: Coast) -> Model {
   match coast {
     :fossil_cliffs => Model { rows_gone: [3, 2, 0, 1, 1, 1, 2, 2, 3, 2] }
     :chapel_bay => Model { rows_gone: [1, 1, 0, 2, 0, 1, 2, 3, 3, 1] }
-    :turning_sands => Model { rows_gone: [3, 1, 0, 2, 2, 1, 2, 1, 2, 0] }
-    :wreckers_cove => Model { rows_gone: [1, 2, 0, 1, 0, 2, 1, 3, 2, 2] }
+    :turning_sands => Model { rows_gone: [3, 1, 0, 2, 2, 1, 2, 1, 2, 0], does_drift_turn: true }
+    :wreckers_cove => Model { rows_gone: [1, 2, 0, 1, 0, 2, 1, 3, 2, 2], does_drift_turn: true }
   }
 }
 
@@ -121,21 +122,23 @@ fn Model.end_season(edit self) {
   @season += 1
 }
 
-// Lifts each load that moves, and then carries them east one at a time, to the first beach that can
-// take one.
+// Lifts each load that moves, and then carries them along one at a time, to the first beach that
+// can take one.
 fn Model.drift(edit self, supply: Int) {
-  var next_stops = List.filled(min(supply, @bank), 0)
+  step = if @does_drift_turn and [2, 3].has(@season % 4) { -1 } else { 1 }
+  route = stretches().sorted_by(stretch => stretch * step)
+  var next_stops = List.filled(min(supply, @bank), route[0])
   @bank -= next_stops.size
-  for stretch in 0..10 {
+  for stretch in route {
     staying = if @barriers.has(stretch) { min(@sand[stretch], 6) } else { @sand[stretch] / 2 }
-    next_stops.grow_by(@sand[stretch] - staying, stretch + 1)
+    next_stops.grow_by(@sand[stretch] - staying, stretch + step)
     @sand[stretch] = staying
   }
 
   for next_stop in next_stops {
-    landing = stretches().first_where(stretch => {
+    landing = route.first_where(stretch => {
       is_full = @barriers.has(stretch) and @sand[stretch] == 6
-      stretch >= next_stop and not is_full and not @barriers.has(stretch - 1)
+      (stretch - next_stop) * step >= 0 and not is_full and not @barriers.has(stretch - step)
     })
 
     if landing is some(stretch) { @sand[stretch] += 1 } else { @bank += 1 }

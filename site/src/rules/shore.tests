@@ -37,8 +37,14 @@ test "the bank gives no more than it has" {
   expect shore.beaches[0] == 2 and shore.bank == 2
 }
 
-test "every load is still there after any seasons" (seasons: List<(Marks, Loads)>) {
+test "every load is still there after any seasons" (seasons: List<(Marks, Loads, Heading)>) {
   var shore = Shore()
-  for (barriers, supply) in seasons { shore.drift(barriers, supply) }
+  for (barriers, supply, heading) in seasons { shore.drift(barriers, supply, heading: heading) }
   expect shore.beaches.sum() + shore.bank == 48
+}
+
+test "in a drift to the west, the bank feeds the east end and a barrier starves its west" {
+  var shore = even_shore()
+  shore.drift(barriers_at([7]), 3, heading: :west)
+  expect shore.beaches == [4, 4, 4, 4, 4, 4, 2, 6, 4, 5] and shore.bank == 7
 }
