@@ -4,11 +4,11 @@ import ./grid { stretch_count }
 import ./shore { Heading }
 import ./weather { Season, quarter_of }
 
-pub table Coast | title: Str       | has_turning_drift: Bool {
-  fossil_cliffs | "Fossil Cliffs"  | false
-  chapel_bay    | "Chapel Bay"     | false
-  turning_sands | "Turning Sands"  | true
-  wreckers_cove | "Wreckers' Cove" | true
+pub table Coast | title: Str       | has_turning_drift: Bool | has_one_barrier: Bool {
+  fossil_cliffs | "Fossil Cliffs"  | false                   | false
+  chapel_bay    | "Chapel Bay"     | false                   | false
+  turning_sands | "Turning Sands"  | true                    | false
+  wreckers_cove | "Wreckers' Cove" | true                    | true
 }
 
 // The rows that are gone when a game begins, from the west.

@@ -1,6 +1,7 @@
 import ./examples { at, moves_in, win_on }
 import ./forecast { forecast }
 import ./game { Game, replay }
+import ./village { Refusal }
 
 test "the coasts start alike, but for their cliffs and the bones that those have let go" {
   first = Game()
@@ -40,4 +41,16 @@ test "on Turning Sands the drift turns west in autumn, and east again in spring"
 
   summer = replay(moves_in("r2096 e e b5 e e e"), coast: :turning_sands)
   expect summer.shore.beaches == [5, 5, 4, 4, 2, 6, 1, 4, 5, 3] and summer.shore.bank == 9
+}
+
+test "Wreckers' Cove has timber for one barrier at a time, and the other coasts for more" {
+  var game = replay(moves_in("b6"), coast: :wreckers_cove)
+  expect game.play(:build_barrier(1)) fails Refusal.no_timber
+  expect game.coins == 32
+  for move in moves_in("x6 b1") { game.play(move) }
+  expect game.coins == 24
+
+  for coast in [Coast.fossil_cliffs, :chapel_bay, :turning_sands] {
+    expect replay(moves_in("b6 b1"), coast: coast).village.barriers.count(it => it) == 2
+  }
 }

@@ -62,6 +62,8 @@ pub type Game {
   claim @homes_lost >= 0
   // No building hangs over the sea.
   claim every plot, _ in @village.buildings { @cliff.has_land(plot) }
+  // Wreckers' Cove never has two barriers.
+  claim if @coast == :wreckers_cove { @village.barriers.count(is_built => is_built) <= 1 }
   // The museum has no bone that's still in the cliff.
   claim every bone: Bone {
     if @collection.has(bone) { bone.is_found(@cliff) }
@@ -142,7 +144,9 @@ spec fn Game.allows(self, move: Move) -> Bool {
     :relocate(from, to) => @coins >= 8 and @village.buildings.has(from) and @is_sound_and_empty(to)
     :build_steps(stretch) =>
       @coins >= 6 and not @village.steps[stretch] and not @cliff.cracks[stretch]
-    :build_barrier(stretch) => @coins >= 8 and not @village.barriers[stretch]
+    :build_barrier(stretch) => @coins >= 8
+      and not @village.barriers[stretch]
+      and not (@coast == :wreckers_cove and @village.barriers.has(true))
     :remove_barrier(stretch) => @village.barriers[stretch]
     :end_season => true
   }
@@ -299,7 +303,7 @@ pub fn Game.play(edit self, move: Move) {
     :build_museum(plot) => village.build(@cliff, plot, :museum)
     :relocate(from, to) => village.relocate(@cliff, from, to)
     :build_steps(stretch) => village.build_steps(@cliff, stretch)
-    :build_barrier(stretch) => village.build_barrier(stretch)
+    :build_barrier(stretch) => village.build_barrier(@coast, stretch)
     :remove_barrier(stretch) => village.remove_barrier(stretch)
     :end_season => {}
   }

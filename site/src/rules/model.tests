@@ -22,6 +22,7 @@ const giant: List<Text> = [
 
 data Model {
   does_drift_turn: Bool = false,
+  timber: Int = 10,
   season: Int = 0,
   coins: Int = 40,
   homes_lost: Int = 0,
@@ -41,7 +42,11 @@ fn Model.new(coast: Coast) -> Model {
     :fossil_cliffs => Model { rows_gone: [3, 2, 0, 1, 1, 1, 2, 2, 3, 2] }
     :chapel_bay => Model { rows_gone: [1, 1, 0, 2, 0, 1, 2, 3, 3, 1] }
     :turning_sands => Model { rows_gone: [3, 1, 0, 2, 2, 1, 2, 1, 2, 0], does_drift_turn: true }
-    :wreckers_cove => Model { rows_gone: [1, 2, 0, 1, 0, 2, 1, 3, 2, 2], does_drift_turn: true }
+    :wreckers_cove => Model {
+      rows_gone: [1, 2, 0, 1, 0, 2, 1, 3, 2, 2],
+      does_drift_turn: true,
+      timber: 1,
+    }
   }
 }
 
@@ -89,7 +94,7 @@ fn Model.play(edit self, move: Move) -> Bool {
     :build_museum(plot) => (24, @is_site(plot) and @museum is none)
     :relocate(from, to) => (8, @is_taken(from) and @is_site(to))
     :build_steps(stretch) => (6, not @steps.has(stretch) and not @cracks.has(stretch))
-    :build_barrier(stretch) => (8, not @barriers.has(stretch))
+    :build_barrier(stretch) => (8, not @barriers.has(stretch) and @barriers.size < @timber)
     :remove_barrier(stretch) => (0, @barriers.has(stretch))
     :end_season => (0, true)
   }

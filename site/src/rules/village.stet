@@ -1,5 +1,6 @@
 // What has been built, on the clifftop and on the shore. What it costs is in game.stet.
 import ./cliff { Cliff }
+import ./coasts { Coast }
 import ./grid { Marks, Plot, Stretch, all_plots, no_marks, stretch_count }
 
 // A cottage's number gives it its name and its colors, which it keeps when it's moved.
@@ -13,6 +14,7 @@ pub table Refusal | reason: Str {
   has_museum      | "The village has its museum. You can move it."
   has_steps       | "There are steps here already."
   has_barrier     | "There's a barrier here already."
+  no_timber       | "There's timber for only one barrier. Take the other down first."
   no_barrier      | "There's no barrier here."
   too_dear        | "The village can't afford that yet."
   game_is_over    | "This village's story is over."
@@ -94,8 +96,9 @@ pub fn Village.build_steps(edit self, cliff: Cliff, stretch: Stretch) {
   @steps[stretch] = true
 }
 
-pub fn Village.build_barrier(edit self, stretch: Stretch) {
+pub fn Village.build_barrier(edit self, coast: Coast, stretch: Stretch) {
   if @barriers[stretch] { fail Refusal.has_barrier }
+  if coast.has_one_barrier and @barriers.has(true) { fail Refusal.no_timber }
   @barriers[stretch] = true
 }
 
