@@ -8,9 +8,10 @@ import ./rules/game { Ending, Game, homes_wanted, quick_seasons }
 import ./rules/skeleton { bone_count }
 
 table headline(ending: Ending) -> Str {
-  :won         => "The giant is whole"
-  :abandoned   => "The village has emptied"
-  :out_of_time => "Six years have gone by"
+  :won           => "The giant is whole"
+  :abandoned     => "The village has emptied"
+  :chapel_fallen => "The chapel has fallen"
+  :out_of_time   => "Six years have gone by"
 }
 
 fn story(game: Game, ending: Ending) -> Text {
@@ -18,6 +19,8 @@ fn story(game: Game, ending: Ending) -> Text {
   match ending {
     :won => "Every bone is in its place after {game.season} seasons, and {game.village.homes()} chimneys are smoking on the cliff."
     :abandoned => "With {game.homes_lost} homes lost to the sea, nobody dares to stay. They had collected {bones}."
+    :chapel_fallen =>
+      "The sea has taken the chapel, and the village has lost heart. They had collected {bones}."
     :out_of_time => {
       share = if game.village.homes() < homes_wanted { "{game.village.homes()} of " } else { "" }
       museum = if game.village.has_museum() { "" } else { " It has no museum." }

@@ -82,6 +82,7 @@ pub fn describe(game: Game, plot: Plot) -> Text {
 
   what = match game.village.buildings.get(plot) {
     some(:museum) => "The museum."
+    some(:chapel) => "The chapel has no beds, and can't be moved."
     some(cottage) => "{cottage.title()} has {beds_at(game.cliff, plot)} beds."
     none => if has_sea_view(game.cliff, plot) {
       "Open ground, with a sea view."

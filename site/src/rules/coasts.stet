@@ -1,15 +1,18 @@
 // The four puzzles. A save is only its moves, so a change here would rewrite games in progress.
 import ./cliff { Edge }
-import ./grid { stretch_count }
+import ./grid { Plot, stretch_count }
 import ./shore { Heading }
 import ./weather { Season, quarter_of }
 
-pub table Coast | title: Str       | has_turning_drift: Bool | has_one_barrier: Bool {
-  fossil_cliffs | "Fossil Cliffs"  | false                   | false
-  chapel_bay    | "Chapel Bay"     | false                   | false
-  turning_sands | "Turning Sands"  | true                    | false
-  wreckers_cove | "Wreckers' Cove" | true                    | true
+pub table Coast | title: Str       | has_turning_drift: Bool | has_one_barrier: Bool | has_chapel: Bool {
+  fossil_cliffs | "Fossil Cliffs"  | false                   | false                 | false
+  chapel_bay    | "Chapel Bay"     | false                   | false                 | true
+  turning_sands | "Turning Sands"  | true                    | false                 | false
+  wreckers_cove | "Wreckers' Cove" | true                    | true                  | true
 }
+
+// At Crab Hole, just behind the base of the neck.
+pub const chapel_plot = Plot { stretch: 6, row: 3 }
 
 // The rows that are gone when a game begins, from the west.
 pub fn Coast.first_edges(self) -> [Edge; stretch_count] {

@@ -1,4 +1,4 @@
-import ./examples { at, moves_in, win_on }
+import ./examples { at, moves_in, win_on, won_but_for_the_chapel }
 import ./forecast { forecast }
 import ./game { Game, replay }
 import ./village { Refusal }
@@ -53,4 +53,37 @@ test "Wreckers' Cove has timber for one barrier at a time, and the other coasts 
   for coast in [Coast.fossil_cliffs, :chapel_bay, :turning_sands] {
     expect replay(moves_in("b6 b1"), coast: coast).village.barriers.count(it => it) == 2
   }
+}
+
+test "the chapel isn't a home, has no beds, and can't be moved or built over" {
+  var game = Game(coast: each(Coast.chapel_bay, Coast.wreckers_cove))
+  expect game.village.buildings.get(at(6, 3)) == :chapel and game.village.homes() == 4
+  expect game.trade().beds == if game.coast == :chapel_bay { 12 } else { 10 }
+  expect game.play(:relocate(at(6, 3), at(6, 6))) fails Refusal.immovable
+  expect game.play(:build_cottage(at(6, 3))) fails Refusal.occupied
+  expect game.coins == 40
+}
+
+test "a barrier at Crab Hole saves the chapel" {
+  game = replay(moves_in("r2096 e e e b6 e"), coast: :chapel_bay)
+  expect game.coins == 63 and cracked(game) == [0, 4, 7]
+}
+
+test "the chapel's fall loses the game, unless the third home goes with it" {
+  var game = replay(moves_in("r2096 e e e e"), coast: :chapel_bay)
+  expect game.coins == 71 and game.is_chapel_on_crack() and game.ending() is none
+  game.play(:end_season)
+  expect game.ending() == :chapel_fallen and game.village.homes() == 4 and game.homes_lost == 0
+
+  expect replay(moves_in("e e e c01 e e"), coast: :chapel_bay).ending() == :chapel_fallen
+  both = replay(moves_in("e e e c01 c41 e e"), coast: :chapel_bay)
+  expect both.ending() == :abandoned and not both.village.buildings.has(at(6, 3))
+}
+
+test "no win is given or promised with the chapel on a crack" {
+  game = replay(won_but_for_the_chapel(), coast: :chapel_bay)
+  expect game.is_skeleton_on_show() and game.village.homes() == 12 and game.coins == 134
+  expect game.village.threatened(game.cliff) == [:chapel]
+  expect game.ending() is none and not game.can_win_by_moving()
+  expect game.after(:end_season)?.ending() == :chapel_fallen
 }

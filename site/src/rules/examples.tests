@@ -44,6 +44,12 @@ pub fn win_on(coast: Coast) -> List<Move> {
   }
 }
 
+// Chapel Bay's win, but finished so that its last storm cracks the ground under the chapel.
+pub fn won_but_for_the_chapel() -> List<Move> {
+  moves = win_on(:chapel_bay)
+  moves[..moves.size - 6] + moves_in("c05 e b5 e s8 e e")
+}
+
 // A game that's won in the spring of year 5, with no home lost. Each line is a season.
 pub fn winning_moves() -> List<Move> {
   seasons: List<List<Move>> = [

@@ -1,7 +1,7 @@
 // A whole game. `Game.play` is the only way to change one, so its claims cover all that can happen.
 import json { Json }
 import ./cliff { Cliff }
-import ./coasts { Coast }
+import ./coasts { Coast, chapel_plot }
 import ./grid { Plot, Stretch, all_plots, stretch_count }
 import ./shore { Heading, Shore, has_drifted }
 import ./skeleton { Bone, Collection, bone_count }
@@ -32,7 +32,7 @@ pub type Move =
 
 pub Move is Json
 
-pub type Ending = won | abandoned | out_of_time
+pub type Ending = won | abandoned | chapel_fallen | out_of_time
 
 pub fn Move.price(self) -> Int {
   match self {
@@ -51,7 +51,7 @@ pub type Game {
   pub readonly coins: Int = 40,
   pub readonly shore: Shore = Shore(),
   pub readonly cliff: Cliff,
-  pub readonly village: Village = Village(),
+  pub readonly village: Village,
   pub readonly collection: Collection = Collection(),
   pub readonly cottages_built: Size = 4,
   pub readonly homes_lost: Int = 0,
@@ -62,6 +62,13 @@ pub type Game {
   claim @homes_lost >= 0
   // No building hangs over the sea.
   claim every plot, _ in @village.buildings { @cliff.has_land(plot) }
+  // A coast's chapel stands for as long as its plot does, and there's no chapel anywhere else.
+  claim if @coast.has_chapel and @cliff.has_land(chapel_plot) {
+    @village.buildings.get(chapel_plot) == :chapel
+  }
+  claim every plot, building in @village.buildings {
+    if building == :chapel { @coast.has_chapel and plot == chapel_plot }
+  }
   // Wreckers' Cove never has two barriers.
   claim if @coast == :wreckers_cove { @village.barriers.count(is_built => is_built) <= 1 }
   // The museum has no bone that's still in the cliff.
@@ -70,7 +77,7 @@ pub type Game {
   }
 
 pub fn Game.new(coast: Coast = :fossil_cliffs) -> Game {
-  Game { coast, cliff: Cliff(coast: coast) }
+  Game { coast, cliff: Cliff(coast: coast), village: Village(coast: coast) }
 }
 
 pub fn Game.trade(self) -> Trade { Trade.of(@village, @cliff, @shore, @collection) }
@@ -88,9 +95,15 @@ fn Game.has_met_goals(self) -> Bool { @is_skeleton_on_show() and @village.homes(
 pub fn Game.ending(self) -> Ending? {
   spec is_whole = @village.has_museum() and every bone: Bone { @collection.has(bone) }
   spec is_sound = every plot, _ in @village.buildings { not @cliff.is_cracked(plot) }
+  spec is_chapel_lost = @coast is :chapel_bay | :wreckers_cove and @cliff.edges[6] > 3
   claim (result == :abandoned) == (@homes_lost >= 3)
+  claim (result == :chapel_fallen) == (is_chapel_lost and @homes_lost < 3)
   claim (result == :won)
-    == (is_whole and @village.homes() >= 12 and @homes_lost < 3 and (is_sound or @season == 24))
+    == (is_whole
+      and @village.homes() >= 12
+      and @homes_lost < 3
+      and not is_chapel_lost
+      and (is_sound or @season == 24))
   claim if result is none | some(:out_of_time) { (result is none) == (@season < 24) }
 
   // While a season is left to play, a won village has no building on a crack.
@@ -98,7 +111,11 @@ pub fn Game.ending(self) -> Ending? {
     every plot, _ in @village.buildings { not @cliff.is_cracked(plot) }
   }
 
+  // No game is won without its chapel.
+  claim if result == :won and @coast.has_chapel { @village.buildings.get(chapel_plot) == :chapel }
+
   if @homes_lost >= losses_to_abandon { return :abandoned }
+  if @coast.has_chapel and not @cliff.has_land(chapel_plot) { return :chapel_fallen }
 
   // No turn is left to answer the last storm, so its cracks don't count.
   if @season == season_count {
@@ -112,6 +129,13 @@ pub fn Game.ending(self) -> Ending? {
 // Once the game is over no season will end, so even cracked ground stays where it is.
 pub fn Game.will_fall(self, plot: Plot) -> Bool { @ending() is none and @cliff.is_cracked(plot) }
 
+pub fn Game.is_chapel_on_crack(self) -> Bool {
+  claim result
+    == any plot, building in @village.buildings { building == :chapel and @cliff.is_cracked(plot) }
+
+  @coast.has_chapel and @cliff.is_cracked(chapel_plot)
+}
+
 // Whether only cracks stand in the way of a win, with the coins and the land to clear them all.
 pub fn Game.can_win_by_moving(self) -> Bool {
   spec is_whole = @village.has_museum() and every bone: Bone { @collection.has(bone) }
@@ -121,12 +145,14 @@ pub fn Game.can_win_by_moving(self) -> Bool {
     == (@ending() is none
       and is_whole
       and @village.homes() >= 12
+      and not @is_chapel_on_crack()
       and @coins >= 8 * on_cracks
       and has_room)
 
   moves = @village.threatened(@cliff).size
   @ending() is none
     and @has_met_goals()
+    and not @is_chapel_on_crack()
     and @coins >= moves * moving_price
     and @village.free_sites(@cliff) >= moves
 }
@@ -141,7 +167,9 @@ spec fn Game.allows(self, move: Move) -> Bool {
   @ending() is none and match move {
     :build_cottage(plot) => @coins >= 20 and @is_sound_and_empty(plot)
     :build_museum(plot) => @coins >= 24 and @is_sound_and_empty(plot) and not @village.has_museum()
-    :relocate(from, to) => @coins >= 8 and @village.buildings.has(from) and @is_sound_and_empty(to)
+    :relocate(from, to) => @coins >= 8
+      and @village.buildings.get(from) is some(:cottage(_) | :museum)
+      and @is_sound_and_empty(to)
     :build_steps(stretch) =>
       @coins >= 6 and not @village.steps[stretch] and not @cliff.cracks[stretch]
     :build_barrier(stretch) => @coins >= 8
@@ -269,11 +297,13 @@ pub fn Game.play(edit self, move: Move) {
     }
   }
 
-  // A warning can be acted on: with the coins, any building can move to sound, empty land.
+  // A warning can be acted on: with the coins, any building but the chapel can move to sound, empty
+  // land.
   claim if move is :relocate(from, to) and old @ending() is none and old @coins >= moving_price {
     spec is_free = not (old @village.buildings).has(to)
     spec is_sound = (old @cliff).has_land(to) and not (old @cliff).is_cracked(to)
-    succeeds == ((old @village.buildings).has(from) and is_free and is_sound)
+    spec is_movable = (old @village.buildings).get(from) is some(:cottage(_) | :museum)
+    succeeds == (is_movable and is_free and is_sound)
   }
 
   // A bone that has been found stays found, and one that's in the museum stays there.
@@ -322,7 +352,7 @@ fn Game.end_season(edit self) {
   if @village.has_museum() { @collection.gather(@cliff, @village.reach()) }
   @shore.drift(@village.barriers, weather.supply, heading: @heading())
 
-  @homes_lost += @village.threatened(@cliff).count(building => building != :museum)
+  @homes_lost += @village.threatened(@cliff).count(building => building.is_home())
   @village.lose_cracked(@cliff)
   @cliff.fall()
 

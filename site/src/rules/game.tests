@@ -1,4 +1,7 @@
-import ./examples { at, crowded_moves, idle, winning_moves, won_at_the_last, won_but_for_a_crack }
+import ./examples {
+  at, crowded_moves, idle, winning_moves, won_at_the_last, won_but_for_a_crack,
+  won_but_for_the_chapel,
+}
 
 test "a move costs its price, and is refused without it" {
   var game = Game()
@@ -125,6 +128,12 @@ test "the last storm's cracks don't count" {
   expect game.cliff.is_cracked(at(3, 6)) and game.village.buildings.has(at(3, 6))
   expect game.ending() == :won and game.season == 24
   expect game.village.homes() == 12 and game.coins == 210
+}
+
+test "the last storm may crack the chapel's ground, but a fall in the last season loses" {
+  game = replay(won_but_for_the_chapel(), coast: :chapel_bay)
+  expect Game { ..game, season: 24 }.ending() == :won
+  expect Game { ..game, season: 23 }.after(:end_season)?.ending() == :chapel_fallen
 }
 
 test "a win loses a star for a lost home, and another for taking over five years" {

@@ -34,18 +34,21 @@ data Model {
   barriers: List<Int> = [],
   homes: List<Plot> = [at(2, 0), at(4, 3), at(6, 4), at(8, 4)],
   museum: Plot? = none,
+  chapel: Plot? = none,
+  has_lost_chapel: Bool = false,
   collected: List<Plot> = [],
 }
 
 fn Model.new(coast: Coast) -> Model {
   match coast {
     :fossil_cliffs => Model { rows_gone: [3, 2, 0, 1, 1, 1, 2, 2, 3, 2] }
-    :chapel_bay => Model { rows_gone: [1, 1, 0, 2, 0, 1, 2, 3, 3, 1] }
+    :chapel_bay => Model { rows_gone: [1, 1, 0, 2, 0, 1, 2, 3, 3, 1], chapel: at(6, 3) }
     :turning_sands => Model { rows_gone: [3, 1, 0, 2, 2, 1, 2, 1, 2, 0], does_drift_turn: true }
     :wreckers_cove => Model {
       rows_gone: [1, 2, 0, 1, 0, 2, 1, 3, 2, 2],
       does_drift_turn: true,
       timber: 1,
+      chapel: at(6, 3),
     }
   }
 }
@@ -58,7 +61,9 @@ fn Model.rows_back(self, plot: Plot) -> Int { plot.row - @rows_gone[plot.stretch
 
 fn Model.will_fall(self, plot: Plot) -> Bool { @cracks.has(plot.stretch) and @rows_back(plot) == 0 }
 
-fn Model.is_taken(self, plot: Plot) -> Bool { @homes.has(plot) or @museum == plot }
+fn Model.is_taken(self, plot: Plot) -> Bool {
+  @homes.has(plot) or @museum == plot or @chapel == plot
+}
 
 fn Model.is_site(self, plot: Plot) -> Bool {
   @rows_back(plot) >= 0 and not @will_fall(plot) and not @is_taken(plot)
@@ -82,6 +87,7 @@ fn Model.visitors(self) -> Int {
 
 fn Model.ending(self) -> Ending? {
   if @homes_lost >= 3 { return :abandoned }
+  if @has_lost_chapel { return :chapel_fallen }
   is_safe = @season == 24 or not plots().any(plot => @will_fall(plot) and @is_taken(plot))
   if @museum is not none and @collected.size == 25 and @homes.size >= 12 and is_safe { return :won }
   if @season == 24 { :out_of_time } else { none }
@@ -92,7 +98,7 @@ fn Model.play(edit self, move: Move) -> Bool {
   (price, is_possible) = match move {
     :build_cottage(plot) => (20, @is_site(plot))
     :build_museum(plot) => (24, @is_site(plot) and @museum is none)
-    :relocate(from, to) => (8, @is_taken(from) and @is_site(to))
+    :relocate(from, to) => (8, @is_taken(from) and @chapel != from and @is_site(to))
     :build_steps(stretch) => (6, not @steps.has(stretch) and not @cracks.has(stretch))
     :build_barrier(stretch) => (8, not @barriers.has(stretch) and @barriers.size < @timber)
     :remove_barrier(stretch) => (0, @barriers.has(stretch))
@@ -154,6 +160,11 @@ fn Model.fall(edit self) {
   @homes_lost += @homes.count(home => @will_fall(home))
   @homes = @homes.filter(home => not @will_fall(home))
   if @museum is some(plot) and @will_fall(plot) { @museum = none }
+  if @chapel is some(plot) and @will_fall(plot) {
+    @chapel = none
+    @has_lost_chapel = true
+  }
+
   @steps = @steps.filter(stretch => not @cracks.has(stretch))
   for stretch in @cracks { @rows_gone[stretch] += 1 }
 }
@@ -186,7 +197,7 @@ fn play_both(edit game: Game, edit model: Model, move: Move) {
 // Moves that are wholly random are mostly refused, so this picks up real buildings and barriers.
 fn choose_move(edit dice: random.Rng, model: Model) -> Move {
   plot = plots()[dice.below(70)]
-  match dice.below(12) {
+  match dice.below(13) {
     0 => :build_cottage(plot)
     1 => :build_museum(plot)
     2 => :relocate(model.homes.first_where(home => model.will_fall(home)) else plot, plot)
@@ -194,6 +205,7 @@ fn choose_move(edit dice: random.Rng, model: Model) -> Move {
     4 => :build_steps(plot.stretch)
     5 | 6 | 7 => :build_barrier(plot.stretch)
     8 => :remove_barrier(model.barriers.first() else plot.stretch)
+    9 => :relocate(at(6, 3), plot)
     else => :end_season
   }
 }

@@ -27,7 +27,7 @@ pub fn Trade.of(village: Village, cliff: Cliff, shore: Shore, collection: Collec
   }
 
   for plot, building in village.buildings {
-    if building != :museum { beds += beds_at(cliff, plot) }
+    if building.is_home() { beds += beds_at(cliff, plot) }
   }
 
   museum_bones = if village.has_museum() { collection.bones().size } else { 0 }

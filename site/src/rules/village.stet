@@ -1,16 +1,19 @@
 // What has been built, on the clifftop and on the shore. What it costs is in game.stet.
 import ./cliff { Cliff }
-import ./coasts { Coast }
+import ./coasts { Coast, chapel_plot }
 import ./grid { Marks, Plot, Stretch, all_plots, no_marks, stretch_count }
 
 // A cottage's number gives it its name and its colors, which it keeps when it's moved.
-pub type Building = cottage(number: Size) | museum
+pub type Building = cottage(number: Size) | museum | chapel
+
+pub fn Building.is_home(self) -> Bool { self is :cottage(_) }
 
 pub table Refusal | reason: Str {
   in_the_sea      | "The sea has taken that ground."
   cracked         | "That ground is cracked, and falls when the season ends."
   occupied        | "Something stands there already."
   empty           | "There's no building there to move."
+  immovable       | "The chapel can't be moved."
   has_museum      | "The village has its museum. You can move it."
   has_steps       | "There are steps here already."
   has_barrier     | "There's a barrier here already."
@@ -27,17 +30,18 @@ pub type Village {
 }
 
 // The first cottage stands on Seal Point's cracked ground, so the game opens with a warning.
-pub fn Village.new() -> Village {
+pub fn Village.new(coast: Coast = :fossil_cliffs) -> Village {
   var buildings = Map<Plot, Building>(), steps = no_marks
   buildings[Plot { stretch: 2, row: 0 }] = :cottage(0)
   buildings[Plot { stretch: 4, row: 3 }] = :cottage(1)
   buildings[Plot { stretch: 6, row: 4 }] = :cottage(2)
   buildings[Plot { stretch: 8, row: 4 }] = :cottage(3)
+  if coast.has_chapel { buildings[chapel_plot] = :chapel }
   steps[4] = true
   Village { buildings, steps, barriers: no_marks }
 }
 
-pub fn Village.homes(self) -> Int { @buildings.count((_, building) => building != :museum) }
+pub fn Village.homes(self) -> Int { @buildings.count((_, building) => building.is_home()) }
 
 pub fn Village.museum(self) -> Plot? {
   @buildings.keys().first_where(plot => @buildings[plot] == :museum)
@@ -86,6 +90,7 @@ pub fn Village.build(edit self, cliff: Cliff, plot: Plot, building: Building) {
 
 pub fn Village.relocate(edit self, cliff: Cliff, from: Plot, to: Plot) {
   if not @buildings.has(from) { fail Refusal.empty }
+  if @buildings[from] == :chapel { fail Refusal.immovable }
   @check_site(cliff, to)
   if @buildings.swap_remove(from) is some(building) { @buildings[to] = building }
 }
@@ -135,7 +140,7 @@ pub fn Village.lose_cracked(edit self, cliff: Cliff) {
 
   claim @barriers == old @barriers
   claim @homes()
-    == old @homes() - (old self).threatened(cliff).count(building => building != :museum)
+    == old @homes() - (old self).threatened(cliff).count(building => building.is_home())
 
   @buildings.retain((plot, _) => not cliff.is_cracked(plot))
   for stretch in 0..stretch_count {
@@ -156,5 +161,6 @@ pub fn Building.title(self) -> Text {
     :cottage(number) =>
       "{cottage_names[number % cottage_names.size]} Cottage {number / cottage_names.size + 1}"
     :museum => "The museum"
+    :chapel => "The chapel"
   }
 }
