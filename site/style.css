@@ -44,6 +44,8 @@ body { background: var(--deep); }
 .masthead h1 { margin-inline-end: auto; margin-block: 0; font-size: 1.6rem; color: var(--bone); }
 .masthead small { margin-inline-start: 0.3rem; color: var(--quiet); }
 
+#coast-name { font-family: var(--font-heading); font-size: 1.15rem; font-weight: 700; color: var(--sand); }
+
 #coins { display: flex; align-items: center; gap: 0.4rem; font-size: 1.15rem; font-weight: 700; color: var(--gold); }
 
 main { display: grid; grid-template-columns: minmax(0, 1fr); align-content: start; gap: 0.55rem; }

@@ -9,6 +9,7 @@ import ./gauges { Gauges }
 import ./help { Help }
 import ./keys
 import ./rules/weather { season_count, season_name }
+import ./saves
 import ./session
 import ./sidebar { Sidebar }
 import ./toolbar { Toolbar }
@@ -25,7 +26,9 @@ view Page() {
       <Toolbar/>
     </main>
     <Sidebar/>
-    if session.shown.ending() is some(ending) { <Finale game={session.shown} ending={ending}/> }
+    if session.shown.ending() is some(ending) {
+      <Finale key={session.shown.coast} game={session.shown} ending={ending}/>
+    }
     <dialog.ConfirmDialog/>
     <Tooltips placement={alarm.tip_placement}/>
   </div>
@@ -34,6 +37,7 @@ view Page() {
 action ask_to_start_again() {
   skip if running
 
+  coast = saves.chosen
   is_sure = session.game.ending() is not none
     or await dialog.confirm(
       "Start a new game?",
@@ -41,7 +45,9 @@ action ask_to_start_again() {
       accept: "Start again",
       is_destructive: true,
     )
-  if is_sure { controls.start_again() }
+
+  // Another tab may have chosen another coast while the question was open.
+  if is_sure and saves.chosen == coast { controls.start_again() }
 }
 
 view Masthead() {
@@ -49,6 +55,7 @@ view Masthead() {
 
   <header class="masthead">
     <h1>"The Retreating Fossil Coast"</h1>
+    <p id="coast-name">{session.shown.coast.title}</p>
     <p id="date">
       <strong>{season_name(min(session.shown.season, season_count - 1))}</strong>
       <small>" {@seasons_left.with_noun("season", "seasons")} left"</small>

@@ -3,6 +3,7 @@ import ./rules/forecast { forecast }
 import ./rules/game { Game, Move }
 import ./rules/grid { Plot, Row, Stretch, row_count, stretch_count }
 import ./rules/village { Refusal }
+import ./saves
 import ./session
 import ./tools { Tool }
 
@@ -65,6 +66,14 @@ pub fn choose(tool: Tool) {
   if not tool.is_available(session.game) { return }
   @tool = tool
   let_go()
+}
+
+// Nothing that was in hand comes along to another coast, whichever tab chose it.
+task arrive {
+  restart on saves.chosen
+
+  look_away()
+  choose(:move)
 }
 
 fn let_go() {

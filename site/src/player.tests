@@ -1,22 +1,28 @@
 // What the page tests do with a tab. Points are in the picture's own units.
 import json
 import test_tabs { BrowserTab, TestColor, css, open_blank_tab, wait }
+import ./rules/coasts { Coast }
 import ./rules/game { Move }
 
 pub fn saved_text(moves: List<Move>) -> Text { `{"moves":` + json.encode(moves) + "}" }
 
+pub fn slot_of(coast: Coast) -> Text {
+  if coast == :fossil_cliffs { "village" } else { "village.{coast.name}" }
+}
+
 // Opens the page with a game saved, in which these moves have been made.
-pub fn open_game(moves: List<Move> = []) -> BrowserTab {
+pub fn open_game(moves: List<Move> = [], coast: Coast = :fossil_cliffs) -> BrowserTab {
   tab = open_blank_tab()
-  tab.store(:local, "village", saved_text(moves))
+  tab.store(:local, slot_of(coast), saved_text(moves))
+  if coast != :fossil_cliffs { tab.store(:local, "coast", json.encode(coast)) }
   tab.set_frame_rate(2)
   tab.visit("/")
   tab
 }
 
 // Puts another game in the open tab, as a second tab would. That's quicker than opening one.
-pub fn switch_to(tab: BrowserTab, moves: List<Move>) {
-  tab.store(:local, "village", saved_text(moves))
+pub fn switch_to(tab: BrowserTab, moves: List<Move>, coast: Coast = :fossil_cliffs) {
+  tab.store(:local, slot_of(coast), saved_text(moves))
   wait(500ms)
 }
 

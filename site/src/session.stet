@@ -1,55 +1,47 @@
-// The game that's being played. Only its moves are saved, and the game is worked out from them, so
-// nothing that's in the browser's storage can break a rule.
-import json { Json }
-import storage
+// The game that's being played, which is the one on the chosen coast.
 import ./rules/game { Game, Move, replay }
 import ./rules/history
+import ./saves { change_moves }
 
 const passage_ms = 2600.0
 
-data Saved is Json { moves: List<Move> = [] }
-
 pub type OutOfDate {}
 
-live saved = storage.slot("village", Saved {})
+live moves = saves.moves_on(saves.chosen)
 
-pub live game = replay(@saved.value.moves)
+pub live game = replay(@moves, coast: saves.chosen)
 
 // While a season is being played out, these are the game as it was, and how far that has got.
 pub var passing: Game? = none
 pub var progress = 0.0
 
+// A storm doesn't follow the player to another coast.
+task leave_the_storm {
+  restart on saves.chosen
+
+  @passing = none
+}
+
 // The figures on the page wait for the picture to catch up.
 pub live shown = @passing else @game
 
 // The game as it stood just before the latest season ended.
-pub live last_season = if @saved.value.moves.find_last_where(move => move == :end_season)
-    is some(end) {
-  replay(@saved.value.moves[..end])
+pub live last_season = if @moves.find_last_where(move => move == :end_season) is some(end) {
+  replay(@moves[..end], coast: saves.chosen)
 } else {
   none
 }
 
-pub live has_begun = not @saved.value.moves.is_empty()
+pub live has_begun = not @moves.is_empty()
 
 // A season that has ended can't be taken back.
-pub live can_undo = history.can_take_back(@saved.value.moves)
-
-// Every change goes through here. A tab that was frozen has missed what other tabs saved, so its
-// player chose for a game that's gone. Then this only catches up, and returns false.
-fn change_moves<E>(make_change: pure fn(edit List<Move>) fails E) -> Bool fails E {
-  seen = copy @saved.value.moves
-  @saved.change(saved => {
-    if saved.moves != seen { return false }
-    make_change(edit saved.moves)
-    true
-  })
-}
+pub live can_undo = history.can_take_back(@moves)
 
 // Fails with a Refusal if the move isn't allowed, and with OutOfDate if the game has moved on.
 pub fn play(move: Move) {
+  coast = saves.chosen
   is_made = change_moves(moves => {
-    var latest = replay(moves)
+    var latest = replay(moves, coast: coast)
     latest.play(move)
     moves.push(move)
   })

@@ -1,4 +1,5 @@
 // The four puzzles. A save is only its moves, so a change here would rewrite games in progress.
+import json { Json }
 import ./cliff { Edge }
 import ./grid { Plot, stretch_count }
 import ./shore { Heading }
@@ -10,6 +11,8 @@ pub table Coast | title: Str       | has_turning_drift: Bool | has_one_barrier: 
   turning_sands | "Turning Sands"  | true                    | false                 | false
   wreckers_cove | "Wreckers' Cove" | true                    | true                  | true
 }
+
+pub Coast is Json
 
 // At Crab Hole, just behind the base of the neck.
 pub const chapel_plot = Plot { stretch: 6, row: 3 }
