@@ -44,7 +44,8 @@ body { background: var(--deep); }
 .masthead h1 { margin-inline-end: auto; margin-block: 0; font-size: 1.6rem; color: var(--bone); }
 .masthead small { margin-inline-start: 0.3rem; color: var(--quiet); }
 
-#coast-name { font-family: var(--font-heading); font-size: 1.15rem; font-weight: 700; color: var(--sand); }
+.place { display: flex; align-items: center; gap: 0.4rem; }
+#coast-name { margin: 0; font-family: var(--font-heading); font-size: 1.15rem; font-weight: 700; color: var(--sand); }
 
 #coins { display: flex; align-items: center; gap: 0.4rem; font-size: 1.15rem; font-weight: 700; color: var(--gold); }
 
@@ -58,14 +59,21 @@ main { display: grid; grid-template-columns: minmax(0, 1fr); align-content: star
 
 #coast { display: block; cursor: pointer; outline-offset: -3px; width: 100%; aspect-ratio: 1000 / 560; }
 
+@media (max-width: 76rem) {
+  .masthead { column-gap: 0.6rem; }
+}
+
 /* On a narrow screen the cards go under the picture, which scrolls sideways if it has to. */
 @media (max-width: 70rem) {
   .game { grid-template-columns: minmax(0, 1fr); padding-inline: 0.5rem; }
+  .masthead h1 { flex: 1 0 calc(100% - 17rem); }
+  .masthead #date { flex: 1 0 11rem; }
 }
 
 @media (max-width: 44rem) {
   .masthead { justify-content: space-between; column-gap: 0.4rem; }
   .masthead h1 { flex: 1 0 100%; font-size: 1.4rem; }
+  .place { flex: 1 0 100%; justify-content: space-between; }
   .masthead #date { flex: 1; }
   .masthead #date small { display: block; margin: 0; }
   .masthead .words { position: absolute; width: 1px; overflow: hidden; clip-path: inset(50%); }

@@ -2,6 +2,7 @@ import icons { Icon }
 import widgets/dialog
 import widgets/tooltips { Tooltips }
 import ./alarm { Alarm }
+import ./chooser { Chooser }
 import ./coast { Coast }
 import ./controls
 import ./ending { Finale }
@@ -29,6 +30,7 @@ view Page() {
     if session.shown.ending() is some(ending) {
       <Finale key={session.shown.coast} game={session.shown} ending={ending}/>
     }
+    <Chooser/>
     <dialog.ConfirmDialog/>
     <Tooltips placement={alarm.tip_placement}/>
   </div>
@@ -55,7 +57,10 @@ view Masthead() {
 
   <header class="masthead">
     <h1>"The Retreating Fossil Coast"</h1>
-    <p id="coast-name">{session.shown.coast.title}</p>
+    <div class="place">
+      <p id="coast-name">{session.shown.coast.title}</p>
+      <button class="ghost" on.click={chooser.open()}><Icon name={icons.map}/>"Coasts"</button>
+    </div>
     <p id="date">
       <strong>{season_name(min(session.shown.season, season_count - 1))}</strong>
       <small>" {@seasons_left.with_noun("season", "seasons")} left"</small>

@@ -1,6 +1,6 @@
 .finale { width: min(46rem, 94vw); max-width: none; text-align: center; }
 .finale h2 { font-size: 2rem; }
-.finale footer { display: flex; justify-content: center; gap: 0.6rem; }
+.finale footer { display: flex; flex-wrap: wrap; justify-content: center; gap: 0.6rem; }
 .finale p { font-size: 1.05rem; }
 
 .plinth { padding: 1rem; border-radius: 8px; background: var(--velvet); }

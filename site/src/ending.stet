@@ -2,12 +2,13 @@
 // A click outside it does nothing, since it can open while someone is still clicking on the coast.
 import icons { Icon }
 import widgets/dialog
+import ./chooser
 import ./controls
 import ./gallery { Skeleton }
 import ./rules/game { Ending, Game, homes_wanted, quick_seasons }
 import ./rules/skeleton { bone_count }
 
-table headline(ending: Ending) -> Str {
+pub table headline(ending: Ending) -> Str {
   :won           => "The giant is whole"
   :abandoned     => "The village has emptied"
   :chapel_fallen => "The chapel has fallen"
@@ -46,6 +47,14 @@ pub view Finale(game: Game, ending: Ending) {
       }
       <footer>
         <button autofocus on.click={@is_open = false}>"Look at the coast"</button>
+        <button
+          on.click={
+            @is_open = false
+            chooser.open()
+          }
+        >
+          "Coasts"
+        </button>
         <button class="primary" on.click={controls.start_again()}>"Play again"</button>
       </footer>
     </dialog.AlertDialog>

@@ -26,6 +26,11 @@ pub fn switch_to(tab: BrowserTab, moves: List<Move>, coast: Coast = :fossil_clif
   wait(500ms)
 }
 
+pub fn choose_coast(tab: BrowserTab, coast: Coast) {
+  tab.click("Coasts")
+  tab.click(coast.title)
+}
+
 fn scale(tab: BrowserTab) -> F64 { tab.bounding_box(css("#coast")).width / 1000.0 }
 
 pub fn color(tab: BrowserTab, x: F64, y: F64) -> TestColor {
