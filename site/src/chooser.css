@@ -13,3 +13,6 @@ strong { font-family: var(--font-heading); font-size: 1.15rem; color: var(--bone
 .about { display: flex; flex-wrap: wrap; justify-content: space-between; gap: 0.3rem 1rem; }
 .own-rules { flex: 1 0 100%; color: var(--quiet); }
 .standing { color: var(--sand); }
+.best { display: flex; align-items: center; gap: 0.3rem; color: var(--quiet); }
+.won { font-weight: 700; color: var(--gold); }
+.won :global(svg) { fill: currentColor; }

@@ -1,4 +1,5 @@
 // The list of coasts, which opens from the masthead and from the end of a game.
+import icons { Icon }
 import widgets/dialog
 import ./ending { headline }
 import ./rules/coasts { Coast }
@@ -56,6 +57,12 @@ view Choice(coast: Coast) {
             {season_name(@game.season)}
           }
         </span>
+        " "
+        if saves.bests.on(coast) is some(score) {
+          <span class="best won"><Icon name={icons.star}/>{score.in_words()}</span>
+        } else {
+          <span class="best">"Not won yet"</span>
+        }
       </span>
     </button>
   </li>

@@ -1,6 +1,6 @@
 import test_tabs { BrowserTab, css, wait }
-import ./player { click_at, make_move, open_game, saved_text, slot_of, text }
-import ./rules/examples { idle, moves_in }
+import ./player { click_at, make_move, open_game, saved_text, slot_of, switch_to, text }
+import ./rules/examples { idle, moves_in, win_on, winning_moves, won_at_the_last }
 
 with test_tabs
 
@@ -97,4 +97,98 @@ test "a damaged save on one coast costs no other its game" {
   tab.reload()
   expect text(tab, "#date").starts_with("Summer, year 1")
   expect text(tab, "#news p").contains("The storm cracked Blue Lias.")
+}
+
+// This puts away the ending, if that's showing.
+fn bests_listed(tab: BrowserTab) -> List<Text> {
+  if tab.count(css("dialog")) > 0 { tab.click("Look at the coast") }
+  tab.click("Coasts")
+  listed = tab.texts(css(".best"))
+  tab.click("Close")
+  listed
+}
+
+fn only_on(won: Coast, best: Str) -> List<Text> {
+  Coast.all.map(coast => if coast == won { best } else { "Not won yet" })
+}
+
+// The last move is made by hand, so that the win happens in this tab.
+fn finish(tab: BrowserTab, moves: List<Move>, coast: Coast = :fossil_cliffs) {
+  tab.set_reduced_motion(true)
+  switch_to(tab, moves[..moves.size - 1].list(), coast: coast)
+  make_move(tab, moves[moves.size - 1])
+  expect text(tab, "dialog h2") == "The giant is whole"
+}
+
+test "an earlier version's win is the best, and outlasts Undo, New game, a reload and a worse win" {
+  set_time_limit(120s)
+  best = only_on(:fossil_cliffs, "3 stars in 17 seasons")
+  tab = open_game(winning_moves())
+  expect text(tab, "#coast-name, dialog h2") == "Fossil Cliffs | The giant is whole"
+  expect bests_listed(tab) == best
+  tab.click("Undo")
+  expect bests_listed(tab) == best
+  tab.click("New game")
+  tab.click("Start again")
+  tab.reload()
+  expect text(tab, "#coins") == "40 coins" and bests_listed(tab) == best
+  finish(tab, won_at_the_last())
+  expect bests_listed(tab) == best
+}
+
+test "a better win replaces the best" {
+  set_time_limit(120s)
+  tab = open_game()
+  finish(tab, won_at_the_last())
+  expect bests_listed(tab) == only_on(:fossil_cliffs, "2 stars in 24 seasons")
+  finish(tab, winning_moves())
+  expect bests_listed(tab) == only_on(:fossil_cliffs, "3 stars in 17 seasons")
+}
+
+test "a win on a later coast is the best there, and nowhere else" {
+  set_time_limit(120s)
+  coast = each(Coast.chapel_bay, Coast.turning_sands, Coast.wreckers_cove)
+  tab = open_game(coast: coast)
+  finish(tab, win_on(coast), coast: coast)
+  tab.click("Play again")
+  expect bests_listed(tab) == only_on(coast, "3 stars in 19 seasons")
+}
+
+// This text is in people's browsers, so it mustn't change.
+test "a win is saved as the best before its storm has played out" {
+  moves = win_on(:chapel_bay)
+  tab = open_game(moves[..moves.size - 1], coast: :chapel_bay)
+  tab.press("e")
+  expect tab.count(css("dialog")) == 0
+  expect tab.stored(:local, "bests") == `{"scores":[["chapel_bay",{"stars":3,"seasons":19}]]}`
+}
+
+test "a tab that slept through a better win doesn't put its own in that one's place" {
+  moves = won_at_the_last()
+  tab = open_game(moves[..moves.size - 1])
+  tab.store(
+    :local,
+    "bests",
+    `{"scores":[["fossil_cliffs",{"stars":3,"seasons":17}]]}`,
+    is_heard: false,
+  )
+  finish(tab, moves)
+  expect bests_listed(tab) == only_on(:fossil_cliffs, "3 stars in 17 seasons")
+}
+
+test "a win in a tab of the earlier version counts, though that tab then starts again" {
+  tab = open_game(coast: :chapel_bay)
+  switch_to(tab, winning_moves())
+  switch_to(tab, [])
+  expect bests_listed(tab) == only_on(:fossil_cliffs, "3 stars in 17 seasons")
+}
+
+test "a best that couldn't be saved is saved once there's room" {
+  tab = open_game()
+  tab.set_storage_full(true)
+  switch_to(tab, winning_moves())
+  tab.set_storage_full(false)
+  tab.click("Play again")
+  tab.reload()
+  expect bests_listed(tab) == only_on(:fossil_cliffs, "3 stars in 17 seasons")
 }
