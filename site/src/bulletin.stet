@@ -3,7 +3,9 @@ import ./rules/game { Game, homes_wanted, moving_price }
 import ./rules/grid { stretch_count, stretch_name }
 import ./rules/skeleton { Bone, buried_in }
 import ./rules/village { Building }
-import ./rules/weather { weather_in }
+import ./rules/weather { season_count, weather_in }
+
+const chapel_doomed = "The chapel falls when this season ends. It can't be moved."
 
 pub fn warnings(game: Game) -> List<Text> {
   // While the game is on, each building on a crack has its warning, and there are no others.
@@ -20,9 +22,9 @@ pub fn warnings(game: Game) -> List<Text> {
       0
     }
 
-  // A move is offered just when the village can pay for one.
+  // A move is offered just when the village can pay for one, and never for the chapel.
   claim every warning in result {
-    warning.ends_with("unless you move it.") == (game.coins >= 8)
+    warning.ends_with("unless you move it.") == (game.coins >= 8 and warning != chapel_doomed)
   }
 
   if game.ending() is not none { return [] }
@@ -30,6 +32,7 @@ pub fn warnings(game: Game) -> List<Text> {
 }
 
 fn warning_about(building: Building, coins: Int) -> Text {
+  if building == :chapel { return chapel_doomed }
   fate = "{building.title()} falls when this season ends"
   if coins >= moving_price { return "{fate}, unless you move it." }
   "{fate}. Moving it costs {moving_price} coins, and the village has {coins}."
@@ -48,11 +51,32 @@ pub fn toll(game: Game) -> Text? {
   "{threats.with_noun("building", "buildings")} will fall"
 }
 
+// A crack dooms the chapel, so the player hears of it a season sooner. The last storm's cracks
+// don't count.
+pub fn notice(game: Game) -> Text? {
+  claim (result is not none)
+    == (game.season < 23
+      and game.after(:end_season) is some(next)
+      and any plot, building in next.village.buildings {
+        building == :chapel and next.cliff.is_cracked(plot)
+      })
+
+  // Whoever ends a season with no notice hasn't doomed the chapel to fall in the next.
+  claim if result is none and game.after(:end_season) is some(next) {
+    if next.after(:end_season) is some(later) { later.ending() != :chapel_fallen }
+  }
+
+  next = try game.after(:end_season)
+  if next.season == season_count or not next.is_chapel_on_crack() { return none }
+  "This season's storm will crack the ground under the chapel."
+}
+
+const save_the_chapel = "Get more sand onto Crab Hole, or draw the storm elsewhere."
 const move_to_win = "Move what's on cracked ground, and the game is won."
 const all_clear = "All is in hand. End the season when you're ready."
 
-// The one thing that would help most just now.
-pub fn advice(game: Game) -> Text {
+// The one thing that would help most just now, or none if the chapel is past saving.
+pub fn advice(game: Game) -> Text? {
   // Whoever ends the season on the all-clear loses no building.
   claim if result == all_clear and game.after(:end_season) is some(next) {
     every plot, building in game.village.buildings { next.village.buildings.get(plot) == building }
@@ -61,7 +85,13 @@ pub fn advice(game: Game) -> Text {
   // No other advice comes before a win that's there for the moving, and none is promised otherwise.
   claim (result == move_to_win) == game.can_win_by_moving()
 
+  // Next comes the chapel, for as long as it can be saved.
+  claim (result == save_the_chapel) == (notice(game) is not none and not game.can_win_by_moving())
+  claim (result is none) == game.is_chapel_on_crack()
+
+  if game.is_chapel_on_crack() { return none }
   if game.can_win_by_moving() { return move_to_win }
+  if notice(game) is not none { return save_the_chapel }
   if not game.village.has_museum() {
     return "Build a museum, well back from the brink, to take in the bones."
   }

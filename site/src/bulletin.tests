@@ -1,6 +1,6 @@
 import ./rules/examples {
-  at, crowded_moves, idle, museum_threatened, three_homes_threatened, two_homes_threatened,
-  winning_moves, won_at_the_last, won_but_for_a_crack,
+  at, crowded_moves, idle, moves_in, museum_threatened, three_homes_threatened,
+  two_homes_threatened, winning_moves, won_at_the_last, won_but_for_a_crack, won_but_for_the_chapel,
 }
 import ./rules/game { Move, replay }
 
@@ -32,17 +32,17 @@ test "the news counts the bones that the museum took in" {
 
 test "the advice follows what the village lacks" {
   museum: List<Move> = [:build_museum(at(0, 6))]
-  expect advice(Game()).starts_with("Build a museum")
-  expect advice(replay(museum)).starts_with("A town worth staying in needs 12 homes")
+  expect advice(Game())?.starts_with("Build a museum") == true
+  expect advice(replay(museum))?.starts_with("A town worth staying in needs 12 homes") == true
   expect advice(replay(museum + idle(1)))
     == "Nobody can reach the right hind paddle. Build steps at or beside Seal Point."
 
   reached = museum + [:relocate(at(4, 3), at(4, 6)), :build_steps(1)]
-  expect advice(replay(reached + idle(2))).starts_with("Visitors are being turned away")
+  expect advice(replay(reached + idle(2)))?.starts_with("Visitors are being turned away") == true
   later = reached + idle(5) + [:build_steps(3), :build_steps(5)] + idle(1)
   expect advice(replay(later))
     == "The storm will cut Crab Hole and find no bone. Steer it with barriers."
-  expect advice(replay(later + idle(4))).starts_with("The storm has force to spare")
+  expect advice(replay(later + idle(4)))?.starts_with("The storm has force to spare") == true
 }
 
 test "eight coins are enough to be offered a move, and with seven every warning gives the price" {
@@ -82,5 +82,28 @@ test "the advice promises a win for moving only while that would win" {
   // These are short of coins, short of a home, and over.
   for moves in [home + [:build_barrier(5)], home[..home.size - 1].list(), won_at_the_last()] {
     expect advice(replay(moves)) != promise
+  }
+}
+
+fn at_chapel_bay(moves: Str) -> Game { replay(moves_in(moves), coast: :chapel_bay) }
+
+test "the notice and its advice come in the season whose storm will crack the chapel's plot" {
+  expect notice(at_chapel_bay("r2096 e e")) is none
+
+  winter = at_chapel_bay("r2096 e e e")
+  expect notice(winter) == "This season's storm will crack the ground under the chapel."
+  expect advice(winter) == "Get more sand onto Crab Hole, or draw the storm elsewhere."
+  expect notice(at_chapel_bay("r2096 e e e b6")) is none
+}
+
+test "on a crack, the chapel has its own warning whatever the coins, and there's no advice" {
+  for game in [
+    at_chapel_bay("r2096 e e e e"),
+    at_chapel_bay("r2096 e e e e c06 c16 m26"),
+    replay(won_but_for_the_chapel(), coast: :chapel_bay),
+  ] {
+    expect warnings(game) == ["The chapel falls when this season ends. It can't be moved."]
+    expect toll(game) == "1 building will fall" and notice(game) is none and advice(game) is none
+    expect news(game)[0] == "The chapel fell into the sea."
   }
 }

@@ -19,16 +19,24 @@ var picked: Plot? = none
 var just_made: Move? = none
 
 // Another tab may have moved the building since it was picked up.
-pub live held = if @picked is some(plot) and session.game.village.buildings.has(plot) {
-  @picked
+live picked_building = if @picked is some(plot) {
+  session.game.village.buildings.get(plot)
 } else {
   none
 }
 
+pub live held = if @picked_building is some(:cottage(_) | :museum) { @picked } else { none }
+
 // The move that a click would try.
 pub live aim = if @just_made is none { move_at_cursor() } else { none }
 
-pub live refusal = if @aim is some(move) { refusal_of(move) } else { none }
+pub live refusal = if @aim is some(move) {
+  refusal_of(move)
+} else if @picked_building == :chapel and @cursor == @picked {
+  Refusal.immovable
+} else {
+  none
+}
 
 // The forecast allows for the move under the cursor, so a barrier's effect shows before it's paid
 // for.

@@ -1,5 +1,6 @@
 import test_tabs { css }
 import ./player { click_at, color, finish_season, is_turf, open_game, text }
+import ./rules/examples { moves_in }
 
 with test_tabs
 
@@ -125,4 +126,31 @@ test "wherever the arrow keys go, the whole of that stretch is in sight" {
   }
 
   expect Set.of(hidden) == Set()
+}
+
+test "trying to move the chapel says that it can't be moved, and costs nothing" {
+  tab = open_game(moves_in("r2096 e e e b6 e"), coast: :chapel_bay)
+  player.point_at(tab, 6, 3)
+  expect text(tab, "#hint")
+    == "The chapel has no beds, and can't be moved. It's on the brink at Crab Hole."
+  click_at(tab, 6, 3)
+  expect text(tab, "#hint.refused") == "The chapel can't be moved."
+  click_at(tab, 6, 6)
+  expect text(tab, "#hint").starts_with("Open ground.") and text(tab, "#coins") == "63 coins"
+
+  // It doesn't stay in hand, so the next building is picked up at once.
+  click_at(tab, 6, 3)
+  click_at(tab, 6, 4)
+  expect text(tab, "#hint") == "Kittiwake Cottage is on rollers. Choose where it goes."
+}
+
+test "a second barrier on Wreckers' Cove is refused until the first is down" {
+  tab = open_game(moves_in("b6"), coast: :wreckers_cove)
+  tab.click("Barrier")
+  click_at(tab, 1, 0)
+  expect text(tab, "#hint") == "There's timber for only one barrier. Take the other down first."
+  expect text(tab, "#coins") == "32 coins"
+  click_at(tab, 6, 0)
+  click_at(tab, 1, 0)
+  expect text(tab, "#coins") == "24 coins"
 }

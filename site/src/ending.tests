@@ -1,6 +1,6 @@
 import test_tabs { css }
 import ./player { click_at, finish_season, open_game, text }
-import ./rules/examples { at, crowded_moves, idle, winning_moves }
+import ./rules/examples { at, crowded_moves, idle, moves_in, winning_moves }
 import ./rules/game { Move, replay }
 
 with test_tabs
@@ -45,6 +45,18 @@ test "the third lost home ends the game, and nothing more can be built" {
   expect text(tab, "#hint") == "This village's story is over." and tab.is_disabled("End season")
   tab.click("New game")
   expect text(tab, "#coins") == "40 coins"
+}
+
+test "the chapel's fall is warned of with no advice, and ends the game with no result" {
+  tab = open_game(moves_in("r2096 e e e e"), coast: :chapel_bay)
+  expect text(tab, "#coins") == "71 coins" and tab.count(css("#advice")) == 0
+  expect text(tab, ".threat") == "The chapel falls when this season ends. It can't be moved."
+  expect text(tab, ".track p") == "1 building will fall this season"
+  finish_season(tab)
+  expect text(tab, "dialog h2") == "The chapel has fallen"
+  expect text(tab, "#goals dd") == "0 of 25 | 4 of 12 | 0"
+  tab.click(css("dialog button", text: "Coasts"))
+  expect tab.texts(css(".best"))[1] == "Not won yet"
 }
 
 test "time runs out after the sixth winter" {

@@ -58,8 +58,8 @@ view Coastguard() {
       <p class="threat"><Icon name={icons.triangle_alert}/>{warning}</p>
     }
   </div>
-  if session.shown.ending() is none {
-    <p id="advice"><Icon name={icons.lightbulb}/>{bulletin.advice(session.shown)}</p>
+  if session.shown.ending() is none and bulletin.advice(session.shown) is some(advice) {
+    <p id="advice"><Icon name={icons.lightbulb}/>{advice}</p>
   }
 }
 
