@@ -22,6 +22,7 @@ dialog h2 { font-family: var(--font-heading); font-size: 1.5rem; color: var(--bo
 
 /* Whatever takes the focus is scrolled clear of the alarm. */
 html { scroll-padding-top: 2.5rem; }
+html:has(#notice) { scroll-padding-top: 5rem; }
 
 body { background: var(--deep); }
 

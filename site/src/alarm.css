@@ -2,15 +2,14 @@
    track takes no room, so nothing moves when a warning comes or goes. */
 .track { position: absolute; grid-area: 2 / 1 / auto / 2; inset: 0; z-index: 1; pointer-events: none; }
 
+#alarms { position: sticky; top: 0.25rem; display: grid; justify-items: center; gap: 2px; width: fit-content; margin: 0.5rem auto; }
+
 /* A click on the alarm mustn't reach whatever it hides, which may be End season. */
-#alarm {
-  position: sticky;
-  top: 0.25rem;
+p {
   display: flex;
   align-items: center;
   gap: 0.4rem;
-  width: fit-content;
-  margin: 0.5rem auto;
+  margin: 0;
   padding: 0.25rem 0.75rem;
   border: 1px solid #fff;
   border-radius: 1rem;
@@ -20,4 +19,13 @@
   line-height: 1.35;
   color: #fff;
   pointer-events: auto;
+}
+
+#notice { background: var(--gold); color: #2b1d00; }
+#notice :global(svg) { flex: none; }
+
+/* On a phone the notice takes two lines, and the two of them still have to fit above the plots. */
+@media (max-width: 32rem) {
+  #alarms:has(#notice) { margin-top: 0.25rem; }
+  #notice { padding-block: 0.1rem; line-height: 1.1; }
 }

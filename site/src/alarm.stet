@@ -8,22 +8,35 @@ import ./session
 
 const focus_ring = 4.0
 
+live toll = bulletin.toll(session.shown)
+live notice = bulletin.notice(session.shown)
+
 // Tooltips are drawn over everything, so they keep out of the top of the window.
-pub const tip_placement = Placement { align: :center, window_padding: 40 }
+pub live tip_placement = Placement {
+  align: :center,
+  window_padding: if @notice is none { 40 } else { 80 },
+}
 
 pub view Alarm() {
-  if bulletin.toll(session.shown) is some(toll) {
-    <div class="track">
-      <p id="alarm" on.mount={uncover_focus()}>
-        <Icon name={icons.triangle_alert}/>"{toll} this season"
-      </p>
+  <div class="track">
+    <div id="alarms">
+      if @toll is some(toll) {
+        <p id="alarm" on.mount={uncover_focus()}>
+          <Icon name={icons.triangle_alert}/>"{toll} this season"
+        </p>
+      }
+      if @notice is some(notice) {
+        <p id="notice" role="alert" on.mount={uncover_focus()}>
+          <Icon name={icons.church}/>{notice}
+        </p>
+      }
     </div>
-  }
+  </div>
 }
 
 fn uncover_focus() {
   (some(alarm), some(focus)) =
-    (page.rect("#alarm"), page.rect(":is(.toolbar, aside) :focus")) else return
+    (page.rect("#alarms:has(p)"), page.rect(":is(.toolbar, aside) :focus")) else return
   if alarm.overlaps(focus) { scroll_clear(focus.y, focus.y + focus.height) }
 }
 
@@ -31,7 +44,7 @@ fn uncover_focus() {
 // alarm.
 pub fn scroll_clear(top: F64, bottom: F64) {
   body = page.rect("body") else panic("a page has a body")
-  ceiling = page.rect("#alarm").map(alarm => alarm.y + alarm.height + focus_ring) else 0.0
+  ceiling = page.rect("#alarms:has(p)").map(alarm => alarm.y + alarm.height + focus_ring) else 0.0
   shift = if top < ceiling {
     (top - ceiling).floor()
   } else {

@@ -1,6 +1,10 @@
 import test_tabs { BrowserTab, css, role, wait }
-import ./player { is_fall_in_sight, make_move, open_game, saved_text, switch_to, text }
-import ./rules/examples { at, idle, museum_threatened, three_homes_threatened, won_but_for_a_crack }
+import ./player { finish_season, is_in_sight, make_move, open_game, saved_text, switch_to, text }
+import ./rules/coasts { Coast }
+import ./rules/examples {
+  at, chapel_cut_at_the_last, idle, moves_in, museum_threatened, three_homes_threatened,
+  won_but_for_a_crack,
+}
 import ./rules/game { Move, replay }
 import ./rules/grid { all_plots }
 import ./tools { describe }
@@ -8,6 +12,16 @@ import ./tools { describe }
 with test_tabs
 
 const small_windows = [(390, 500), (320, 390), (844, 390)]
+
+const notice_words = "This season's storm will crack the ground under the chapel."
+
+// On Chapel Bay, a cottage will fall and the storm will crack the chapel's plot.
+fn alarm_and_notice() -> List<Move> { moves_in("r2096 c40 e e e s1") }
+
+// A game with the alarm alone, or else one that has the notice under it.
+fn or_with_notice(moves: List<Move>, has_notice: Bool) -> (List<Move>, Coast) {
+  if has_notice { (alarm_and_notice(), :chapel_bay) } else { (moves, :fossil_cliffs) }
+}
 
 // Turns the wheel until this much of the page is above the window.
 fn scroll_to(tab: BrowserTab, top: F64) {
@@ -17,12 +31,12 @@ fn scroll_to(tab: BrowserTab, top: F64) {
   expect (tab.bounding_box(css("body")).y + top).abs() <= 1.0
 }
 
-// Whether a fall is in sight with the page at its top, halfway and at its foot.
-fn sightings(tab: BrowserTab, width: Int, height: Int) -> List<Bool> {
+// Whether these words are in sight with the page at its top, halfway and at its foot.
+fn sightings(tab: BrowserTab, width: Int, height: Int, of: Str = "fall") -> List<Bool> {
   foot = tab.bounding_box(css("body")).height - F64(height)
   [0.0, foot / 2.0, foot].map(top => {
     scroll_to(tab, top)
-    is_fall_in_sight(tab, width, height)
+    is_in_sight(tab, of, width, height)
   })
 }
 
@@ -71,8 +85,9 @@ test "the alarm counts the buildings, and the coast stays put when it goes" {
 
 test "the pointer reaches every plot while the alarm shows" {
   set_time_limit(180s)
-  tab = open_game(three_homes_threatened())
-  game = replay(three_homes_threatened())
+  (moves, coast) = or_with_notice(three_homes_threatened(), each(false, true))
+  tab = open_game(moves, coast: coast)
+  game = replay(moves, coast: coast)
   tab.resize(320, 390)
   for plot in all_plots {
     // Going to its gauge scrolls each stretch into the window.
@@ -80,6 +95,9 @@ test "the pointer reaches every plot while the alarm shows" {
       tab.hover(css(".gauges li:nth-child({plot.stretch + 1}) strong"))
     }
 
+    // The notice is over the back row from down there, and is in the sky once the page is at its
+    // top.
+    if plot.row == 6 and coast == :chapel_bay { tab.hover(css("h1")) }
     player.point_at(tab, plot.stretch, plot.row)
     expect text(tab, "#hint") == describe(game, plot)
   }
@@ -91,12 +109,13 @@ fn is_focus_in_sight(tab: BrowserTab, height: Int) -> Bool {
   if tab.is_focused(css("#coast")) { return 0.0 < focus.y + focus.height / 2.0 < F64(height) }
   focus.y >= 0.0
     and focus.y + focus.height <= F64(height) + 1.0
-    and not focus.overlaps(tab.bounding_box(css("#alarm")))
+    and not focus.overlaps(tab.bounding_box(css("#alarms")))
 }
 
 test "going either way by Tab, the alarm never hides the focus, and no tooltip hides the alarm" {
   set_time_limit(180s)
-  tab = open_game([:build_steps(1)])
+  (moves, coast) = or_with_notice([:build_steps(1)], each(false, true))
+  tab = open_game(moves, coast: coast)
   for (width, height) in small_windows {
     tab.resize(width, height)
     tab.focus("How to play")
@@ -105,7 +124,7 @@ test "going either way by Tab, the alarm never hides the focus, and no tooltip h
       wait(500ms)
       expect is_focus_in_sight(tab, height)
       if tab.count(role(:tooltip)) > 0 {
-        expect not tab.bounding_box(role(:tooltip)).overlaps(tab.bounding_box(css("#alarm")))
+        expect not tab.bounding_box(role(:tooltip)).overlaps(tab.bounding_box(css("#alarms")))
       }
     }
 
@@ -135,7 +154,8 @@ test "an alarm that comes up over the focus moves it clear" {
 // The picture is 560 high. Row 0 ends at 404, and each row is 44 deep.
 test "the arrow keys keep their plot in the window, and out from under the alarm" {
   set_time_limit(180s)
-  tab = open_game()
+  (moves, played) = or_with_notice([], each(false, true))
+  tab = open_game(moves, coast: played)
   tab.focus(css("#coast"))
   for (width, height) in small_windows {
     tab.resize(width, height)
@@ -146,7 +166,7 @@ test "the arrow keys keep their plot in the window, and out from under the alarm
       tab.point_at(css("body"), 1.0, top + 100.0)
       for row in rows {
         tab.press(key)
-        (coast, alarm) = (tab.bounding_box(css("#coast")), tab.bounding_box(css("#alarm")))
+        (coast, alarm) = (tab.bounding_box(css("#coast")), tab.bounding_box(css("#alarms")))
         scale = coast.height / 560.0
         foot = coast.y + F64(404 - row * 44) * scale
         expect foot - 44.0 * scale >= alarm.y + alarm.height and foot <= F64(height) + 1.0
@@ -156,11 +176,66 @@ test "the arrow keys keep their plot in the window, and out from under the alarm
 }
 
 test "a tooltip at the top of the window keeps clear of the alarm" {
-  tab = open_game()
+  (moves, coast) = or_with_notice([], each(false, true))
+  tab = open_game(moves, coast: coast)
   tab.resize(390, 390)
   sand = tab.bounding_box(css(".gauges li:first-child .sand"))
   scroll_to(tab, sand.y + 5.0)
   tab.point_at(css("body"), sand.x + 5.0, sand.y + 10.0)
   wait(1s)
-  expect not tab.bounding_box(role(:tooltip)).overlaps(tab.bounding_box(css("#alarm")))
+  expect not tab.bounding_box(role(:tooltip)).overlaps(tab.bounding_box(css("#alarms")))
+}
+
+test "the notice stays in a small window until the chapel is saved, and not just while pointing" {
+  set_time_limit(180s)
+  tab = open_game(moves_in("r2096 e e"), coast: :chapel_bay)
+  tab.resize(320, 390)
+  expect sightings(tab, 320, 390, of: notice_words) == [false, false, false]
+  finish_season(tab)
+  expect sightings(tab, 320, 390, of: notice_words) == [true, true, true]
+  expect text(tab, "#advice") == "Get more sand onto Crab Hole, or draw the storm elsewhere."
+
+  tab.press("2")
+  for _ in 0..3 { tab.press_in(css("#coast"), "right") }
+  expect text(tab, ".pointed strong, .pointed .fate") == "Crab Hole | Falls"
+  expect is_in_sight(tab, notice_words, 320, 390)
+  tab.press("enter")
+  expect sightings(tab, 320, 390, of: notice_words) == [false, false, false]
+  tab.click("Undo")
+  expect sightings(tab, 320, 390, of: notice_words) == [true, true, true]
+}
+
+test "in any window, the notice and the alarm are both in sight, and neither covers the other" {
+  set_time_limit(180s)
+  tab = open_game(alarm_and_notice(), coast: :chapel_bay)
+  for (width, height) in [
+    (320, 390), (704, 390), (705, 600), (1120, 390), (1121, 390), (2560, 600),
+  ] {
+    tab.resize(width, height)
+    expect sightings(tab, width, height, of: notice_words) == [true, true, true]
+    expect sightings(tab, width, height, of: "will fall this season") == [true, true, true]
+    expect not tab.bounding_box(css("#notice")).overlaps(tab.bounding_box(css("#alarm")))
+    expect not tab.overflows_horizontally(css("html"))
+  }
+
+  switch_to(tab, chapel_cut_at_the_last(), coast: :chapel_bay)
+  expect tab.count(css("#notice")) == 0
+}
+
+test "a notice that comes up over the focus moves it clear" {
+  tab = open_game(moves_in("r2096 e e e s1 b6"), coast: :chapel_bay)
+  tab.resize(320, 390)
+  tab.focus("Undo")
+  scroll_to(tab, tab.bounding_box("Undo").y - tab.bounding_box(css("body")).y)
+  tab.press("enter")
+  wait(500ms)
+  expect text(tab, ".track p") == notice_words
+  expect tab.is_focused("Undo") and is_focus_in_sight(tab, 390)
+}
+
+test "a tab that slept through the move that endangered the chapel can't end the season" {
+  tab = open_game(moves_in("r2096 e e e b6"), coast: :chapel_bay)
+  tab.store(:local, "village.chapel_bay", saved_text(moves_in("r2096 e e e")), is_heard: false)
+  finish_season(tab)
+  expect text(tab, "#date strong") == "Winter, year 1" and text(tab, "#notice") == notice_words
 }

@@ -1,6 +1,7 @@
 import ./rules/examples {
-  at, crowded_moves, idle, moves_in, museum_threatened, three_homes_threatened,
-  two_homes_threatened, winning_moves, won_at_the_last, won_but_for_a_crack, won_but_for_the_chapel,
+  at, chapel_cut_at_the_last, crowded_moves, idle, moves_in, museum_threatened,
+  three_homes_threatened, two_homes_threatened, win_on, winning_moves, won_at_the_last,
+  won_but_for_a_crack, won_but_for_the_chapel,
 }
 import ./rules/game { Move, replay }
 
@@ -106,4 +107,17 @@ test "on a crack, the chapel has its own warning whatever the coins, and there's
     expect toll(game) == "1 building will fall" and notice(game) is none and advice(game) is none
     expect news(game)[0] == "The chapel fell into the sea."
   }
+}
+
+test "there's no notice of the last storm, whose cracks don't count" {
+  game = replay(chapel_cut_at_the_last(), coast: :chapel_bay)
+  expect game.season == 23 and game.after(:end_season)?.is_chapel_on_crack() == true
+  expect notice(game) is none and advice(game)?.starts_with("Nobody can reach") == true
+}
+
+test "a win that's there for the moving is advised before the chapel, whose notice stays" {
+  won = win_on(:chapel_bay)
+  game = replay(won[..won.size - 6] + moves_in("e s8 c56 e b5 e e"), coast: :chapel_bay)
+  expect notice(game) is not none
+  expect advice(game) == "Move what's on cracked ground, and the game is won."
 }

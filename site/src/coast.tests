@@ -59,6 +59,11 @@ test "each building of a crowded village is drawn on its plot" {
   expect plots.size == 17 and walls.count(wall => wall.r > 200 and wall.g > 195) == 17
 }
 
+test "the chapel's spire rises at Crab Hole, on the coasts that have one" {
+  spire = color(open_game(coast: :chapel_bay), 615.0, 213.0)
+  expect spire.b > spire.r > spire.g and is_turf(color(open_game(), 615.0, 213.0))
+}
+
 test "a warning sign hangs over the threatened cottage, until it's moved" {
   sign = color(open_game(), 236.0, 340.0)
   expect sign.r > 200 and sign.g < 90

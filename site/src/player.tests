@@ -14,7 +14,7 @@ pub fn slot_of(coast: Coast) -> Text {
 pub fn open_game(moves: List<Move> = [], coast: Coast = :fossil_cliffs) -> BrowserTab {
   tab = open_blank_tab()
   tab.store(:local, slot_of(coast), saved_text(moves))
-  if coast != :fossil_cliffs { tab.store(:local, "coast", json.encode(coast)) }
+  tab.store(:local, "coast", if coast == :fossil_cliffs { none } else { json.encode(coast) })
   tab.set_frame_rate(2)
   tab.visit("/")
   tab
@@ -94,7 +94,11 @@ fn use_tool(tab: BrowserTab, key: Str, stretch: Int, row: Int) {
 
 // Whether any words about a fall are wholly inside a window of this size.
 pub fn is_fall_in_sight(tab: BrowserTab, width: Int, height: Int) -> Bool {
-  words = css("p, button", showing: "fall")
+  is_in_sight(tab, "fall", width, height)
+}
+
+pub fn is_in_sight(tab: BrowserTab, phrase: Str, width: Int, height: Int) -> Bool {
+  words = css("p, button", showing: phrase)
   tab.count(words) > 0 and tab.bounding_boxes(words).any(box => {
     box.x >= 0.0
       and box.y >= 0.0

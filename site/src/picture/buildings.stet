@@ -2,7 +2,7 @@
 import browser
 import ../rules/village { Building }
 import ./layout { cliff_height }
-import ./paint { Pen, box, faded, oval, polygon, stroke }
+import ./paint { Pen, box, faded, oval, placed, polygon, stroke }
 
 const timber = "#7a5434"
 const pale_timber = "#d8b384"
@@ -64,18 +64,22 @@ fn draw_museum(pen: Pen, time: F64) {
 
 // A stone nave with pointed windows, and a bell tower with a spire and a cross.
 fn draw_chapel(pen: Pen) {
-  oval(pen, "rgb(30 50 30 / 0.25)", 6.0, 0.0, 42.0, 6.0)
-  box(pen, "#d9d4c5", -16.0, -22.0, 50.0, 22.0)
-  polygon(pen, "#5d5470", [(-16.0, -21.0), (-16.0, -36.0), (30.0, -36.0), (38.0, -21.0)])
-  for x in [-4.0, 10.0, 24.0] { draw_arch(pen, "#3f6fb0", x, -5.0, 3.5, 14.0) }
-  box(pen, "#ece7d8", -36.0, -44.0, 22.0, 44.0)
-  box(pen, "rgb(40 40 70 / 0.16)", -17.0, -44.0, 3.0, 44.0)
-  polygon(pen, "#5d5470", [(-39.0, -43.0), (-25.0, -68.0), (-11.0, -43.0)])
-  draw_arch(pen, "#5c3f27", -25.0, 0.0, 5.5, 18.0)
-  draw_arch(pen, "#39424e", -25.0, -27.0, 4.5, 14.0)
-  polygon(pen, "#f2b544", [(-28.0, -29.0), (-26.5, -35.0), (-23.5, -35.0), (-22.0, -29.0)])
-  stroke(pen, "#fdf7e6", 2.2, [(-25.0, -67.0), (-25.0, -81.0)])
-  stroke(pen, "#fdf7e6", 2.2, [(-29.5, -76.5), (-20.5, -76.5)])
+  oval(pen, "rgb(30 50 30 / 0.25)", 0.0, 0.0, 46.0, 6.0)
+  box(pen, "#d9d4c5", -26.0, -22.0, 58.0, 22.0)
+  polygon(pen, "#5d5470", [(-26.0, -21.0), (-26.0, -36.0), (28.0, -36.0), (36.0, -21.0)])
+  for x in [-12.0, 4.0, 20.0] { draw_arch(pen, "#3f6fb0", x, -5.0, 3.5, 14.0) }
+
+  // The tower stands to one side, so that it doesn't hide the cottage behind.
+  placed(pen, -35.0, 0.0, () => {
+    box(pen, "#ece7d8", -10.0, -44.0, 20.0, 44.0)
+    box(pen, "rgb(40 40 70 / 0.16)", 7.0, -44.0, 3.0, 44.0)
+    polygon(pen, "#5d5470", [(-13.0, -43.0), (0.0, -68.0), (13.0, -43.0)])
+    draw_arch(pen, "#5c3f27", 0.0, 0.0, 5.5, 18.0)
+    draw_arch(pen, "#39424e", 0.0, -27.0, 4.5, 14.0)
+    polygon(pen, "#f2b544", [(-3.0, -29.0), (-1.5, -35.0), (1.5, -35.0), (3.0, -29.0)])
+    stroke(pen, "#fdf7e6", 2.2, [(0.0, -67.0), (0.0, -81.0)])
+    stroke(pen, "#fdf7e6", 2.2, [(-4.5, -76.5), (4.5, -76.5)])
+  })
 }
 
 fn draw_arch(pen: Pen, color: Str, x: F64, sill: F64, aside: F64, high: F64) {

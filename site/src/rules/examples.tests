@@ -50,6 +50,12 @@ pub fn won_but_for_the_chapel() -> List<Move> {
   moves[..moves.size - 6] + moves_in("c05 e b5 e s8 e e")
 }
 
+// Chapel Bay in its 24th season, whose storm will crack the ground under the chapel.
+pub fn chapel_cut_at_the_last() -> List<Move> {
+  moves = win_on(:chapel_bay)
+  moves[..moves.size - 3] + moves_in("e e e e e e b5")
+}
+
 // A game that's won in the spring of year 5, with no home lost. Each line is a season.
 pub fn winning_moves() -> List<Move> {
   seasons: List<List<Move>> = [
