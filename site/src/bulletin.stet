@@ -134,7 +134,7 @@ fn steering_advice(game: Game) -> Text? {
   has_bones_left =
     Bone.all.any(bone => not bone.is_found(next.cliff) and not next.cliff.cracks[bone.stretch])
   if not (has_force_left and has_bones_left) { return none }
-  "The storm has force to spare. Put a barrier just west of some buried bones."
+  "The storm has force to spare. Put a barrier just {game.heading().opposite().name} of some buried bones."
 }
 
 // What happened in the season that began as `before`, with the worst first.

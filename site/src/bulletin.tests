@@ -121,3 +121,11 @@ test "a win that's there for the moving is advised before the chapel, whose noti
   expect notice(game) is not none
   expect advice(game) == "Move what's on cracked ground, and the game is won."
 }
+
+test "the advice puts a barrier on the side that the sand comes from" {
+  for (seasons, side) in [(14, "east"), (17, "west")] {
+    game = replay(moves_in("r2096 r4346 b9") + idle(seasons), coast: :turning_sands)
+    expect steering_advice(game)
+      == "The storm has force to spare. Put a barrier just {side} of some buried bones."
+  }
+}

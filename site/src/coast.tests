@@ -1,8 +1,10 @@
 import test_tabs { BrowserTab, css }
 import ./picture/anatomy { figure_of }
 import ./player { color, colors, finish_season, is_sand, is_sea, is_turf, open_game, switch_to }
+import ./rules/coasts { Coast }
 import ./rules/examples {
-  at, crowded_moves, idle, museum_threatened, two_homes_threatened, winning_moves, won_at_the_last,
+  at, crowded_moves, idle, moves_in, museum_threatened, two_homes_threatened, winning_moves,
+  won_at_the_last,
 }
 import ./rules/game { Ending, Move, replay }
 import ./rules/grid { Plot }
@@ -156,4 +158,18 @@ test "cracks, found bones, steps and barriers are drawn on their own stretches" 
 
 fn brightest(tab: BrowserTab, x: F64, y: F64) -> Int {
   [-3.0, 0.0, 3.0].map(aside => color(tab, x + aside, y).r).max() else 0
+}
+
+// An arrow is at (500, 547), and only its head is wide enough to reach these points.
+test "where the drift turns, arrows on the water point its way" {
+  for (coast, moves, heads) in [
+    (Coast.turning_sands, "r2096 e", [false, true]),
+    (Coast.turning_sands, "r2096 e e", [true, false]),
+    (Coast.fossil_cliffs, "r2096 e e", [false, false]),
+  ] {
+    tab = open_game(moves_in(moves), coast: coast)
+    tab.set_reduced_motion(true)
+    expect colors(tab, [(490, 543), (510, 543)]).map(is_sand) == heads
+    tab.close()
+  }
 }

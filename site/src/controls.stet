@@ -43,7 +43,7 @@ pub live refusal = if @aim is some(move) {
 pub live prospects = forecast(session.passing else with_aim() else session.game)
 
 pub live hint = if @just_made is some(move) {
-  Hint { text: tools.receipt(move) }
+  Hint { text: tools.receipt(session.game, move) }
 } else if @refusal is some(refusal) {
   Hint { text: refusal.reason, is_refusal: true }
 } else {
@@ -67,7 +67,7 @@ fn prompt() -> Text {
     return "{session.game.village.buildings[plot].title()} is on rollers. Choose where it goes."
   }
 
-  if @cursor is some(plot) { tools.describe(session.game, plot) } else { @tool.purpose }
+  if @cursor is some(plot) { tools.describe(session.game, plot) } else { @tool.purpose(session.game) }
 }
 
 pub fn choose(tool: Tool) {

@@ -1,6 +1,6 @@
 import test_tabs { BrowserTab, css }
-import ./player { color, finish_season, is_sea, open_game, point_at }
-import ./rules/examples { crowded_moves, idle }
+import ./player { color, finish_season, is_sea, open_game, point_at, text }
+import ./rules/examples { crowded_moves, idle, moves_in }
 
 with test_tabs
 
@@ -63,4 +63,12 @@ test "a past tap doesn't put a move that wasn't made into the forecast" {
   tab.finger_up()
   tab.tap("Barrier")
   expect sand(tab) == "4→5 5→4 2→4 3→2 5→6 2→1 4→4 5→4 4→5 4→4"
+}
+
+test "the forecast and the hint follow a drift to the west" {
+  tab = open_game(moves_in("r2096 e e"), coast: :turning_sands)
+  tab.click("Barrier")
+  point_at(tab, 5, 0)
+  expect text(tab, "#hint") == "Build a barrier at Old Nab for 8 coins. It starves Black Ven."
+  expect sand(tab) == "6→6 5→4 4→4 3→3 3→1 4→6 3→3 4→4 4→5 5→4"
 }

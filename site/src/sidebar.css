@@ -18,6 +18,7 @@ dd { margin: 0; font-weight: 700; font-variant-numeric: tabular-nums; }
 #almanac li :global(svg) { width: 1.3rem; height: 1.3rem; }
 #almanac li:first-child { background: #2a4c62; color: var(--bone); }
 #almanac small { font-size: 0.75rem; color: inherit; }
+#almanac .west { font-weight: 700; color: var(--gold); }
 
 #coastguard { display: grid; gap: 0.3rem; }
 #coastguard:empty { position: absolute; }

@@ -103,6 +103,10 @@ view Outlook(season: Season) {
     />
     <b>"{@weather.title} "</b>
     <small>{Int(@weather.force).with_noun("cut", "cuts")}</small>
+    if session.shown.coast.has_turning_drift {
+      heading = session.shown.coast.heading_in(season)
+      <small class="heading" class.west={heading == :west}>" Drifts {heading.name}"</small>
+    }
   </li>
 }
 

@@ -25,6 +25,12 @@ test "the cards give the goals, the weather and the visitors" {
     and text(tab, "#visitors h2") == "Visitors +5 coins"
 }
 
+test "where the drift turns, the weather gives each season's way" {
+  expect text(open_game(idle(1), coast: :turning_sands), "#almanac li")
+    == "Summer Calm 0 cuts Drifts east | Autumn Gale 2 cuts Drifts west | "
+      + "Winter Tempest 3 cuts Drifts west | Spring Squall 1 cut Drifts east"
+}
+
 test "a village with homes to spare just counts them" {
   expect text(open_game(crowded_moves()), "#goals dd") == "23 of 25 | 16 | 1"
 }

@@ -2,16 +2,28 @@
 import ./rules/game {
   Game, Move, barrier_price, cottage_price, moving_price, museum_price, steps_price,
 }
-import ./rules/grid { Plot, Stretch, stretch_count, stretch_name }
+import ./rules/grid { Plot, Stretch, stretch_name }
+import ./rules/shore { lee_of }
 import ./rules/skeleton { bone_under }
 import ./rules/tourism { beds_at, has_sea_view }
 
-pub table Tool | title: Str | price: Int    | purpose: Str {
-  move         | "Move"     | moving_price  | "Choose a building, and then where to roll it."
-  barrier      | "Barrier"  | barrier_price | "A barrier traps sand on its stretch, and starves the next one to the east."
-  steps        | "Steps"    | steps_price   | "Steps reach the bones and beaches of three stretches."
-  cottage      | "Cottage"  | cottage_price | "A cottage has 2 beds, or 4 in the two rows nearest the brink."
-  museum       | "Museum"   | museum_price  | "The museum takes in the bones that steps can reach."
+pub table Tool | title: Str | price: Int {
+  move         | "Move"     | moving_price
+  barrier      | "Barrier"  | barrier_price
+  steps        | "Steps"    | steps_price
+  cottage      | "Cottage"  | cottage_price
+  museum       | "Museum"   | museum_price
+}
+
+pub fn Tool.purpose(self, game: Game) -> Text {
+  match self {
+    :move => "Choose a building, and then where to roll it."
+    :barrier =>
+      "A barrier traps sand on its stretch, and starves the next one to the {game.heading().name}."
+    :steps => "Steps reach the bones and beaches of three stretches."
+    :cottage => "A cottage has 2 beds, or 4 in the two rows nearest the brink."
+    :museum => "The museum takes in the bones that steps can reach."
+  }
 }
 
 pub fn Tool.is_available(self, game: Game) -> Bool {
@@ -41,7 +53,8 @@ pub fn offer(game: Game, move: Move) -> Text {
     :build_museum(plot) => "Build the museum {cost}. {ground(game, plot)}"
     :relocate(_, to) => "Move it here {cost}. {ground(game, to)}"
     :build_steps(stretch) => "Build steps at {stretch_name(stretch)} {cost}."
-    :build_barrier(stretch) => "Build a barrier at {stretch_name(stretch)} {cost}. {lee(stretch)}"
+    :build_barrier(stretch) =>
+      "Build a barrier at {stretch_name(stretch)} {cost}. {lee(game, stretch)}"
     :remove_barrier(stretch) =>
       "Take down the barrier at {stretch_name(stretch)}, and let its sand go."
     :end_season => "End the season."
@@ -49,21 +62,21 @@ pub fn offer(game: Game, move: Move) -> Text {
 }
 
 // Says what a move has done.
-pub fn receipt(move: Move) -> Text {
+pub fn receipt(game: Game, move: Move) -> Text {
   match move {
     :build_cottage(plot) => "Built a cottage at {stretch_name(plot.stretch)}."
     :build_museum(plot) => "Built the museum at {stretch_name(plot.stretch)}."
     :relocate(_, to) => "Moved it to {stretch_name(to.stretch)}."
     :build_steps(stretch) => "Built steps at {stretch_name(stretch)}."
-    :build_barrier(stretch) => "Built a barrier at {stretch_name(stretch)}. {lee(stretch)}"
+    :build_barrier(stretch) => "Built a barrier at {stretch_name(stretch)}. {lee(game, stretch)}"
     :remove_barrier(stretch) => "Took down the barrier at {stretch_name(stretch)}."
     :end_season => "Ended the season."
   }
 }
 
-fn lee(stretch: Stretch) -> Text {
-  if stretch == stretch_count - 1 { return "There's no beach beyond it to starve." }
-  "It starves {stretch_name(stretch + 1)}."
+fn lee(game: Game, stretch: Stretch) -> Text {
+  starved = lee_of(stretch, game.heading()) else return "There's no beach beyond it to starve."
+  "It starves {stretch_name(starved)}."
 }
 
 fn ground(game: Game, plot: Plot) -> Text {

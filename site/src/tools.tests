@@ -1,4 +1,4 @@
-import ./rules/examples { at, museum_threatened, two_homes_threatened }
+import ./rules/examples { at, moves_in, museum_threatened, two_homes_threatened }
 import ./rules/game { replay }
 
 test "the hint warns of a fall on the cracked plots, and on no others" {
@@ -14,4 +14,16 @@ test "each tool's button has the price that its move costs" {
   for tool in Tool.all {
     expect tool.move_at(Game(), at(0, 6), at(2, 0))?.price() == tool.price
   }
+}
+
+test "the hints say which stretch a barrier starves, whichever way the sand drifts" {
+  summer = replay(moves_in("r2096 e"), coast: :turning_sands)
+  expect offer(summer, :build_barrier(5)).ends_with("It starves Crab Hole.")
+  expect Tool.barrier.purpose(summer).ends_with("the next one to the east.")
+
+  autumn = replay(moves_in("r2096 e e"), coast: :turning_sands)
+  expect offer(autumn, :build_barrier(5)).ends_with("It starves Black Ven.")
+  expect offer(autumn, :build_barrier(0)).ends_with("There's no beach beyond it to starve.")
+  expect receipt(autumn, :build_barrier(9)).ends_with("It starves Mary's Gap.")
+  expect Tool.barrier.purpose(autumn).ends_with("the next one to the west.")
 }

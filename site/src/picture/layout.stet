@@ -1,6 +1,7 @@
 // Where things are in the picture, which looks down at the coast from over the sea. These units are
 // scaled to whatever size the canvas has.
 import ../rules/grid { Plot, Row, Stretch, row_count, stretch_count }
+import ../rules/shore { Heading }
 
 pub const width = 1000.0
 pub const height = 560.0
@@ -28,6 +29,8 @@ pub data Profile { edge: F64, sand: F64 }
 pub data Outline { profiles: List<Profile>, brink: Line, waterline: Line }
 
 pub fn middle_x(stretch: Stretch) -> F64 { (F64(stretch) + 0.5) * plot_width }
+
+pub fn eastward(heading: Heading) -> F64 { if heading == :east { 1.0 } else { -1.0 } }
 
 pub fn brink_y(edge: F64) -> F64 { inland + (F64(row_count) - edge) * plot_depth }
 

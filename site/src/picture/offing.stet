@@ -2,9 +2,9 @@
 import browser
 import ../rules/coasts { Coast }
 import ../rules/grid { Marks, stretch_count }
-import ../rules/shore { is_starved }
+import ../rules/shore { Heading, is_starved }
 import ./layout {
-  Outline, brink_y, cliff_height, line_step, middle_x, mix, noise, plot_width, width,
+  Outline, brink_y, cliff_height, eastward, line_step, middle_x, mix, noise, plot_width, width,
 }
 import ./paint { Pen, oval, placed, polygon, stroke }
 
@@ -42,18 +42,31 @@ fn draw_rock(pen: Pen, size: F64, time: F64) {
   ])
 }
 
-// Grains travel east along the waterline, and are missing wherever a barrier holds them back.
-pub fn draw_drift(pen: Pen, barriers: Marks, outline: Outline, time: F64) {
+// Grains travel along the waterline, and are missing wherever a barrier holds them back.
+pub fn draw_drift(pen: Pen, barriers: Marks, heading: Heading, outline: Outline, time: F64) {
   for grain in 0..120 {
     seed = F64(grain)
-    x = (seed * width / 120.0 + time * mix(11.0, 19.0, noise(seed))).floor_mod(width)
-    if is_starved(barriers, (x / plot_width).floor().to_int_clamped(0, stretch_count - 1), :east) {
+    speed = eastward(heading) * mix(11.0, 19.0, noise(seed))
+    x = (seed * width / 120.0 + time * speed).floor_mod(width)
+    if is_starved(barriers, (x / plot_width).floor().to_int_clamped(0, stretch_count - 1), heading) {
       continue
     }
 
     step = (x / line_step).floor().to_int_clamped(0, outline.waterline.size - 2)
     water = mix(outline.waterline[step], outline.waterline[step + 1], x / line_step - F64(step))
     oval(pen, "#f7dd94", x, water + mix(8.0, 20.0, noise(seed + 0.4)), 1.9, 1.2)
+  }
+}
+
+// Where the drift can turn, arrows on the water show its way, even if the picture is still.
+pub fn draw_arrows(pen: Pen, heading: Heading) {
+  for i in 0..5 {
+    placed(pen, 100.0 + F64(i) * 200.0, 547.0, () => {
+      pen.scale(eastward(heading), 1)
+      polygon(pen, "#f7dd94", [
+        (-22.0, -2.0), (8.0, -2.0), (8.0, -8.0), (22.0, 0.0), (8.0, 8.0), (8.0, 2.0), (-22.0, 2.0),
+      ])
+    })
   }
 }
 

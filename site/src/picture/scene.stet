@@ -51,10 +51,11 @@ fn Painter.draw_bay(self, pen: Pen, scene: Scene, outline: Outline, time: F64) {
   shoreline = scene.passage?.shoreline(scene.game) else copy outline
   fury = scene.passage?.fury() else 0.0
 
-  sea.draw_water(pen, time, fury)
+  sea.draw_water(pen, game.heading(), time, fury)
   if game.ending() == :won { bones.draw_ghost(pen, @casts, time) }
   sea.draw_beaches(pen, shoreline, time, fury)
-  offing.draw_drift(pen, game.village.barriers, shoreline, time)
+  offing.draw_drift(pen, game.village.barriers, game.heading(), shoreline, time)
+  if game.coast.has_turning_drift { offing.draw_arrows(pen, game.heading()) }
   offing.draw_stumps(pen, game.coast, shoreline, time)
 }
 

@@ -1,17 +1,18 @@
 // The water and the beaches.
 import browser
-import ./layout { Outline, height, middle_x, mix, noise, width }
+import ../rules/shore { Heading }
+import ./layout { Outline, eastward, height, middle_x, mix, noise, width }
 import ./paint { Pen, box, faded, fill_path, placed, region_above, stroke, stroke_path, wash }
 
 // `swell` goes from 0 on a still day to 1 in a tempest.
-pub fn draw_water(pen: Pen, time: F64, swell: F64) {
+pub fn draw_water(pen: Pen, heading: Heading, time: F64, swell: F64) {
   wash(pen, "#4db3b8", "#1f6f92", 160.0, height + 10.0)
   for i in 0..70 {
     seed = F64(i)
 
-    // The ripples travel east, the way that the sand does.
-    x = (noise(seed) * width + time * mix(7.0, 13.0, noise(seed + 0.3))).floor_mod(width + 40.0)
-      - 20.0
+    // The ripples travel the way that the sand does.
+    speed = eastward(heading) * mix(7.0, 13.0, noise(seed + 0.3))
+    x = (noise(seed) * width + time * speed).floor_mod(width + 40.0) - 20.0
     y = mix(200.0, height, noise(seed + 0.6))
     size = mix(5.0, 10.0, noise(seed + 0.9)) * (1.0 + swell)
     glint = 0.18 + 0.16 * (time * 0.9 + seed).sin() + 0.3 * swell
