@@ -146,6 +146,11 @@ test "random clicks and keys break nothing" {
   open_game(idle(2)).run_random_steps(30)
 }
 
+test "random clicks and keys break nothing on a coast with every rule" {
+  set_time_limit(180s)
+  open_game(idle(2), coast: :wreckers_cove).run_random_steps(30)
+}
+
 test "a whole game can be won by hand" {
   set_time_limit(300s)
   tab = open_game()

@@ -3,11 +3,13 @@ import widgets/dialog
 import widgets/shortcuts
 import ./keys
 import ./rules/cliff { wide_beach }
+import ./rules/coasts { Coast }
 import ./rules/game { homes_wanted, losses_to_abandon }
 import ./rules/shore { barrier_capacity, total_sand }
 import ./rules/skeleton { bone_count }
 import ./rules/tourism { beds_inland, beds_with_view, visitors_per_bone_showing }
 import ./rules/weather { season_count }
+import ./saves
 
 pub view Help() {
   var is_open = false
@@ -26,8 +28,9 @@ pub view Help() {
         "You have {season_count} seasons to get all {bone_count} bones into a museum, with {homes_wanted} homes standing and no building on cracked ground. "
         "Cracks from the last season's storm don't count. "
         "Lose {losses_to_abandon} homes and the villagers leave."
+        if saves.chosen.has_chapel { " At {saves.chosen.title}, the chapel has to stay standing too." }
       </p>
-      <Rules/>
+      <Rules coast={saves.chosen}/>
       <h3>"Reading the coast"</h3>
       <p>
         "Under each stretch are its loads of sand, now and when the storm comes, and the bones still buried there. "
@@ -40,10 +43,38 @@ pub view Help() {
   }
 }
 
-view Rules() {
-  <div class="rules">
+view OwnRules(coast: Coast) {
+  if coast.has_chapel {
     <section>
-      <h3>"Sand drifts east"</h3>
+      <h3>"The chapel mustn't fall"</h3>
+      <p>
+        "It stands at Crab Hole, and isn't a home. It can't be moved, so a crack dooms it, and when it falls the game is lost. "
+        "A notice tells you when this season's storm will crack its ground. Get more sand onto Crab Hole, or draw the storm elsewhere."
+      </p>
+    </section>
+  }
+  if coast.has_turning_drift {
+    <section>
+      <h3>"The drift turns"</h3>
+      <p>
+        "In autumn and winter the sand drifts west. The bank then feeds East Head, and a barrier starves the stretch to its west. "
+        "The weather gives each season's direction, and so do the arrows on the water."
+      </p>
+    </section>
+  }
+  if coast.has_one_barrier {
+    <section>
+      <h3>"One barrier"</h3>
+      <p>"There's timber for only one barrier. Take it down before you build another."</p>
+    </section>
+  }
+}
+
+view Rules(coast: Coast) {
+  <div class="rules">
+    <OwnRules coast={coast}/>
+    <section>
+      <h3>"Sand drifts east" if coast.has_turning_drift { " in spring and summer" }</h3>
       <p>
         "Each season a beach passes on half of its sand. A barrier holds {barrier_capacity} loads, and nothing lands on the next beach. "
         "Click a barrier again to take it down. There are always {total_sand} loads, counting the bank offshore."
