@@ -67,7 +67,11 @@ fn prompt() -> Text {
     return "{session.game.village.buildings[plot].title()} is on rollers. Choose where it goes."
   }
 
-  if @cursor is some(plot) { tools.describe(session.game, plot) } else { @tool.purpose(session.game) }
+  if @cursor is some(plot) {
+    tools.describe(session.game, plot)
+  } else {
+    @tool.purpose(session.game)
+  }
 }
 
 pub fn choose(tool: Tool) {

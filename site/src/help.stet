@@ -28,7 +28,9 @@ pub view Help() {
         "You have {season_count} seasons to get all {bone_count} bones into a museum, with {homes_wanted} homes standing and no building on cracked ground. "
         "Cracks from the last season's storm don't count. "
         "Lose {losses_to_abandon} homes and the villagers leave."
-        if saves.chosen.has_chapel { " At {saves.chosen.title}, the chapel has to stay standing too." }
+        if saves.chosen.has_chapel {
+          " At {saves.chosen.title}, the chapel has to stay standing too."
+        }
       </p>
       <Rules coast={saves.chosen}/>
       <h3>"Reading the coast"</h3>
@@ -74,7 +76,9 @@ view Rules(coast: Coast) {
   <div class="rules">
     <OwnRules coast={coast}/>
     <section>
-      <h3>"Sand drifts east" if coast.has_turning_drift { " in spring and summer" }</h3>
+      <h3>
+        "Sand drifts east" if coast.has_turning_drift { " in spring and summer" }
+      </h3>
       <p>
         "Each season a beach passes on half of its sand. A barrier holds {barrier_capacity} loads, and nothing lands on the next beach. "
         "Click a barrier again to take it down. There are always {total_sand} loads, counting the bank offshore."

@@ -30,7 +30,9 @@ pub data Outline { profiles: List<Profile>, brink: Line, waterline: Line }
 
 pub fn middle_x(stretch: Stretch) -> F64 { (F64(stretch) + 0.5) * plot_width }
 
-pub fn eastward(heading: Heading) -> F64 { if heading == :east { 1.0 } else { -1.0 } }
+pub fn eastward(heading: Heading) -> F64 {
+  if heading == :east { 1.0 } else { -1.0 }
+}
 
 pub fn brink_y(edge: F64) -> F64 { inland + (F64(row_count) - edge) * plot_depth }
 

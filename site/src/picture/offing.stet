@@ -48,7 +48,11 @@ pub fn draw_drift(pen: Pen, barriers: Marks, heading: Heading, outline: Outline,
     seed = F64(grain)
     speed = eastward(heading) * mix(11.0, 19.0, noise(seed))
     x = (seed * width / 120.0 + time * speed).floor_mod(width)
-    if is_starved(barriers, (x / plot_width).floor().to_int_clamped(0, stretch_count - 1), heading) {
+    if is_starved(
+      barriers,
+      (x / plot_width).floor().to_int_clamped(0, stretch_count - 1),
+      heading,
+    ) {
       continue
     }
 

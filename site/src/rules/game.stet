@@ -350,7 +350,7 @@ fn Game.end_season(edit self) {
   weather = weather_in(@season)
   @coins += @trade().visitors()
   if @village.has_museum() { @collection.gather(@cliff, @village.reach()) }
-  @shore.drift(@village.barriers, weather.supply, heading: @heading())
+  @shore.drift(@village.barriers, weather.supply, heading: @coast.heading_in(@season))
 
   @homes_lost += @village.threatened(@cliff).count(building => building.is_home())
   @village.lose_cracked(@cliff)
