@@ -2,7 +2,7 @@
 
 A turn-based game on a canvas. A plesiosaur lies under a seaside village, and only the sea can dig it out. Timber barriers trap the sand on one stretch of the coast and starve the next, so they steer the storms toward the bones, or toward your cottages.
 
-You have 24 seasons to get all 25 bones into a museum, with 12 homes standing and no building on cracked ground. The move that clears the last crack wins at once, and cracks from the 24th season's storm don't count. Lose three homes and the villagers leave.
+You have 24 seasons to get all 25 bones into a museum, with 12 homes standing and no building on cracked ground. The move that clears the last crack wins at once, and cracks from the 24th season's storm don't count. Lose three homes and the villagers leave. There are four coasts to do it on.
 
 It's written in Stet, whose pages are experimental. It has only been tried in Chromium.
 
@@ -38,12 +38,12 @@ Each starts with a cliff of its own shape. All else is the same on every coast.
 
 ## How to play
 
-Choose a tool, click the coast, and press **End season**. The row under the picture says what the season holds for each stretch, and pointing with a barrier shows what that would change. Anything can be undone until the season ends. The button says how many buildings will fall, and so does a red alarm that stays in any window of 320 by 390 or more, wherever the page is scrolled. A dialog can cover the alarm, but no season ends behind one. If the village can't pay for a move, each warning gives the price and the coins in hand. The game is saved in the browser, and every tab plays the same one. If a tab has slept through another's moves, its first move only brings it up to date.
+Choose a tool, click the coast, and press **End season**. The row under the picture says what the season holds for each stretch, and pointing with a barrier shows what that would change. Anything can be undone until the season ends. The button says how many buildings will fall, and so does a red alarm that stays in any window of 320 by 390 or more, wherever the page is scrolled. The chapel's notice hangs under it. A dialog can cover them, but no season ends behind one. If the village can't pay for a move, each warning but the chapel's gives the price and the coins in hand. The games are saved in the browser, and every tab plays the same one. If a tab has slept through another's moves or its choice of a coast, its first move only brings it up to date.
 
 | Tool | Key | Coins | What it does |
 |-|-|-|-|
-| Move | 1 | 8 | Rolls a building to another plot |
-| Barrier | 2 | 8 | Holds 6 loads of sand, and starves the next stretch to the east. Another click takes it down for nothing |
+| Move | 1 | 8 | Rolls a cottage or the museum to another plot |
+| Barrier | 2 | 8 | Holds 6 loads of sand, and starves the next stretch that the sand would drift to. Another click takes it down for nothing |
 | Steps | 3 | 6 | Reach the bones and beaches of three stretches |
 | Cottage | 4 | 20 | Has 2 beds, or 4 in the two rows nearest the brink |
 | Museum | 5 | 24 | Takes in the bones that steps can reach |
@@ -52,30 +52,32 @@ When a season ends, the visitors pay, bones go to the museum, the sand drifts, c
 
 ## The rules that it keeps
 
-These are proved, for every game that can be played. Most of the claims are on `Game.play`, in site/src/rules/game.stet, which every move goes through. Each rule ends with where its proof stops.
+These are proved, for every game that can be played, on every coast. Most of the claims are on `Game.play`, in site/src/rules/game.stet, which every move goes through. Each rule ends with where its proof stops.
 
 - **Sand is conserved in whole loads.** The beaches and the bank offshore always hold 48 between them, and sand only moves when a season ends.
-- **Protecting one stretch starves the next.** In every season, a beach with a barrier keeps its sand, up to 6 loads. The next beach gains none, and loses half of its own unless it has a barrier too. Each beach with no barrier passes half of its sand east, where it lands on the first beach that isn't starved or full. So a barrier that isn't starved catches all that reaches it, until it has 6. Only the player builds or removes a barrier.
+- **Protecting one stretch starves the next.** In every season, a beach with a barrier keeps its sand, up to 6 loads. The next beach gains none, and loses half of its own unless it has a barrier too. Each beach with no barrier passes half of its sand east, where it lands on the first beach that isn't starved or full. So a barrier that isn't starved catches all that reaches it, until it has 6. In autumn and winter on Turning Sands and Wreckers' Cove, and at no other time, all of that holds with east and west swapped. Only the player builds or removes a barrier, and Wreckers' Cove never has two.
 - **Storms cut the least protected cliff first.** No cliff is cut while one with less sand is spared, unless that one is down to bedrock. A tie goes to the headland, and then to the west. Four loads shield a cliff. Each season's storm makes as many cuts as the almanac says, if that many cliffs are exposed. What the almanac says is only tested, for all 24 seasons.
-- **A threatened home always gets a turn's warning.** When a season ends, the buildings on cracked ground are lost, and no others, then or at any other time. The count of lost homes goes up by just the homes that went. Nothing cracks during a turn, no building can be put on a crack, and no steps on a cracked stretch. While the game is on, the list of warnings has one for each building on a crack and no more, and 8 coins will move that building to any sound, empty plot. A warning ends "unless you move it" just when the village has those coins. The advice never says that all is in hand if ending the season on a copy of the game loses a building. The count in "3 buildings will fall" is exact. The rest of the warnings' words, that the page shows them and the count, and the red signs are only tested.
+- **A threatened home always gets a turn's warning.** When a season ends, the buildings on cracked ground are lost, and no others, then or at any other time. The count of lost homes goes up by just the homes that went. Nothing cracks during a turn, no building can be put on a crack, and no steps on a cracked stretch. While the game is on, the list of warnings has one for each building on a crack and no more, and 8 coins will move any building but the chapel to any sound, empty plot. A warning ends "unless you move it" just when the village has those coins, except for the chapel's, which never does. The advice never says that all is in hand if ending the season on a copy of the game loses a building. The count in "3 buildings will fall" is exact. The rest of the warnings' words, that the page shows them and the count, and the red signs are only tested.
+- **The chapel's crack is foretold.** The chapel stands on its plot until that falls, and there's never one anywhere else. There's a notice just when ending the season, on a copy of the game, would crack its plot, except in the 24th. So a season that's ended with no notice never dooms it to fall in the next. The advice is then to get more sand onto Crab Hole, unless moving buildings would win. While the game is on, there's no advice just when the chapel is on a crack. That the page shows the notice, and its words, are only tested.
 - **Each bone is found once and fills its own place.** No two bones lie under the same plot. A bone is found once its plot has fallen, and is never buried again. It's collected in the first later season that ends with a museum standing and steps in reach, and in no other way. That fills its own place and no other, and it's never lost. That the page draws each place with the right bone is only tested.
 - **The forecast is exact.** Its sand and its word for each stretch are true of the season that it plays on a copy of the game. That the copy plays as the game does, and that the forecast allows for the move under the cursor, are only tested.
 - **Undo never takes back a season.** It drops the last move unless that ended one, and leaves the date, the sand, the cliff and the lost homes as they were. That the button and the key use this rule is only tested.
 - **A move is allowed just when it should be:** the game is on, its site is fit and the village has the price in the table above. It then costs that price and puts up no building but its own, and a refused one changes nothing. The coins never go below zero, no building hangs over the sea, and no list of moves makes the rules panic. Which reason a refusal gives is only tested.
-- **The game ends as promised.** The third lost home ends it. Otherwise it's won just when a museum stands, with all 25 bones collected, 12 homes and no building on a crack. Once the 24th season has ended the cracks don't count, and a game that isn't won has run out. Counting the homes, and the stars, are only tested.
-- **A win is promised only when it's there.** The advice is "Move what's on cracked ground, and the game is won." just when the game is on, cracks alone stand in the way, and the village has 8 coins and a sound, empty plot for each building on one. The list of plots that it counts, and that making all those moves then wins, are only tested.
+- **The game ends as promised.** The third lost home ends it, and failing that so does the chapel's fall. Otherwise it's won just when a museum stands, with all 25 bones collected, 12 homes and no building on a crack. Once the 24th season has ended the cracks don't count, and a game that isn't won has run out. Counting the homes, and the stars that the ending shows, are only tested.
+- **A win is promised only when it's there.** The advice is "Move what's on cracked ground, and the game is won." just when the game is on, cracks alone stand in the way, none is under the chapel, and the village has 8 coins and a sound, empty plot for each building on one. The list of plots that it counts, and that making all those moves then wins, are only tested.
+- **A best result never gets worse.** A won game scores its stars and its seasons, and no other game scores. Recording a score replaces that coast's best just when it has more stars, or as many in fewer seasons, and changes no other coast's. That each win is recorded, on its own coast, and that the result is saved, are only tested.
 
-These are only tested too: the starting coast, the visitors and their beds, the rest of the advice, the news, saving, and all that's drawn.
+These are only tested too: that nothing done on one coast changes another's game, the starting coasts, the visitors and their beds, the rest of the advice, the news, saving, and all that's drawn.
 
-- site/src/rules/model.tests has a plain second version of the game. Random games are played in both, and compared after every move. It borrows the almanac.
-- The page tests read back the figures, the museum's shapes and some of the canvas's pixels. One wins a whole game by keys and clicks, and two have a pair of tabs play the same game. Others try every control in a tab that's out of date, and the warnings and the arrow keys in small windows.
-- That the alarm is in the window is only tested: at the top, middle and foot of the page, in eight windows from 320 by 390 up. So is that it keeps clear of the focus, the arrow keys' plot and the tooltips. Pinching a touch screen magnifies the page without making its window smaller, so that can still put the alarm out of view.
+- site/src/rules/model.tests has a plain second version of the game. Random games are played in both, on each coast, and compared after every move. It borrows the almanac.
+- The page tests read back the figures, the museum's shapes and some of the canvas's pixels. One wins a whole game by keys and clicks, and three have a pair of tabs play at once. Others try every control in a tab that's out of date, and the warnings and the arrow keys in small windows.
+- That the alarm is in the window is only tested: at the top, middle and foot of the page, in eight windows from 320 by 390 up. The notice is tested so in six of them. So is that both keep clear of the focus, the arrow keys' plot and the tooltips. Pinching a touch screen magnifies the page without making its window smaller, so that can still put the alarm out of view.
 - Two saves from earlier versions, and the coast, coins and buildings of a game in its last season, are written out in tests.
 - Another test shows that the sea uncovers just 9 bones if nobody steers it.
 
-The storm's animation, the scenery, the museum's colors and which bone's shape shows in a cliff were only checked by eye.
+The storm's animation, the scenery, the way that the grains and ripples travel, the museum's colors and which bone's shape shows in a cliff were only checked by eye.
 
-No rule relies on a check at run time, except that a save has to be a list of moves on the grid. That's checked as it's read, and one that isn't starts a new game. The page and the picture aren't proved free of panics.
+No rule relies on a check at run time, except that a save has to be a list of moves on the grid. That's checked as it's read, and one that isn't starts a new game on that coast alone. Best results are checked likewise, and start afresh if they can't be read. The page and the picture aren't proved free of panics.
 
 ## Where the brief was silent
 
@@ -83,15 +85,19 @@ No rule relies on a check at run time, except that a save has to be a list of mo
 - The weather is the same in every game, so the forecast is exact and a game is a puzzle. The stars, for losing no home and for winning within 20 seasons, are the reason to try again.
 - A bone that nobody can reach waits on the shore. If the museum falls, its bones are kept for the next one.
 - There are 16 names for cottages. After that they come round again with a number, so that a warning names just one home.
-- A fall makes no sand. What leaves the east end settles on the bank, which feeds the west end.
+- A fall makes no sand. What leaves one end settles on the bank, which feeds the other.
+- The weather gives the drift's direction, and arrows on the water show it, only on the coasts where it turns.
+- Choosing a coast puts down the tool and cuts short any storm. If that coast's game has ended, its ending shows again.
+- If another tab chooses another coast while New game is asking, a yes clears nothing.
 
 ## The code
 
-site/src/rules has the game, and knows nothing of the page. site/src/picture draws it. The files beside them hold the page's state and views, starting from app.stet. Only the moves are saved, and they're replayed through the rules, so a damaged save can't break one.
+site/src/rules has the game, and knows nothing of the page. site/src/picture draws it. The files beside them hold the page's state and views, starting from app.stet. Of a game, only the moves are saved, and they're replayed through the rules, so a damaged save can't break one. saves.stet keeps each coast's moves, the choice and the best results under separate keys, so a tab that's still running the version with one coast can't wipe the rest.
 
 It uses Stet's look, icons, dialogs, tooltips and shortcuts. It leaves out these parts:
 
 - extra/data_table, since the figures under the picture have to line up with its stretches, and mustn't be sorted.
 - extra/undo, since undoing is just dropping the last saved move, which also works after a reload.
 - extra/zoomable, since a click on the coast builds, and its double click zooms. On a phone the picture scrolls sideways.
+- widgets/menus and widgets/tabs, since the list of coasts also opens from a game's ending, and has several lines for each. It's a dialog.
 - widgets/toasts, since a warning or the alarm mustn't be dismissed, and has to go just when the threat does.
