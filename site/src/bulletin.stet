@@ -27,6 +27,8 @@ pub fn warnings(game: Game) -> List<Text> {
     warning.ends_with("unless you move it.") == (game.coins >= 8 and warning != chapel_doomed)
   }
 
+  claim if game.ending() is none and game.is_chapel_on_crack() { result.has(chapel_doomed) }
+
   if game.ending() is not none { return [] }
   game.village.threatened(game.cliff).map(building => warning_about(building, game.coins))
 }
