@@ -49,7 +49,7 @@ pub fn moves_on(coast: Coast) -> List<Move> {
 }
 
 // A tab that was frozen has missed what other tabs saved.
-pub fn catch_up() {
+fn catch_up() {
   @choice.read_again()
   @results.read_again()
   @fossil_cliffs.read_again()
