@@ -50,6 +50,14 @@ Choose a tool, click the coast, and press **End season**. The row under the pict
 
 When a season ends, the visitors pay, bones go to the museum, the sand drifts, cracked ground falls, and the storm makes new cracks, in that order. **How to play** has the details.
 
+### Wait out the year
+
+**Wait out the year**, or W, ends seasons one after another, up to the next spring or the game's end. It takes as long as ending one season does, costs nothing and can't be undone. A double click or a held key is one press.
+
+**It stops early at a season that has a warning or the chapel's notice,** and the line under the picture says so. The ticket didn't ask for that, but no building may fall, and the chapel's ground may not crack, unless the player was told first. A warning that's showing at the press has been given, so that season ends as it would by End season, and another press always goes on.
+
+After a press that ended several seasons, the news has a line for each, until another season ends or a new game begins. A reload, a change of coast or another tab shows the last season alone.
+
 ## The rules that it keeps
 
 These are proved, for every game that can be played, on every coast. Most of the claims are on `Game.play`, in site/src/rules/game.stet, which every move goes through. Each rule ends with where its proof stops.
@@ -87,6 +95,7 @@ No rule relies on a check at run time, except that a save has to be a list of mo
 - There are 16 names for cottages. After that they come round again with a number, so that a warning names just one home.
 - A fall makes no sand. What leaves one end settles on the bank, which feeds the other.
 - The weather gives the drift's direction, and arrows on the water show it, only on the coasts where it turns.
+- A barrier is drawn at the side of its stretch that it starves. At the west side it starts a little way down the beach, to keep clear of any steps.
 - Choosing a coast puts down the tool and cuts short any storm. If that coast's game has ended, its ending shows again.
 - If another tab chooses another coast while New game is asking, a yes clears nothing.
 
