@@ -1,6 +1,7 @@
 // A slow, plain second version of the game, from README.md and the help, to play beside the real
 // one. It borrows only the moves and the weather, and has to stay apart from the rest of the rules.
 import random
+import ../waiting
 import ./coasts { Coast }
 import ./examples {
   at, crowded_moves, idle, win_on, winning_moves, won_at_the_last, won_but_for_a_crack,
@@ -169,6 +170,19 @@ fn Model.fall(edit self) {
   for stretch in @cracks { @rows_gone[stretch] += 1 }
 }
 
+fn Model.has_warning(self) -> Bool {
+  var next = self
+  next.end_season()
+  is_chapel_cut = @season < 23 and next.chapel is some(plot) and next.will_fall(plot)
+  is_chapel_cut or plots().any(plot => @will_fall(plot) and @is_taken(plot))
+}
+
+fn Model.wait_out_the_year(edit self) {
+  while @play(:end_season) {
+    if @season % 4 == 0 or @ending() is not none or @has_warning() { return }
+  }
+}
+
 fn expect_alike(game: Game, model: Model) {
   expect (game.season, game.coins, game.homes_lost) == (model.season, model.coins, model.homes_lost)
   expect game.shore.beaches.list() == model.sand and game.shore.bank == model.bank
@@ -238,4 +252,25 @@ test "random games play out to their ends as the plain version does" (seed: u32)
   }
 
   play_both(edit game, edit model, choose_move(edit dice, model))
+}
+
+test "a wait from any point of a random game ends where the plain version's does" (seed: u32) {
+  coast = each(Coast.all)
+  var game = Game(coast: coast), model = Model(coast), dice = random.new(seed)
+  opening = win_on(coast)
+  for move in opening[..dice.below(opening.size)] { play_both(edit game, edit model, move) }
+  while game.ending() is none {
+    if dice.below(4) > 0 {
+      play_both(edit game, edit model, choose_move(edit dice, model))
+      continue
+    }
+
+    for season in waiting.seasons_to_end(copy game) {
+      expect season == game
+      game.play(:end_season)
+    }
+
+    model.wait_out_the_year()
+    expect_alike(game, model)
+  }
 }
