@@ -135,9 +135,10 @@ test "going either way by Tab, the alarm never hides the focus, and no tooltip h
 test "a dialog can cover the alarm, so no season ends behind one" {
   tab = open_game([:build_steps(1)])
   tab.click(each("Coasts", "How to play", "New game", "Visit the museum"))
-  tab.press("e")
+  key = each("e", "w")
+  tab.press(key)
   tab.click(css("dialog h2"))
-  tab.press("e")
+  tab.press(key)
   expect tab.stored(:local, "village") == saved_text([:build_steps(1)])
 }
 

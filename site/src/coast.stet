@@ -12,7 +12,11 @@ import ./session
 
 live scene = Scene {
   game: session.game,
-  passage: session.passing.map(before => Passage { before, progress: session.progress }),
+  passage: session.passing.map(before => Passage {
+    before,
+    after: session.outcome,
+    progress: session.progress,
+  }),
   prospects: controls.prospects,
   cursor: Cursor {
     plot: controls.cursor,

@@ -148,5 +148,10 @@ pub fn start_again() {
 
 pub fn end_season() {
   look_away()
-  session.pass_season()
+  session.pass(:season)
+}
+
+pub fn wait_out_the_year() {
+  look_away()
+  session.pass(:rest_of_year)
 }

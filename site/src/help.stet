@@ -38,6 +38,11 @@ pub view Help() {
         "Under each stretch are its loads of sand, now and when the storm comes, and the bones still buried there. "
         "A dashed line shows how wide a beach will be."
       </p>
+      <h3>"Wait out the year"</h3>
+      <p>
+        "This ends seasons one after another, up to the next spring. It costs nothing, and can't be undone. "
+        "It stops early at any new warning, so nothing falls unannounced."
+      </p>
       <h3>"Keys"</h3>
       <p>"On the coast, the arrow keys choose a plot and Enter uses the tool."</p>
       <shortcuts.Sheet class="keys" commands={keys.commands}/>

@@ -3,7 +3,7 @@ import widgets/shortcuts { Command, Listener }
 import ./controls
 import ./tools { Tool }
 
-pub type Shortcut = choose(Tool) | put_down | undo | end_season
+pub type Shortcut = choose(Tool) | put_down | undo | end_season | wait
 
 pub live commands: List<Command<Shortcut>> = Tool.all.map(tool => {
   Command { id: Shortcut.choose(tool), label: tool.title, keys: "{Int(tool) + 1}" }
@@ -12,6 +12,7 @@ pub live commands: List<Command<Shortcut>> = Tool.all.map(tool => {
     Command { id: Shortcut.put_down, label: "Put the tool down", keys: "escape" },
     Command { id: Shortcut.undo, label: "Undo", keys: "mod+z" },
     Command { id: Shortcut.end_season, label: "End season", keys: "e" },
+    Command { id: Shortcut.wait, label: "Wait out the year", keys: "w" },
   ]
 
 var listener = Listener()
@@ -25,5 +26,6 @@ pub fn press(event: KeyEvent) {
     :put_down => controls.choose(:move)
     :undo => controls.undo()
     :end_season => controls.end_season()
+    :wait => controls.wait_out_the_year()
   }
 }

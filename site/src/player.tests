@@ -69,6 +69,11 @@ pub fn finish_season(tab: BrowserTab) {
   wait(4s)
 }
 
+pub fn wait_out_the_year(tab: BrowserTab) {
+  tab.click("Wait out the year")
+  wait(4s)
+}
+
 // Makes a move with the keys and the pointer. The page has to have its motion reduced.
 pub fn make_move(tab: BrowserTab, move: Move) {
   match move {

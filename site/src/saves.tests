@@ -54,9 +54,10 @@ test "a tab that slept through the choice of a coast only catches up, and change
   tab.store(:local, "coast", `"turning_sands"`, is_heard: false)
   tab.store(:local, "village.turning_sands", saved_text(moves_in("r2096 e s1")), is_heard: false)
   expect text(tab, "#coast-name") == "Fossil Cliffs"
-  match each("move", "season", "undo", "new game") {
+  match each("move", "season", "wait", "undo", "new game") {
     "move" => make_move(tab, :build_barrier(0))
     "season" => make_move(tab, :end_season)
+    "wait" => tab.click("Wait out the year")
     "undo" => tab.click("Undo")
     else => {
       tab.click("New game")

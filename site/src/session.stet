@@ -2,24 +2,34 @@
 import ./rules/game { Game, Move, replay }
 import ./rules/history
 import ./saves { change_moves }
+import ./waiting
 
 const passage_ms = 2600.0
 
 pub type OutOfDate {}
+pub type Span = season | rest_of_year
 
 live moves = saves.moves_on(saves.chosen)
 
 pub live game = replay(@moves, coast: saves.chosen)
 
-// While a season is being played out, these are the game as it was, and how far that has got.
-pub var passing: Game? = none
-pub var progress = 0.0
+// While seasons are being played out, these are the game as it was before each, and how many of
+// them have gone by.
+var storms: List<Game> = []
+var elapsed = 0.0
+
+live storm_index = @elapsed.floor().to_int_clamped(0, max(@storms.size - 1, 0))
+
+// The game before and after the season that's being played out, and how far that has got.
+pub live passing: Game? = @storms.get(@storm_index)
+pub live outcome: Game = @storms.get(@storm_index + 1) else @game
+pub live progress = @elapsed - F64(@storm_index)
 
 // A storm doesn't follow the player to another coast.
 task leave_the_storm {
   restart on saves.chosen
 
-  @passing = none
+  @storms = []
 }
 
 // The figures on the page wait for the picture to catch up.
@@ -38,44 +48,53 @@ pub live has_begun = not @moves.is_empty()
 pub live can_undo = history.can_take_back(@moves)
 
 // Fails with a Refusal if the move isn't allowed, and with OutOfDate if the game has moved on.
-pub fn play(move: Move) {
+pub fn play(move: Move) { play_all([move]) }
+
+// The moves are saved together, so neither a reload nor another tab can come between them.
+fn play_all(new_moves: [Move]) {
   coast = saves.chosen
   is_made = change_moves(moves => {
     var latest = replay(moves, coast: coast)
-    latest.play(move)
-    moves.push(move)
+    for move in new_moves { latest.play(move) }
+    moves.extend(new_moves)
   })
 
   if not is_made { fail OutOfDate {} }
 
   // Whoever builds during a storm has seen enough of it.
-  @passing = none
+  @storms = []
 }
 
-// The season is saved at once, and then played out. Meanwhile a second call is ignored, since a
-// double click would otherwise spend the turn that a warning is for.
-pub action pass_season() {
+// The seasons are saved at once, and then played out, in the same time however many there are.
+// Meanwhile a second call is ignored, since a double click would otherwise spend the turn that a
+// warning is for.
+pub action pass(span: Span) {
   skip if running
 
-  before = @game
-  play(:end_season) catch _ { return }
-  if is_motion_reduced() { return await sleep(600ms) }
-
-  @passing = before
-  @progress = 0.0
-  started = await Window.next_frame()
-  while @passing is not none and @progress < 1.0 {
-    now = await Window.next_frame()
-    @progress = min((now - started) / passage_ms, 1.0)
+  seasons: List<Game> = match span {
+    :season => [@game]
+    :rest_of_year => waiting.seasons_to_end(@game)
   }
 
-  @passing = none
+  play_all(List.filled(seasons.size, Move.end_season)) catch _ { return }
+  if is_motion_reduced() { return await sleep(600ms) }
+
+  count = F64(seasons.size)
+  @storms = seasons
+  @elapsed = 0.0
+  started = await Window.next_frame()
+  while @passing is not none and @elapsed < count {
+    now = await Window.next_frame()
+    @elapsed = min((now - started) / passage_ms, 1.0) * count
+  }
+
+  @storms = []
 }
 
 pub fn is_motion_reduced() -> Bool { Window.matches_media("(prefers-reduced-motion: reduce)") }
 
 pub fn start_again() {
-  @passing = none
+  @storms = []
   _ = change_moves(moves => moves.clear())
 }
 

@@ -6,7 +6,7 @@ import ./rules/game { Move }
 with test_tabs
 
 // Each way that the page has of changing a game.
-type Change = move(Move) | undo | new_game
+type Change = move(Move) | wait | undo | new_game
 
 const changes: List<Change> = [
   :move(:relocate(at(4, 3), at(4, 6))),
@@ -16,6 +16,7 @@ const changes: List<Change> = [
   :move(:build_cottage(at(0, 6))),
   :move(:build_museum(at(0, 6))),
   :move(:end_season),
+  :wait,
   :undo,
   :new_game,
 ]
@@ -23,6 +24,7 @@ const changes: List<Change> = [
 fn make_change(tab: BrowserTab, change: Change) {
   match change {
     :move(move) => make_move(tab, move)
+    :wait => tab.click("Wait out the year")
     :undo => tab.click("Undo")
     :new_game => {
       tab.click("New game")

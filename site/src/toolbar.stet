@@ -14,7 +14,7 @@ pub view Toolbar() {
       <Icon name={icons.undo_2}/>
       "Undo"
     </button>
-    <EndSeason/>
+    <div class="seasons"><EndSeason/><WaitOutTheYear/></div>
   </div>
 }
 
@@ -27,12 +27,25 @@ view EndSeason() {
     class="primary"
     aria-label="End season"
     aria-description={@toll}
-    aria-busy={session.pass_season.running}
+    aria-busy={session.pass.running}
     disabled={session.game.ending() is not none}
     on.click={controls.end_season()}
   >
     "End season"
     if @toll is some(toll) { <small class="toll">{toll}</small> }
+  </button>
+}
+
+// A double click is one press, even if its first half only brought the tab up to date.
+view WaitOutTheYear() {
+  <button
+    class="wait"
+    aria-description={bulletin.toll(session.shown)}
+    aria-busy={session.pass.running}
+    disabled={session.game.ending() is not none}
+    on.click={if event.click_count <= 1 { controls.wait_out_the_year() }}
+  >
+    "Wait out the year"
   </button>
 }
 

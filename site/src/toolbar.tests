@@ -64,3 +64,19 @@ test "End season counts all three homes, when losing them would end the game" {
   expect tab.count(css(".threat")) == 3 and text(tab, ".toll") == "3 buildings will fall"
   expect tab.attribute("End season", "aria-description") == "3 buildings will fall"
 }
+
+test "Wait out the year is beside End season, which is larger, and it adds no row" {
+  set_time_limit(120s)
+  tab = open_game()
+  for (width, height) in [
+    (320, 568), (390, 800), (768, 1024), (850, 390), (1121, 600), (1440, 900),
+  ] {
+    tab.resize(width, height)
+    (main, other) = (tab.bounding_box("End season"), tab.bounding_box("Wait out the year"))
+    expect other.y == main.y and main.y == tab.bounding_box("Undo").y
+    expect 0.0 < other.x - (main.x + main.width) < 10.0 and 44.0 < other.width < main.width
+    expect not tab.overflows_horizontally(css("html"))
+  }
+
+  expect tab.attribute("Wait out the year", "aria-description") == "1 building will fall"
+}

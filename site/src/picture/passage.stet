@@ -18,7 +18,7 @@ const fall_ends = 0.85
 const waves_strike = 0.68
 
 // `progress` goes from 0 to 1.
-pub data Passage { before: Game, progress: F64 }
+pub data Passage { before: Game, after: Game, progress: F64 }
 
 pub fn Passage.has_fallen(self) -> Bool { @progress >= fall_begins }
 
@@ -37,20 +37,20 @@ pub fn Passage.crowd_opacity(self) -> F64 {
   1.0 - ease(@progress, 0.0, 0.2) + ease(@progress, 0.9, 1.0)
 }
 
-pub fn Passage.shoreline(self, after: Game) -> Outline {
+pub fn Passage.shoreline(self) -> Outline {
   (drifted, fallen) = (ease(@progress, 0.0, 0.45), ease(@progress, fall_begins + 0.1, 1.0))
   Outline.of(List.filled_by(stretch_count, it => Profile {
-    edge: mix(F64(@before.cliff.edges[it]), F64(after.cliff.edges[it]), fallen),
-    sand: mix(F64(@before.shore.beaches[it]), F64(after.shore.beaches[it]), drifted),
+    edge: mix(F64(@before.cliff.edges[it]), F64(@after.cliff.edges[it]), fallen),
+    sand: mix(F64(@before.shore.beaches[it]), F64(@after.shore.beaches[it]), drifted),
   }))
 }
 
-pub fn Passage.draw(self, pen: Pen, casts: Casts, after: Game, time: F64) {
-  if @has_fallen() { @draw_falls(pen, time) } else { @draw_deliveries(pen, casts, after) }
+pub fn Passage.draw(self, pen: Pen, casts: Casts, time: F64) {
+  if @has_fallen() { @draw_falls(pen, time) } else { @draw_deliveries(pen, casts) }
   storm.draw_weather(pen, @fury(), time)
   for stretch in 0..stretch_count {
-    if not after.cliff.cracks[stretch] { continue }
-    foot = brink_y(F64(after.cliff.edges[stretch])) + cliff_height
+    if not @after.cliff.cracks[stretch] { continue }
+    foot = brink_y(F64(@after.cliff.edges[stretch])) + cliff_height
     age = (@progress - waves_strike) / (1.0 - waves_strike)
     placed(pen, middle_x(stretch), foot, () => storm.draw_spray(pen, age))
   }
@@ -75,11 +75,11 @@ fn Passage.draw_falls(self, pen: Pen, time: F64) {
 }
 
 // Each bone that was collected flies from its cliff to the museum.
-fn Passage.draw_deliveries(self, pen: Pen, casts: Casts, after: Game) {
+fn Passage.draw_deliveries(self, pen: Pen, casts: Casts) {
   site = @before.village.museum() else return
   flown = ease(@progress, 0.0, fall_begins)
   for bone in @before.collection.waiting(@before.cliff) {
-    if not after.collection.has(bone) { continue }
+    if not @after.collection.has(bone) { continue }
     x = mix(middle_x(bone.stretch), center(site).x, flown)
     y = mix(brink_y(F64(@before.cliff.edges[bone.stretch])) + 48.0, center(site).y, flown)
     size = mix(1.0, 0.3, flown * flown)

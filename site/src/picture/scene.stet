@@ -38,7 +38,7 @@ pub fn Painter.draw(edit self, pen: Pen, scene: Scene, time: F64) {
   offing.draw_boat(pen, time)
   offing.draw_gulls(pen, time)
   match scene.passage {
-    some(passage) => passage.draw(pen, @casts, scene.game, time)
+    some(passage) => passage.draw(pen, @casts, time)
     none => omens.draw_forecast(pen, scene.prospects, outline, time)
   }
 
@@ -48,7 +48,7 @@ pub fn Painter.draw(edit self, pen: Pen, scene: Scene, time: F64) {
 
 fn Painter.draw_bay(self, pen: Pen, scene: Scene, outline: Outline, time: F64) {
   game = scene.game_in_view()
-  shoreline = scene.passage?.shoreline(scene.game) else copy outline
+  shoreline = scene.passage?.shoreline() else copy outline
   fury = scene.passage?.fury() else 0.0
 
   sea.draw_water(pen, game.heading(), time, fury)
@@ -65,7 +65,7 @@ fn Painter.draw_village(self, pen: Pen, scene: Scene, outline: Outline, time: F6
   crowd_opacity = scene.passage?.crowd_opacity() else 1.0
 
   // A bone that's flying to the museum has already left its cliff.
-  found = scene.game.collection.waiting(game.cliff)
+  found = scene.outcome().collection.waiting(game.cliff)
 
   faded(pen, scene.crack_opacity(), () => town.draw_cracks(pen, game.cliff, outline, ground))
   town.draw_shore_works(pen, game.village, outline)
@@ -76,7 +76,12 @@ fn Painter.draw_village(self, pen: Pen, scene: Scene, outline: Outline, time: F6
 
 // The old coast stays in view until its cracked cliffs have begun to fall.
 fn Scene.game_in_view(self) -> read Game {
-  if @passage is some(passage) and not passage.has_fallen() { passage.before } else { @game }
+  if @passage is some(passage) and not passage.has_fallen() { passage.before } else { @outcome() }
+}
+
+// In a wait, `game` can be seasons ahead of the one that's passing.
+fn Scene.outcome(self) -> read Game {
+  if @passage is some(passage) { passage.after } else { @game }
 }
 
 fn Scene.crack_opacity(self) -> F64 { @passage?.crack_opacity() else 1.0 }

@@ -1,0 +1,217 @@
+// Wait out the year, as it's pressed on the page.
+import test_tabs { BrowserTab, css, open_blank_tab, open_tab, wait }
+import ./player {
+  click_at, color, finish_season, is_sand, open_game, saved_text, slot_of, text, wait_out_the_year,
+}
+import ./rules/coasts { Coast }
+import ./rules/examples { idle, moves_in, win_on }
+
+with test_tabs
+
+const button = "Wait out the year"
+
+// Fossil Cliffs, a year after `r2096`.
+fn expect_second_spring(tab: BrowserTab) {
+  expect text(tab, "#date strong, #coins") == "Spring, year 2 | 63 coins"
+  expect tab.texts(css(".sand")).map(it => it.cut_text("→").0.replace("Sand: ", "")).join(" ")
+    == "3 5 5 4 3 4 3 4 4 4"
+  expect text(tab, "#almanac p").ends_with("and 9 offshore.")
+  expect text(tab, ".gauges li:has([data-fate^=falls]) strong")
+    == "West Ness | Black Ven | Crab Hole"
+  expect tab.is_disabled("Undo")
+  expect tab.stored(:local, "village") == saved_text(moves_in("r2096 e e e e"))
+}
+
+fn hold(tab: BrowserTab, key: Str) {
+  tab.key_down(key)
+  for _ in 0..10 {
+    wait(1s)
+    tab.key_repeat(key)
+  }
+
+  tab.key_up(key)
+}
+
+test "one press waits out a year, however it's made, and a reload shows the same game" {
+  set_time_limit(120s)
+  tab = open_game(moves_in("r2096"))
+  match each("click", "key", "double click", "held W", "held Enter", "held Space") {
+    "click" => tab.click(button)
+    "key" => tab.press("w")
+    "double click" => tab.double_click(button)
+    "held W" => hold(tab, "w")
+    "held Enter" => {
+      tab.focus(button)
+      hold(tab, "enter")
+    }
+    else => {
+      tab.focus(button)
+      hold(tab, "space")
+    }
+  }
+
+  wait(4s)
+  expect_second_spring(tab)
+  tab.reload()
+  expect_second_spring(tab)
+}
+
+test "a tap on a phone waits out the year" {
+  tab = open_blank_tab()
+  tab.add_touch_screen()
+  tab.store(:local, "village", saved_text(moves_in("r2096")))
+  tab.set_frame_rate(2)
+  tab.resize(320, 568)
+  tab.visit("/")
+  tab.tap(button)
+  wait(4s)
+  expect_second_spring(tab)
+}
+
+test "later in the year, a wait reaches the same spring" {
+  tab = open_game(moves_in("r2096") + idle(each(1, 2, 3)))
+  wait_out_the_year(tab)
+  expect_second_spring(tab)
+}
+
+// How long the page is busy after a key is pressed.
+fn time_taken(tab: BrowserTab, key: Str) -> Duration {
+  tab.press(key)
+  var taken = 0ms
+  while tab.attribute("End season", "aria-busy") == "true" {
+    wait(100ms)
+    taken += 100ms
+  }
+
+  taken
+}
+
+test "a year takes no longer than a season" {
+  set_time_limit(120s)
+  tab = open_game(moves_in("r2096"))
+  tab.set_frame_rate(10)
+  tab.set_reduced_motion(each(false, true))
+  year = time_taken(tab, "w")
+  expect_second_spring(tab)
+  expect 0ms < year <= time_taken(tab, "e")
+}
+
+test "the seasons pass in order, and no press is heard until they have" {
+  set_time_limit(120s)
+  tab = open_game(moves_in("r2096"))
+  tab.set_frame_rate(10)
+  tab.press("w")
+  wait(400ms)
+  for date in ["Spring", "Summer", "Autumn", "Winter"] {
+    expect text(tab, "#date strong") == "{date}, year 1"
+    tab.press("w")
+    tab.press("e")
+    wait(650ms)
+  }
+
+  expect_second_spring(tab)
+}
+
+// Black Ven's first row falls in winter, and Seal Point's in spring.
+test "the picture doesn't run ahead of the season that's passing" {
+  tab = open_game(moves_in("r2096"))
+  tab.set_frame_rate(10)
+  tab.press("w")
+  wait(100ms)
+  expect player.is_turf(color(tab, 450.0, 345.0))
+  wait(100ms)
+  expect is_sand(color(tab, 250.0, 455.0))
+  wait(3s)
+  expect not player.is_turf(color(tab, 450.0, 345.0))
+}
+
+test "the whole wait is saved at once, and building during it cuts it short" {
+  tab = open_game(moves_in("r2096"))
+  tab.press("2")
+  tab.press("w")
+  expect tab.stored(:local, "village") == saved_text(moves_in("r2096 e e e e"))
+  click_at(tab, 6, 0)
+  wait(1s)
+  expect text(tab, "#date strong, #coins") == "Spring, year 2 | 55 coins"
+}
+
+test "a wait stops at a new warning, in time to move the home, and another press goes on" {
+  coast = each(Coast.fossil_cliffs, Coast.turning_sands)
+  moves = moves_in(if coast == :fossil_cliffs { "r2031" } else { "r2032" })
+  tab = open_game(moves, coast: coast)
+  wait_out_the_year(tab)
+  expect tab.stored(:local, slot_of(coast)) == saved_text(moves + idle(1))
+  expect text(tab, ".threat") == "Samphire Cottage falls when this season ends, unless you move it."
+  expect text(tab, "#alarm") == "1 building will fall this season"
+  wait_out_the_year(tab)
+  expect text(tab, "#date strong") == "Spring, year 2"
+  expect text(tab, "#goals dd") == "0 of 25 | 3 of 12 | 1"
+}
+
+test "a wait stops at the chapel's notice, and again before the chapel falls" {
+  tab = open_game(moves_in("r2096"), coast: :chapel_bay)
+  wait_out_the_year(tab)
+  expect text(tab, "#date strong") == "Winter, year 1" and tab.count(css("#notice")) == 1
+  wait_out_the_year(tab)
+  expect text(tab, ".threat") == "The chapel falls when this season ends. It can't be moved."
+  wait_out_the_year(tab)
+  expect text(tab, "dialog h2") == "The chapel has fallen"
+}
+
+test "a win on the way ends the wait, and is the coast's best" {
+  set_time_limit(120s)
+  moves = win_on(:chapel_bay)
+  tab = open_game(moves[..moves.size - 2], coast: :chapel_bay)
+  expect text(tab, "#date strong") == "Summer, year 5"
+  tab.focus(button)
+  hold(tab, "enter")
+  expect text(tab, "#coins, dialog h2") == "144 coins | The giant is whole"
+  tab.click("Look at the coast")
+  expect tab.is_disabled(button)
+  tab.press("w")
+  expect tab.stored(:local, "village.chapel_bay") == saved_text(moves)
+  tab.click("Coasts")
+  expect tab.texts(css(".best"))[1] == "3 stars in 19 seasons"
+}
+
+test "waiting out the last year runs out of time" {
+  tab = open_game(moves_in("r2026 e e e e e r4316 e e e r6466") + idle(12))
+  expect text(tab, "#date strong, #coins") == "Spring, year 6 | 79 coins"
+  wait_out_the_year(tab)
+  expect text(tab, "#coins, dialog h2") == "87 coins | Six years have gone by"
+  expect tab.texts(css("#goals dd"))[1] == "4 of 12"
+}
+
+test "in a tab that slept, a press or a double click only catches up, and the next one waits" {
+  tab = open_game(moves_in("r2096"))
+  tab.store(:local, "village", saved_text(moves_in("r2096 e")), is_heard: false)
+  if each(false, true) { tab.double_click(button) } else { tab.click(button) }
+  wait(4s)
+  expect text(tab, "#date strong") == "Summer, year 1"
+  wait_out_the_year(tab)
+  expect_second_spring(tab)
+}
+
+test "while one tab waits, another shows the spring, and its move isn't lost" {
+  set_time_limit(120s)
+  tab = open_game(moves_in("r2096"))
+  other = open_tab("/")
+  other.set_frame_rate(2)
+  tab.press("w")
+  expect_second_spring(other)
+  other.press("2")
+  click_at(other, 6, 0)
+  tab.press("w")
+  wait(4s)
+  for either in [tab, other] {
+    expect text(either, "#date strong, #coins") == "Spring, year 2 | 55 coins"
+  }
+}
+
+test "How to play lists the wait and its key" {
+  tab = open_game()
+  tab.click("How to play")
+  expect tab.has_text(css("dialog"), "ends seasons one after another, up to the next spring")
+  expect text(tab, ".keys dt").ends_with("End season | Wait out the year")
+  expect text(tab, ".keys dd").ends_with("E | W")
+}
