@@ -36,10 +36,28 @@ task leave_the_storm {
 pub live shown = @passing else @game
 
 // The game as it stood just before the latest season ended.
-pub live last_season = if @moves.find_last_where(move => move == :end_season) is some(end) {
+live last_season = if @moves.find_last_where(move => move == :end_season) is some(end) {
   replay(@moves[..end], coast: saves.chosen)
 } else {
   none
+}
+
+// The seasons that this tab's latest press ended, until the game has a later one or none.
+var just_ended: List<Game> = []
+
+live is_press_the_latest = @just_ended.last() == @last_season
+
+// Otherwise a new game that came to the same season would be given the old one's news.
+task forget_the_press {
+  restart on @is_press_the_latest
+
+  if not @is_press_the_latest { @just_ended = [] }
+}
+
+// The seasons that the news tells of, oldest first, each as the game stood before it ended.
+pub live in_the_news: List<Game> = match @last_season {
+  none => []
+  some(before) => if @is_press_the_latest { @just_ended } else { [before] }
 }
 
 pub live has_begun = not @moves.is_empty()
@@ -77,6 +95,7 @@ pub action pass(span: Span) {
   }
 
   play_all(List.filled(seasons.size, Move.end_season)) catch _ { return }
+  @just_ended = seasons
   if is_motion_reduced() { return await sleep(600ms) }
 
   count = F64(seasons.size)

@@ -64,10 +64,19 @@ view Coastguard() {
 }
 
 view News() {
-  if session.last_season is some(before) and session.passing is none {
+  live count = session.in_the_news.size
+
+  if @count > 0 and session.passing is none {
     <section id="news" aria-live="polite">
-      <h2>"Last season"</h2>
-      <p>{bulletin.news(before).join(" ")}</p>
+      <h2>
+        if @count == 1 { "Last season" } else { "Last {@count} seasons" }
+      </h2>
+      for i, before in session.in_the_news key i {
+        <p>
+          if @count > 1 { <b>"{quarter_of(before.season).title}: "</b> }
+          {bulletin.news(before).join(" ")}
+        </p>
+      }
     </section>
   }
 }

@@ -1,7 +1,8 @@
 // Wait out the year, as it's pressed on the page.
 import test_tabs { BrowserTab, css, open_blank_tab, open_tab, wait }
 import ./player {
-  click_at, color, finish_season, is_sand, open_game, saved_text, slot_of, text, wait_out_the_year,
+  click_at, color, finish_season, is_sand, open_game, saved_text, slot_of, switch_to, text,
+  wait_out_the_year,
 }
 import ./rules/coasts { Coast }
 import ./rules/examples { idle, moves_in, win_on }
@@ -10,11 +11,17 @@ with test_tabs
 
 const button = "Wait out the year"
 
+const winter_news = "The steps fell at Black Ven. Uncovered: the lower back and right front ribs. "
+  + "The storm cracked West Ness, Black Ven and Crab Hole. Visitors spent 9 coins."
+
+fn beaches(tab: BrowserTab) -> Text {
+  tab.texts(css(".sand")).map(it => it.cut_text("→").0.replace("Sand: ", "")).join(" ")
+}
+
 // Fossil Cliffs, a year after `r2096`.
 fn expect_second_spring(tab: BrowserTab) {
   expect text(tab, "#date strong, #coins") == "Spring, year 2 | 63 coins"
-  expect tab.texts(css(".sand")).map(it => it.cut_text("→").0.replace("Sand: ", "")).join(" ")
-    == "3 5 5 4 3 4 3 4 4 4"
+  expect beaches(tab) == "3 5 5 4 3 4 3 4 4 4"
   expect text(tab, "#almanac p").ends_with("and 9 offshore.")
   expect text(tab, ".gauges li:has([data-fate^=falls]) strong")
     == "West Ness | Black Ven | Crab Hole"
@@ -69,9 +76,62 @@ test "a tap on a phone waits out the year" {
 }
 
 test "later in the year, a wait reaches the same spring" {
-  tab = open_game(moves_in("r2096") + idle(each(1, 2, 3)))
+  (ended, heading, opening) = each(
+    (1, "Last 3 seasons", "Summer: "),
+    (2, "Last 2 seasons", "Autumn: "),
+    (3, "Last season", winter_news),
+  )
+
+  tab = open_game(moves_in("r2096") + idle(ended))
   wait_out_the_year(tab)
   expect_second_spring(tab)
+  expect text(tab, "#news h2") == heading and tab.count(css("#news p")) == 4 - ended
+  expect text(tab, "#news p").starts_with(opening) and text(tab, "#news p").ends_with(winter_news)
+}
+
+test "the news has a line for each season of a wait, until another season ends" {
+  set_time_limit(120s)
+  news: List<Text> = [
+    "Last 4 seasons",
+    "Spring: Uncovered: the right hind paddle. The storm cracked Blue Lias. Visitors spent 8 coins.",
+    "Summer: Uncovered: the right rear ribs. Visitors spent 8 coins.",
+    "Autumn: The storm cracked Old Nab and Long Ebb. Visitors spent 8 coins.",
+    "Winter: Uncovered: the shoulders and middle of the neck. "
+      + "The storm cracked Blue Lias, Old Nab and East Head. Visitors spent 8 coins.",
+  ]
+
+  tab = open_game(moves_in("r2096 b6"), coast: :wreckers_cove)
+  wait_out_the_year(tab)
+  expect text(tab, "#date strong, #coins") == "Spring, year 2 | 56 coins"
+  expect beaches(tab) == "5 4 4 3 4 1 6 4 4 3" and tab.texts(css("#news > *")) == news
+  player.make_move(tab, :remove_barrier(6))
+  expect tab.texts(css("#news > *")) == news
+  tab.click("Undo")
+  expect tab.texts(css("#news > *")) == news
+  finish_season(tab)
+  expect text(tab, "#news h2") == "Last season" and tab.count(css("#news p")) == 1
+}
+
+test "a wait's news goes when another tab ends a season, and belongs to no other game or coast" {
+  set_time_limit(120s)
+  tab = open_game(moves_in("r2096"))
+  wait_out_the_year(tab)
+  expect text(tab, "#news h2") == "Last 4 seasons"
+  match each("season", "coast", "new game") {
+    "season" => switch_to(tab, moves_in("r2096") + idle(5))
+    "coast" => {
+      switch_to(tab, moves_in("r2096") + idle(4), coast: :turning_sands)
+      player.choose_coast(tab, :turning_sands)
+    }
+    else => {
+      tab.click("New game")
+      tab.click("Start again")
+      expect tab.count(css("#news")) == 0
+      switch_to(tab, moves_in("r2096") + idle(4))
+    }
+  }
+
+  expect text(tab, "#news h2") == "Last season" and tab.count(css("#news p")) == 1
 }
 
 // How long the page is busy after a key is pressed.
@@ -170,6 +230,7 @@ test "a win on the way ends the wait, and is the coast's best" {
   expect tab.is_disabled(button)
   tab.press("w")
   expect tab.stored(:local, "village.chapel_bay") == saved_text(moves)
+  expect text(tab, "#news h2") == "Last 2 seasons"
   tab.click("Coasts")
   expect tab.texts(css(".best"))[1] == "3 stars in 19 seasons"
 }
@@ -187,9 +248,10 @@ test "in a tab that slept, a press or a double click only catches up, and the ne
   tab.store(:local, "village", saved_text(moves_in("r2096 e")), is_heard: false)
   if each(false, true) { tab.double_click(button) } else { tab.click(button) }
   wait(4s)
-  expect text(tab, "#date strong") == "Summer, year 1"
+  expect text(tab, "#date strong, #news h2") == "Summer, year 1 | Last season"
   wait_out_the_year(tab)
   expect_second_spring(tab)
+  expect text(tab, "#news h2") == "Last 3 seasons"
 }
 
 test "while one tab waits, another shows the spring, and its move isn't lost" {
