@@ -69,6 +69,8 @@ fn prompt() -> Text {
 
   if @cursor is some(plot) {
     tools.describe(session.game, plot)
+  } else if session.is_wait_stopped {
+    "The wait stopped early, so that you don't miss this season's warning."
   } else {
     @tool.purpose(session.game)
   }

@@ -1,6 +1,7 @@
 // The game that's being played, which is the one on the chosen coast.
 import ./rules/game { Game, Move, replay }
 import ./rules/history
+import ./rules/weather { quarter_of }
 import ./saves { change_moves }
 import ./waiting
 
@@ -44,6 +45,7 @@ live last_season = if @moves.find_last_where(move => move == :end_season) is som
 
 // The seasons that this tab's latest press ended, until the game has a later one or none.
 var just_ended: List<Game> = []
+var latest_span = Span.season
 
 live is_press_the_latest = @just_ended.last() == @last_season
 
@@ -64,6 +66,14 @@ pub live has_begun = not @moves.is_empty()
 
 // A season that has ended can't be taken back.
 pub live can_undo = history.can_take_back(@moves)
+
+// Whether a warning has stopped a wait short of spring, and no move has been made since.
+pub live is_wait_stopped = @latest_span == :rest_of_year
+  and @is_press_the_latest
+  and @passing is none
+  and not @can_undo
+  and @game.ending() is none
+  and quarter_of(@game.season) != :spring
 
 // Fails with a Refusal if the move isn't allowed, and with OutOfDate if the game has moved on.
 pub fn play(move: Move) { play_all([move]) }
@@ -96,6 +106,7 @@ pub action pass(span: Span) {
 
   play_all(List.filled(seasons.size, Move.end_season)) catch _ { return }
   @just_ended = seasons
+  @latest_span = span
   if is_motion_reduced() { return await sleep(600ms) }
 
   count = F64(seasons.size)

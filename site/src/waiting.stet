@@ -4,7 +4,7 @@ import ./rules/game { Game }
 import ./rules/weather { quarter_of }
 
 // Whether the player has to see this season before it ends.
-pub fn has_warning(game: Game) -> Bool {
+fn has_warning(game: Game) -> Bool {
   not bulletin.warnings(game).is_empty() or bulletin.notice(game) is not none
 }
 

@@ -5,7 +5,7 @@ import ./player {
   wait_out_the_year,
 }
 import ./rules/coasts { Coast }
-import ./rules/examples { idle, moves_in, win_on }
+import ./rules/examples { at, idle, moves_in, win_on }
 
 with test_tabs
 
@@ -206,6 +206,25 @@ test "a wait stops at a new warning, in time to move the home, and another press
   wait_out_the_year(tab)
   expect text(tab, "#date strong") == "Spring, year 2"
   expect text(tab, "#goals dd") == "0 of 25 | 3 of 12 | 1"
+}
+
+test "the hint says when a warning has stopped a wait, and at no other time" {
+  set_time_limit(120s)
+  stopped = "The wait stopped early, so that you don't miss this season's warning."
+  tab = open_game(moves_in("r2031"))
+  finish_season(tab)
+  expect tab.count(css(".threat")) == 1 and text(tab, "#hint") != stopped
+  wait_out_the_year(tab)
+  expect text(tab, "#date strong") == "Spring, year 2" and text(tab, "#hint") != stopped
+
+  switch_to(tab, moves_in("r2031"))
+  tab.press("w")
+  expect text(tab, "#hint") != stopped
+  wait(4s)
+  expect text(tab, "#hint, #news h2") == "{stopped} | Last season"
+  player.make_move(tab, :relocate(at(3, 1), at(9, 6)))
+  tab.hover(button)
+  expect text(tab, "#hint") == "Choose a building, and then where to roll it."
 }
 
 test "a wait stops at the chapel's notice, and again before the chapel falls" {
