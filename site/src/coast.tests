@@ -173,3 +173,44 @@ test "where the drift turns, arrows on the water point its way" {
     tab.close()
   }
 }
+
+// Whether a barrier's fourth post is in the west half of Old Nab, and whether it's in the east.
+fn posts_at_old_nab(tab: BrowserTab, moves: Str, coast: Coast) -> List<Bool> {
+  foot = 480 - 44 * replay(moves_in(moves), coast: coast).cliff.edges[5]
+  colors(tab, [(509, foot + 47), (591, foot + 37)]).map(it => it.r < 130 and it.b < 90)
+}
+
+test "a barrier and its preview are drawn at the side that it starves" {
+  set_time_limit(120s)
+  (coast, is_turning) =
+    each((Coast.turning_sands, true), (Coast.wreckers_cove, true), (Coast.fossil_cliffs, false))
+  tab = open_game(coast: coast)
+  tab.set_reduced_motion(true)
+  tab.press("2")
+  for (before, after, is_late) in [
+    ("e", "", false), ("e e", "", true), ("e e", "e", true), ("e e", "e e", false),
+  ] {
+    is_west = is_turning and is_late
+    (built, bare) = ("r2096 {before} b5 {after}", "r2096 {before} {after}")
+    switch_to(tab, moves_in(built), coast: coast)
+    expect posts_at_old_nab(tab, built, coast) == [is_west, not is_west]
+    switch_to(tab, moves_in(bare), coast: coast)
+    expect posts_at_old_nab(tab, bare, coast) == [false, false]
+    player.point_at(tab, 5, 0)
+    expect posts_at_old_nab(tab, bare, coast) == [is_west, not is_west]
+    tab.hover(css("h1"))
+  }
+}
+
+// Black Ven's steps are 28 wide about 424, and end 5 below its cliff's foot, which is at 392.
+test "neither a barrier at the west side nor its preview hides any of the steps" {
+  set_time_limit(120s)
+  tab = open_game(moves_in("r2096 e e"), coast: :turning_sands)
+  tab.set_reduced_motion(true)
+  tab.press("2")
+  if each(false, true) { player.point_at(tab, 4, 0) }
+  points = List.filled_by(24, i => (413 + i % 8 * 3, 383 + i / 8 * 7))
+  steps = colors(tab, points)
+  switch_to(tab, moves_in("r2096 e e b4"), coast: :turning_sands)
+  expect colors(tab, points) == steps and color(tab, 409.0, 439.0).r < 130
+}

@@ -6,7 +6,7 @@ import ../rules/village { Building }
 import ./buildings
 import ./layout { Outline, center, middle_x, plot_depth, plot_width }
 import ./paint { Pen, box, faded, placed }
-import ./town { barrier_x, doorstep, steps_x }
+import ./town { doorstep, steps_x }
 
 pub data Cursor { plot: Plot?, held: Plot?, aim: Move?, is_refused: Bool }
 
@@ -38,8 +38,7 @@ fn draw_ghost(pen: Pen, move: Move, game: Game, outline: Outline, time: F64) {
 
       placed(pen, steps_x(stretch), outline.top(stretch), () => buildings.draw_steps(pen))
     }
-    :build_barrier(stretch) =>
-      placed(pen, barrier_x(stretch), outline.foot(stretch), () => buildings.draw_barrier(pen))
+    :build_barrier(stretch) => town.draw_barrier(pen, stretch, game.heading(), outline)
     :remove_barrier(_) | :end_season => {}
   }
 }

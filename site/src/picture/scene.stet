@@ -68,7 +68,7 @@ fn Painter.draw_village(self, pen: Pen, scene: Scene, outline: Outline, time: F6
   found = scene.outcome().collection.waiting(game.cliff)
 
   faded(pen, scene.crack_opacity(), () => town.draw_cracks(pen, game.cliff, outline, ground))
-  town.draw_shore_works(pen, game.village, outline)
+  town.draw_shore_works(pen, game.village, game.heading(), outline)
   bones.draw_found(pen, @casts, found, outline, time)
   town.draw_buildings(pen, game.village, time)
   faded(pen, crowd_opacity, () => crowd.draw_visitors(pen, game, outline, time))

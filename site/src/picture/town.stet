@@ -3,9 +3,10 @@ import browser
 import ../rules/cliff { Cliff }
 import ../rules/game { Game }
 import ../rules/grid { Plot, Stretch, stretch_count }
+import ../rules/shore { Heading }
 import ../rules/village { Village }
 import ./buildings
-import ./layout { Outline, Point, center, cliff_height, middle_x, noise, plot_depth }
+import ./layout { Outline, Point, center, cliff_height, eastward, middle_x, noise, plot_depth }
 import ./paint { Pen, box, oval, placed, polygon, stroke }
 
 pub const danger = "#e2402f"
@@ -14,17 +15,26 @@ pub fn doorstep(plot: Plot) -> Point { Point { ..center(plot), y: center(plot).y
 
 pub fn steps_x(stretch: Stretch) -> F64 { middle_x(stretch) - 26.0 }
 
-pub fn barrier_x(stretch: Stretch) -> F64 { middle_x(stretch) + 30.0 }
+// A barrier is at the side that it starves.
+pub fn draw_barrier(pen: Pen, stretch: Stretch, heading: Heading, outline: Outline) {
+  placed(pen, middle_x(stretch) + 30.0 * eastward(heading), outline.foot(stretch), () => {
+    // The steps come down at the west side, so there it starts below them, and reaches as far out.
+    if heading == :west {
+      pen.translate(0, 19)
+      pen.scale(-1, 0.76)
+    }
 
-pub fn draw_shore_works(pen: Pen, village: Village, outline: Outline) {
+    buildings.draw_barrier(pen)
+  })
+}
+
+pub fn draw_shore_works(pen: Pen, village: Village, heading: Heading, outline: Outline) {
   for stretch in 0..stretch_count {
     if village.steps[stretch] {
       placed(pen, steps_x(stretch), outline.top(stretch), () => buildings.draw_steps(pen))
     }
 
-    if village.barriers[stretch] {
-      placed(pen, barrier_x(stretch), outline.foot(stretch), () => buildings.draw_barrier(pen))
-    }
+    if village.barriers[stretch] { draw_barrier(pen, stretch, heading, outline) }
   }
 }
 
