@@ -67,6 +67,7 @@ These are proved, for every game that can be played, on every coast. Most of the
 - **Storms cut the least protected cliff first.** No cliff is cut while one with less sand is spared, unless that one is down to bedrock. A tie goes to the headland, and then to the west. Four loads shield a cliff. Each season's storm makes as many cuts as the almanac says, if that many cliffs are exposed. What the almanac says is only tested, for all 24 seasons.
 - **A threatened home always gets a turn's warning.** When a season ends, the buildings on cracked ground are lost, and no others, then or at any other time. The count of lost homes goes up by just the homes that went. Nothing cracks during a turn, no building can be put on a crack, and no steps on a cracked stretch. While the game is on, the list of warnings has one for each building on a crack and no more, and 8 coins will move any building but the chapel to any sound, empty plot. A warning ends "unless you move it" just when the village has those coins, except for the chapel's, which never does. The advice never says that all is in hand if ending the season on a copy of the game loses a building. The count in "3 buildings will fall" is exact. The rest of the warnings' words, that the page shows them and the count, and the red signs are only tested.
 - **The chapel's crack is foretold.** The chapel stands on its plot until that falls, and there's never one anywhere else. There's a notice just when ending the season, on a copy of the game, would crack its plot, except in the 24th. So a season that's ended with no notice never dooms it to fall in the next. The advice is then to get more sand onto Crab Hole, unless moving buildings would win. While the game is on, there's no advice just when the chapel is on a crack. That the page shows the notice, and its words, are only tested.
+- **A wait keeps to the year, and skips no warning.** Each season of a wait is just as End season would have left it. A wait never goes past the next spring, and stops short just when the game ends or a season has a warning or the chapel's notice. It fells no building that wasn't on a crack at the press, and before the last storm it cracks the chapel's plot only if there was a notice at the press. That the button and the key end just those seasons, how long that takes, and that a double click or a held W is one press, are only tested.
 - **Each bone is found once and fills its own place.** No two bones lie under the same plot. A bone is found once its plot has fallen, and is never buried again. It's collected in the first later season that ends with a museum standing and steps in reach, and in no other way. That fills its own place and no other, and it's never lost. That the page draws each place with the right bone is only tested.
 - **The forecast is exact.** Its sand and its word for each stretch are true of the season that it plays on a copy of the game. That the copy plays as the game does, and that the forecast allows for the move under the cursor, are only tested.
 - **Undo never takes back a season.** It drops the last move unless that ended one, and leaves the date, the sand, the cliff and the lost homes as they were. That the button and the key use this rule is only tested.
@@ -77,13 +78,13 @@ These are proved, for every game that can be played, on every coast. Most of the
 
 These are only tested too: that nothing done on one coast changes another's game, the starting coasts, the visitors and their beds, the rest of the advice, the news, saving, and all that's drawn.
 
-- site/src/rules/model.tests has a plain second version of the game. Random games are played in both, on each coast, and compared after every move. It borrows the almanac.
-- The page tests read back the figures, the museum's shapes and some of the canvas's pixels. One wins a whole game by keys and clicks, and three have a pair of tabs play at once. Others try every control in a tab that's out of date, and the warnings and the arrow keys in small windows.
+- site/src/rules/model.tests has a plain second version of the game. Random games are played in both, on each coast, and compared after every move and every wait. It borrows the almanac.
+- The page tests read back the figures, the museum's shapes and some of the canvas's pixels. One wins a whole game by keys and clicks, and four have a pair of tabs play at once. Others try every control in a tab that's out of date, and the warnings and the arrow keys in small windows.
 - That the alarm is in the window is only tested: at the top, middle and foot of the page, in eight windows from 320 by 390 up. The notice is tested so in six of them. So is that both keep clear of the focus, the arrow keys' plot and the tooltips. Pinching a touch screen magnifies the page without making its window smaller, so that can still put the alarm out of view.
 - Two saves from earlier versions, and the coast, coins and buildings of a game in its last season, are written out in tests.
 - Another test shows that the sea uncovers just 9 bones if nobody steers it.
 
-The storm's animation, the scenery, the way that the grains and ripples travel, the museum's colors and which bone's shape shows in a cliff were only checked by eye.
+That holding Enter on Wait out the year is one press was only tried by hand, since a test's held key doesn't press a button again. The storm's animation, the scenery, the way that the grains and ripples travel, the museum's colors and which bone's shape shows in a cliff were only checked by eye.
 
 No rule relies on a check at run time, except that a save has to be a list of moves on the grid. That's checked as it's read, and one that isn't starts a new game on that coast alone. Best results are checked likewise, and start afresh if they can't be read. The page and the picture aren't proved free of panics.
 
