@@ -41,7 +41,7 @@ pub view Help() {
       <h3>"Wait out the year"</h3>
       <p>
         "This ends seasons one after another, up to the next spring. It costs nothing, and can't be undone. "
-        "It stops early at any new warning, so nothing falls unannounced."
+        "It stops early at any new warning, so no building falls unannounced."
       </p>
       <h3>"Keys"</h3>
       <p>"On the coast, the arrow keys choose a plot and Enter uses the tool."</p>

@@ -8,6 +8,9 @@
 .seasons { flex: 1 0 12.7rem; display: flex; gap: 0.45rem; }
 .wait { flex: none; width: 4.5rem; padding: 0; border-color: var(--line); background: var(--panel); line-height: 1.2; white-space: normal; }
 
+/* It has no room for a spinner, and End season shows one. */
+.wait::before { display: none; }
+
 /* Its width doesn't depend on its words, so the button stays put when a warning comes or goes. */
 .seasons > .primary { flex: 1 0 7.75rem; flex-direction: column; gap: 0.1rem; min-width: 0; padding: 0; font-size: 1.05rem; font-weight: 700; }
 .toll { padding: 0.1rem 0.35rem; border-radius: 1rem; background: #b32f23; font-size: 0.72rem; font-weight: 600; color: #fff; }
