@@ -60,27 +60,33 @@ After a press that ended several seasons, the news has a line for each, until an
 
 ## The rules that it keeps
 
-These are proved, for every game that can be played, on every coast. Most of the claims are on `Game.play`, in site/src/rules/game.stet, which every move goes through. Each rule ends with where its proof stops.
+These are proved, for every game that can be played, on every coast. Most of the claims are on `Game.play`, in site/src/rules/game.stet, which every move goes through. Two gaps are shared by several of the rules:
+
+- **The page is only tested.** That covers whether a button or a key makes the right move, just once, and whether what's shown matches the rules. REVIEWS.md has one case where that fails: in a tab that slept, a double click on End season can fell a home without its turn's warning.
+- **Looking ahead is only partly proved.** The forecast, the advice, the chapel's notice and a wait each look ahead by ending seasons on a copy of the game, and their rules are proved of that copy. That the copy plays just as the real game does is only tested.
+
+A rule that has a gap of its own ends with it.
 
 - **Sand is conserved in whole loads.** The beaches and the bank offshore always hold 48 between them, and sand only moves when a season ends.
-- **Protecting one stretch starves the next.** In every season, a beach with a barrier keeps its sand, up to 6 loads. The next beach gains none, and loses half of its own unless it has a barrier too. Each beach with no barrier passes half of its sand east, where it lands on the first beach that isn't starved or full. So a barrier that isn't starved catches all that reaches it, until it has 6. In autumn and winter on Turning Sands and Wreckers' Cove, and at no other time, all of that holds with east and west swapped. Only the player builds or removes a barrier, and Wreckers' Cove never has two.
-- **Storms cut the least protected cliff first.** No cliff is cut while one with less sand is spared, unless that one is down to bedrock. A tie goes to the headland, and then to the west. Four loads shield a cliff. Each season's storm makes as many cuts as the almanac says, if that many cliffs are exposed. What the almanac says is only tested, for all 24 seasons.
-- **A threatened home always gets a turn's warning.** When a season ends, the buildings on cracked ground are lost, and no others, then or at any other time. The count of lost homes goes up by just the homes that went. Nothing cracks during a turn, no building can be put on a crack, and no steps on a cracked stretch. While the game is on, the list of warnings has one for each building on a crack and no more, and 8 coins will move any building but the chapel to any sound, empty plot. A warning ends "unless you move it" just when the village has those coins, except for the chapel's, which never does. The advice never says that all is in hand if ending the season on a copy of the game loses a building. The count in "3 buildings will fall" is exact. The rest of the warnings' words, that the page shows them and the count, and the red signs are only tested.
-- **The chapel's crack is foretold.** The chapel stands on its plot until that falls, and there's never one anywhere else. There's a notice just when ending the season, on a copy of the game, would crack its plot, except in the 24th. So a season that's ended with no notice never dooms it to fall in the next. The advice is then to get more sand onto Crab Hole, unless moving buildings would win. While the game is on, there's no advice just when the chapel is on a crack. That the page shows the notice, and its words, are only tested.
-- **A wait keeps to the year, and skips no warning.** Each season of a wait is just as End season would have left it. A wait never goes past the next spring, and stops short just when the game ends or a season has a warning or the chapel's notice. It fells no building that wasn't on a crack at the press, and before the last storm it cracks the chapel's plot only if there was a notice at the press. That the button and the key end just those seasons, how long that takes, and that a double click or a held W is one press, are only tested.
-- **Each bone is found once and fills its own place.** No two bones lie under the same plot. A bone is found once its plot has fallen, and is never buried again. It's collected in the first later season that ends with a museum standing and steps in reach, and in no other way. That fills its own place and no other, and it's never lost. That the page draws each place with the right bone is only tested.
-- **The forecast is exact.** Its sand and its word for each stretch are true of the season that it plays on a copy of the game. That the copy plays as the game does, and that the forecast allows for the move under the cursor, are only tested.
-- **Undo never takes back a season.** It drops the last move unless that ended one, and leaves the date, the sand, the cliff and the lost homes as they were. That the button and the key use this rule is only tested.
-- **A move is allowed just when it should be:** the game is on, its site is fit and the village has the price in the table above. It then costs that price and puts up no building but its own, and a refused one changes nothing. The coins never go below zero, no building hangs over the sea, and no list of moves makes the rules panic. Which reason a refusal gives is only tested.
-- **The game ends as promised.** The third lost home ends it, and failing that so does the chapel's fall. Otherwise it's won just when a museum stands, with all 25 bones collected, 12 homes and no building on a crack. Once the 24th season has ended the cracks don't count, and a game that isn't won has run out. Counting the homes, and the stars that the ending shows, are only tested.
-- **A win is promised only when it's there.** The advice is "Move what's on cracked ground, and the game is won." just when the game is on, cracks alone stand in the way, none is under the chapel, and the village has 8 coins and a sound, empty plot for each building on one. The list of plots that it counts, and that making all those moves then wins, are only tested.
-- **A best result never gets worse.** A won game scores its stars and its seasons, and no other game scores. Recording a score replaces that coast's best just when it has more stars, or as many in fewer seasons, and changes no other coast's. That each win is recorded, on its own coast, and that the result is saved, are only tested.
+- **Protecting one stretch starves the next.** A beach with a barrier keeps its sand, up to 6 loads, and nothing lands on the next beach along the drift. Each beach with no barrier passes on half of its sand, rounded up. That lands on the first beach that isn't starved and has no full barrier. The drift is east, except in autumn and winter on Turning Sands and Wreckers' Cove. Only the player builds or removes a barrier, and Wreckers' Cove never has two.
+- **Storms cut the least protected cliff first.** No cliff is cut while one with less sand is spared, unless that one is down to bedrock. A tie goes to the headland, and then to the west. Four loads shield a cliff. A storm makes as many cuts as its season's weather gives, if that many cliffs are exposed. Which weather each season has is only tested.
+- **A threatened home always gets a turn's warning.** A building is lost just when you end a season while it's on a crack, and each home that goes is counted as lost. Nothing cracks during a turn, and no building or steps can be put on a crack. For 8 coins, any building but the chapel can move to any sound, empty plot.
+- **The warnings are complete.** While the game is on, there's one for each building on a crack and no more, and the count in "3 buildings will fall" is exact. A warning ends "unless you move it" just when the building can be moved and the village has the coins. The advice never says that all is in hand if ending the season would fell a building, though it can say so in a game that can't be won. The rest of a warning's words, such as which home it names, are only tested.
+- **The chapel's crack is foretold.** The chapel stands on its plot until that falls, and there's never another. There's a notice just when ending the season would crack that plot, except in the 24th. So ending a season with no notice never dooms the chapel to fall in the next. While there's a notice, the advice is to get more sand onto Crab Hole, unless moving buildings would win. While the game is on, there's no advice just when the chapel is on a crack. The notice's words are only tested.
+- **A wait keeps to the year, and skips no warning.** It ends seasons one after another, and never goes past the next spring. It stops short just when the game ends, or it comes to a season with a warning or the chapel's notice. It fells only buildings that were on a crack at the press. It cracks the chapel's plot only if the notice was up at the press, or in the game's last storm. Steps get no warning, so a wait doesn't stop to save them.
+- **Each bone is found once and fills its own place.** No two bones lie under the same plot. A bone is found once its plot has fallen, and is never buried again. It's collected in the first later season that ends with a museum standing and steps in reach, and in no other way. That fills its own place and no other, and it's never lost.
+- **The forecast is exact.** Its sand and its word for each stretch are what ending the season brings. That it allows for the move under the cursor is only tested.
+- **Undo never takes back a season.** It drops the last move unless that ended one, and leaves the date, the sand, the cliff and the lost homes as they were.
+- **A move is allowed just when it should be:** the game is on, its site is free and fit for it, and the village has the price in the table above. It then costs that price and puts up no building but its own. A refused move changes nothing. The coins never go below zero, no building hangs over the sea, and no list of moves makes the rules panic. Which reason a refusal gives is only tested.
+- **The game ends as promised.** The third lost home ends it, and failing that so does the chapel's fall. Otherwise it's won just when a museum stands, with all 25 bones collected, 12 homes and no building on a crack. Once the 24th season has ended the cracks don't count, and a game that isn't won has run out. Counting the homes that stand is only tested.
+- **A win is promised only when it's there.** The advice is "Move what's on cracked ground, and the game is won." just when cracks alone stand in the way of a win, none is under the chapel, and the village has 8 coins and a sound, empty plot for each building on one. That it looks at every plot once, and that making those moves then wins, are only tested.
+- **A best result never gets worse.** A won game scores its stars and its seasons, and no other game scores. A score replaces its coast's best just when it has more stars, or as many in fewer seasons, and changes no other coast's. That each win is recorded, on its own coast, and then saved, is only tested.
 
-These are only tested too: that nothing done on one coast changes another's game, the starting coasts, the visitors and their beds, the rest of the advice, the news, saving, and all that's drawn.
+These are only tested too: that nothing done on one coast changes another's game, the starting coasts, the visitors and their beds, the rest of the advice, the news, how long a wait takes, saving, and all that's drawn.
 
 - site/src/rules/model.tests has a plain second version of the game. Random games are played in both, on each coast, and compared after every move and every wait. It borrows the almanac.
 - The page tests read back the figures, the museum's shapes and some of the canvas's pixels. One wins a whole game by keys and clicks, and four have a pair of tabs play at once. Others try every control in a tab that's out of date, and the warnings and the arrow keys in small windows.
-- That the alarm is in the window is only tested: at the top, middle and foot of the page, in eight windows from 320 by 390 up. The notice is tested so in six of them. So is that both keep clear of the focus, the arrow keys' plot and the tooltips. Pinching a touch screen magnifies the page without making its window smaller, so that can still put the alarm out of view.
+- That the alarm is in the window is only tested: at the top, middle and foot of the page, in eight windows from 320 by 390 up. The notice is tested so in six of them. So is that both keep clear of the focus, the arrow keys' plot and the tooltips. Pinching a touch screen magnifies the page without making its window smaller, so that can still put the alarm or the notice out of view.
 - Two saves from earlier versions, and the coast, coins and buildings of a game in its last season, are written out in tests.
 - Another test shows that the sea uncovers just 9 bones if nobody steers it.
 
