@@ -1,6 +1,6 @@
 import test_tabs { css, open_tab, wait }
 import ./player { click_at, color, finish_season, is_sand, open_game, saved_text, text }
-import ./rules/examples { at, idle, winning_moves }
+import ./rules/examples { at, idle, moves_in, winning_moves }
 import ./rules/game { Move }
 
 with test_tabs
@@ -55,6 +55,24 @@ test "a tab that slept through a season can't end the next one, whose warning it
   finish_season(tab)
   expect text(tab, "#goals dd") == "0 of 25 | 4 of 12 | 0"
   expect text(tab, ".threat").starts_with("Samphire Cottage falls")
+}
+
+test "in a tab that slept, a double click or a double tap on End season only catches up" {
+  tab = open_game(moves_in("r2031"))
+  tab.store(:local, "village", saved_text(moves_in("r2031 e")), is_heard: false)
+  if each(false, true) {
+    for _ in 0..2 { tab.tap("End season") }
+  } else {
+    tab.double_click("End season")
+  }
+
+  wait(4s)
+  expect text(tab, "#date strong, #coins") == "Summer, year 1 | 38 coins"
+  expect text(tab, "#alarm, #goals dd")
+    == "1 building will fall this season | 0 of 25 | 4 of 12 | 0"
+  finish_season(tab)
+  expect text(tab, "#date strong, #coins") == "Autumn, year 1 | 45 coins"
+  expect text(tab, "#news p").starts_with("Samphire Cottage fell into the sea.")
 }
 
 test "Play again in a tab that slept doesn't wipe the game that another has begun" {
