@@ -1,6 +1,6 @@
 import test_tabs { BrowserTab, css, wait }
 import ./player { make_move, open_game, saved_text, switch_to, text }
-import ./rules/examples { at, idle }
+import ./rules/examples { at, idle, moves_in }
 import ./rules/game { Move }
 
 with test_tabs
@@ -58,6 +58,60 @@ test "a tab only changes the game that it's showing, and catches up if that's ou
   }
 
   expect blind == []
+}
+
+type Button = end_season | wait
+type Means = click | tap | enter | space | shortcut
+data Press { button: Button, means: Means }
+
+// What another tab did while this one slept.
+type Missed = nothing | season | undo | coast
+
+type Gap = Int where 0 <= it <= 500
+
+fn press(tab: BrowserTab, how: Press) {
+  (button, key) = match how.button {
+    :end_season => ("End season", "e")
+    :wait => ("Wait out the year", "w")
+  }
+
+  match how.means {
+    :click => tab.click(button)
+    :tap => tab.tap(button)
+    :enter | :space => tab.press_in(button, how.means.name)
+    :shortcut => tab.press(key)
+  }
+}
+
+// The tab shows no warning. Whatever it missed, or else the first press, puts a home on a crack.
+test "however two presses in a hurry are made, they leave a turn to answer a new warning" (
+  first: Press,
+  second: Press,
+  gap_ms: Gap,
+  missed: Missed,
+  is_motion_reduced: Bool,
+) {
+  set_time_limit(120s)
+  tab = open_game(moves_in("r2031"))
+  tab.set_reduced_motion(is_motion_reduced)
+  expect tab.count(css("#alarm")) == 0
+  match missed {
+    :nothing => {}
+    :season => tab.store(:local, "village", saved_text(moves_in("r2031 e")), is_heard: false)
+    :undo => tab.store(:local, "village", saved_text([]), is_heard: false)
+    :coast => tab.store(:local, "coast", `"chapel_bay"`, is_heard: false)
+  }
+
+  press(tab, first)
+  wait(Duration.from_ms(gap_ms))
+  press(tab, second)
+  wait(4s)
+  expect text(tab, ".threat") == "Samphire Cottage falls when this season ends, unless you move it."
+
+  // A press that's made after the warning is heard.
+  press(tab, second)
+  wait(4s)
+  expect text(tab, "#news").contains("Samphire Cottage fell into the sea.")
 }
 
 // This text has each kind of move, as the page saves it. If this fails after a change to the rules
