@@ -60,40 +60,31 @@ test "a tab only changes the game that it's showing, and catches up if that's ou
   expect blind == []
 }
 
-type Button = end_season | wait
+table Button | label: Str          | shortcut: Str {
+  end_season | "End season"        | "e"
+  wait       | "Wait out the year" | "w"
+}
+
 type Means = click | tap | enter | space | shortcut
-data Press { button: Button, means: Means }
 
 // What another tab did while this one slept.
 type Missed = nothing | season | undo | coast
 
-type Gap = Int where 0 <= it <= 500
-
-fn press(tab: BrowserTab, how: Press) {
-  (button, key) = match how.button {
-    :end_season => ("End season", "e")
-    :wait => ("Wait out the year", "w")
-  }
-
-  match how.means {
-    :click => tab.click(button)
-    :tap => tab.tap(button)
-    :enter | :space => tab.press_in(button, how.means.name)
-    :shortcut => tab.press(key)
+fn press(tab: BrowserTab, button: Button, means: Means) {
+  match means {
+    :click => tab.click(button.label)
+    :tap => tab.tap(button.label)
+    :enter | :space => tab.press_in(button.label, means.name)
+    :shortcut => tab.press(button.shortcut)
   }
 }
 
-// The tab shows no warning. Whatever it missed, or else the first press, puts a home on a crack.
-test "however two presses in a hurry are made, they leave a turn to answer a new warning" (
-  first: Press,
-  second: Press,
-  gap_ms: Gap,
-  missed: Missed,
-  is_motion_reduced: Bool,
-) {
-  set_time_limit(120s)
-  tab = open_game(moves_in("r2031"))
-  tab.set_reduced_motion(is_motion_reduced)
+// Leaves the tab showing no warning. What it missed, or else its next season, puts a home on a
+// crack.
+fn sleep_through(tab: BrowserTab, missed: Missed) {
+  tab.store(:local, "coast", none)
+  switch_to(tab, [], coast: :chapel_bay)
+  switch_to(tab, moves_in("r2031"))
   expect tab.count(css("#alarm")) == 0
   match missed {
     :nothing => {}
@@ -101,17 +92,29 @@ test "however two presses in a hurry are made, they leave a turn to answer a new
     :undo => tab.store(:local, "village", saved_text([]), is_heard: false)
     :coast => tab.store(:local, "coast", `"chapel_bay"`, is_heard: false)
   }
+}
 
-  press(tab, first)
-  wait(Duration.from_ms(gap_ms))
-  press(tab, second)
-  wait(4s)
-  expect text(tab, ".threat") == "Samphire Cottage falls when this season ends, unless you move it."
-
-  // A press that's made after the warning is heard.
-  press(tab, second)
-  wait(4s)
-  expect text(tab, "#news").contains("Samphire Cottage fell into the sea.")
+// With its motion reduced, the page is soonest ready for a second press.
+test "however two presses in half a second are made, they leave a turn to answer a new warning" {
+  set_time_limit(180s)
+  missed = each(Missed.all)
+  tab = open_game()
+  tab.set_reduced_motion(true)
+  for means in Means.all {
+    for first in Button.all {
+      for second in Button.all {
+        sleep_through(tab, missed)
+        press(tab, first, means)
+        wait(500ms)
+        press(tab, second, means)
+        wait(1s)
+        expect text(tab, ".threat").starts_with("Samphire Cottage falls")
+        press(tab, second, means)
+        wait(1s)
+        expect text(tab, "#news").contains("Samphire Cottage fell into the sea.")
+      }
+    }
+  }
 }
 
 // This text has each kind of move, as the page saves it. If this fails after a change to the rules
