@@ -7,6 +7,9 @@ import ./waiting
 
 const passage_ms = 2600.0
 
+// A press that has no storm to show still takes this long, which outlasts a double click.
+const pause = 600ms
+
 pub type OutOfDate {}
 pub type Span = season | rest_of_year
 
@@ -104,10 +107,15 @@ pub action pass(span: Span) {
     :rest_of_year => waiting.seasons_to_end(@game)
   }
 
-  play_all(List.filled(seasons.size, Move.end_season)) catch _ { return }
+  play_all(List.filled(seasons.size, Move.end_season)) catch failure {
+    // Catching up can bring a new warning, just as ending a season can.
+    if failure is OutOfDate(_) { await sleep(pause) }
+    return
+  }
+
   @just_ended = seasons
   @latest_span = span
-  if is_motion_reduced() { return await sleep(600ms) }
+  if is_motion_reduced() { return await sleep(pause) }
 
   count = F64(seasons.size)
   @storms = seasons

@@ -18,6 +18,9 @@ pub view Toolbar() {
   </div>
 }
 
+// A double click is one press, however slow the player's system lets one be.
+fn is_first_click(event: PointerEvent) -> Bool { event.click_count <= 1 }
+
 // The button counts the warnings, since in a small window they and the red signs can be out of
 // sight.
 view EndSeason() {
@@ -29,21 +32,20 @@ view EndSeason() {
     aria-description={@toll}
     aria-busy={session.pass.running}
     disabled={session.game.ending() is not none}
-    on.click={controls.end_season()}
+    on.click={if is_first_click(event) { controls.end_season() }}
   >
     "End season"
     if @toll is some(toll) { <small class="toll">{toll}</small> }
   </button>
 }
 
-// A double click is one press, even if its first half only brought the tab up to date.
 view WaitOutTheYear() {
   <button
     class="wait"
     aria-description={bulletin.toll(session.shown)}
     aria-busy={session.pass.running}
     disabled={session.game.ending() is not none}
-    on.click={if event.click_count <= 1 { controls.wait_out_the_year() }}
+    on.click={if is_first_click(event) { controls.wait_out_the_year() }}
   >
     "Wait out the year"
   </button>
