@@ -46,6 +46,33 @@ test "the advice follows what the village lacks" {
   expect advice(replay(later + idle(4)))?.starts_with("The storm has force to spare") == true
 }
 
+test "the advice is to move a threatened home before anything is built" {
+  move_first = "Move what's on cracked ground before you end the season."
+  museum = "Build a museum, well back from the brink, to take in the bones."
+  three_on_cracks = "r2062 r4342 c03 e e e e"
+  for (moves, coins, on_cracks, words) in [
+    (three_on_cracks, 35, 3, move_first),
+    ("{three_on_cracks} r6266 r4246", 19, 1, move_first),
+    ("{three_on_cracks} r6266 r4246 r0306", 11, 0, museum),
+    ("", 40, 1, move_first),
+    ("r2096", 32, 0, museum),
+  ] {
+    game = replay(moves_in(moves))
+    expect (game.coins, warnings(game).size) == (coins, on_cracks) and advice(game) == words
+  }
+}
+
+test "other advice stays when no move can be paid for, or the chapel needs the coins" {
+  poor = replay(moves_in("r2062 r4342 c03 e e e e m96 r6266"))
+  expect poor.coins == 3 and warnings(poor).size == 2
+  expect advice(poor)
+    == "Nobody can reach the right hind paddle. Build steps at or beside Seal Point."
+
+  both = at_chapel_bay("r2040 e e e")
+  expect both.coins == 63 and warnings(both).size == 1
+  expect advice(both) == "Get more sand onto Crab Hole, or draw the storm elsewhere."
+}
+
 test "eight coins are enough to be offered a move, and with seven every warning gives the price" {
   exact = replay([:build_museum(at(0, 6)), :build_barrier(0)])
   expect exact.coins == 8
