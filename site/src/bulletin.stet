@@ -75,6 +75,7 @@ pub fn notice(game: Game) -> Text? {
 
 const save_the_chapel = "Get more sand onto Crab Hole, or draw the storm elsewhere."
 const move_to_win = "Move what's on cracked ground, and the game is won."
+const move_to_save = "Move what's on cracked ground before you end the season."
 const all_clear = "All is in hand. End the season when you're ready."
 
 // The one thing that would help most just now, or none if the chapel is past saving.
@@ -90,6 +91,21 @@ pub fn advice(game: Game) -> Text? {
   // Next comes the chapel, for as long as it can be saved.
   claim (result == save_the_chapel) == (notice(game) is not none and not game.can_win_by_moving())
   claim (result is none) == game.is_chapel_on_crack()
+
+  // Then comes any warning that offers a move.
+  claim if warnings(game).any(warning => warning.ends_with("unless you move it.")) {
+    result == move_to_save
+      or game.can_win_by_moving()
+      or notice(game) is not none
+      or game.is_chapel_on_crack()
+  }
+
+  // Coins that could save a building are never sent elsewhere, except to save the chapel.
+  claim every plot, _ in game.village.buildings {
+    if game.will_fall(plot) and game.coins >= 8 and result is some(words) {
+      words == move_to_save or words == move_to_win or words == save_the_chapel
+    }
+  }
 
   if game.is_chapel_on_crack() { return none }
   if game.can_win_by_moving() { return move_to_win }
@@ -113,9 +129,7 @@ pub fn advice(game: Game) -> Text? {
     return "A town worth staying in needs {homes_wanted} homes. Save up for cottages."
   }
 
-  if not warnings(game).is_empty() {
-    return "Move what's on cracked ground before you end the season."
-  }
+  if not warnings(game).is_empty() { return move_to_save }
 
   all_clear
 }
