@@ -110,6 +110,8 @@ pub fn advice(game: Game) -> Text? {
   if game.is_chapel_on_crack() { return none }
   if game.can_win_by_moving() { return move_to_win }
   if notice(game) is not none { return save_the_chapel }
+  is_threatened = not warnings(game).is_empty()
+  if is_threatened and game.coins >= moving_price { return move_to_save }
   if not game.village.has_museum() {
     return "Build a museum, well back from the brink, to take in the bones."
   }
@@ -129,7 +131,7 @@ pub fn advice(game: Game) -> Text? {
     return "A town worth staying in needs {homes_wanted} homes. Save up for cottages."
   }
 
-  if not warnings(game).is_empty() { return move_to_save }
+  if is_threatened { return move_to_save }
 
   all_clear
 }

@@ -33,8 +33,10 @@ test "the news counts the bones that the museum took in" {
 
 test "the advice follows what the village lacks" {
   museum: List<Move> = [:build_museum(at(0, 6))]
-  expect advice(Game())?.starts_with("Build a museum") == true
-  expect advice(replay(museum))?.starts_with("A town worth staying in needs 12 homes") == true
+  expect advice(replay(moves_in("r2096")))?.starts_with("Build a museum") == true
+  expect advice(replay(moves_in("r2096 m06")))
+      ?.starts_with("A town worth staying in needs 12 homes")
+    == true
   expect advice(replay(museum + idle(1)))
     == "Nobody can reach the right hind paddle. Build steps at or beside Seal Point."
 

@@ -87,10 +87,11 @@ test "the bones are kept in crates after the museum falls" {
 test "a warning lasts until the home is moved, and the news comes after the season" {
   tab = open_game()
   expect text(tab, ".threat") == "Samphire Cottage falls when this season ends, unless you move it."
-  expect text(tab, "#advice").starts_with("Build a museum") and tab.count(css("#news")) == 0
+  expect text(tab, "#advice") == "Move what's on cracked ground before you end the season."
+  expect tab.count(css("#news")) == 0
   click_at(tab, 2, 0)
   click_at(tab, 2, 5)
-  expect tab.count(css(".threat")) == 0
+  expect tab.count(css(".threat")) == 0 and text(tab, "#advice").starts_with("Build a museum")
   finish_season(tab)
   tab.click("Steps")
   click_at(tab, 0, 0)
