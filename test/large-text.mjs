@@ -1,5 +1,6 @@
 #!/usr/bin/env node
-// The alarm and the chapel's notice, with the browser's text enlarged.
+// The alarm and the chapel's notice are wholly in any window of 320 by 390 or more, with the
+// browser's text at 16 to 24 pixels.
 import assert from "node:assert/strict";
 import { withTab } from "./support/chromium.mjs";
 
@@ -8,29 +9,48 @@ const notice = "This season's storm will crack the ground under the chapel.";
 
 const games = [
   { coast: "wreckers_cove", moves: "r2031 e", words: [alarm] },
+  { coast: "chapel_bay", moves: "r2096 e e e", words: [notice] },
   { coast: "chapel_bay", moves: "r2040 e e e", words: [alarm, notice] },
 ];
 
-// The words of each alarm that's wholly in the window, once the page is scrolled this share of the
-// way down. It runs in the page.
-function wordsInSight(down) {
-  scrollTo(0, down * (document.documentElement.scrollHeight - innerHeight));
-  const { width, height } = visualViewport;
-  return [...document.querySelectorAll("#alarms p")].filter(words => {
-    const box = words.getBoundingClientRect();
-    return box.left >= 0 && box.top >= 0 && box.right <= width && box.bottom <= height;
-  }).map(words => words.textContent);
+// Phones, and then each side of the widths at which the page's layout changes.
+function widthsFor(textSize) {
+  const limits = [20, 32, 44, 70].flatMap(rems => [rems * textSize, rems * textSize + 1]);
+  return [320, 340, 360, 405, ...limits];
+}
+
+// The words of each alarm that's wholly in the window, at the top, middle and foot of the page. The
+// page is also scrolled as far sideways as it goes. This runs in the page.
+function sightings() {
+  return [0, 0.5, 1].map(down => {
+    const page = document.documentElement;
+    scrollTo(page.scrollWidth, down * (page.scrollHeight - innerHeight));
+    const { offsetLeft, offsetTop, width, height, scale } = visualViewport;
+    return [...document.querySelectorAll("#alarms p")].filter(words => {
+      const box = words.getBoundingClientRect();
+      const [x, y] = [box.x - offsetLeft, box.y - offsetTop];
+      return scale === 1 && x >= 0 && y >= 0 && x + box.width <= width && y + box.height <= height;
+    }).map(words => words.textContent);
+  });
 }
 
 await withTab([], async tab => {
-  await tab.setTextSize(24);
+  const hidden = [];
   for (const { coast, moves, words } of games) {
     await tab.openGame(coast, moves);
-    for (const width of [320, 360, 405]) {
-      await tab.resize(width, 390);
-      for (const down of [0, 0.5, 1]) {
-        assert.deepEqual(await tab.run(wordsInSight, down), words, `${coast}, ${width} wide, ${down} down`);
+    for (let textSize = 16; textSize <= 24; textSize++) {
+      await tab.setTextSize(textSize);
+      for (const width of widthsFor(textSize)) {
+        for (const isPhone of width < 500 ? [false, true] : [false]) {
+          await tab.resize(width, 390, isPhone);
+          const seen = await tab.run(sightings);
+          if (seen.some(it => it.join() !== words.join())) {
+            hidden.push(`${coast} ${moves}: text of ${textSize}, ${width} wide${isPhone ? ", phone" : ""}`);
+          }
+        }
       }
     }
   }
+
+  assert.deepEqual(hidden, []);
 });

@@ -117,8 +117,9 @@ class Tab {
     return this.run(it => [...document.querySelectorAll(it)].map(found => found.textContent).join(" | "), selector);
   }
 
-  resize(width, height) {
-    return this.call("Emulation.setDeviceMetricsOverride", { width, height, deviceScaleFactor: 1, mobile: false });
+  // A phone's scroll bars take no room, and it zooms out on a page that's too wide.
+  resize(width, height, mobile = false) {
+    return this.call("Emulation.setDeviceMetricsOverride", { width, height, deviceScaleFactor: 1, mobile });
   }
 
   setTextSize(pixels) {
