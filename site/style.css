@@ -24,6 +24,15 @@ dialog h2 { font-family: var(--font-heading); font-size: 1.5rem; color: var(--bo
 html { scroll-padding-top: 2.5rem; }
 html:has(#notice) { scroll-padding-top: 5rem; }
 
+/* With large text the alarm takes more lines, and can lie over the masthead. */
+@media (width < 20rem) {
+  html { scroll-padding-top: 3rem; }
+  html:has(#notice) { scroll-padding-top: 6rem; }
+  .masthead:has(+ .track p) button { scroll-margin-bottom: 6rem; }
+}
+
+.unseen { visibility: hidden; }
+
 body { background: var(--deep); }
 
 /* The picture is as large as it can be while the controls below it stay in the window. */

@@ -54,3 +54,35 @@ await withTab([], async tab => {
 
   assert.deepEqual(hidden, []);
 });
+
+// What has the focus, and whatever shares a place with the alarm, once any tooltip has come up. The
+// coast is left out, since the alarm belongs in its sky. This runs in the page.
+async function lookAtFocus() {
+  const focus = document.activeElement;
+  if (focus.dataset.tip) await new Promise(done => setTimeout(done, 600));
+  const alarms = document.querySelector("#alarms").getBoundingClientRect();
+  const showing = [...document.querySelectorAll(":focus:not(#coast), [role=tooltip]")]
+    .filter(element => element.checkVisibility({ visibilityProperty: true }));
+  const overlapping = showing.filter(element => {
+    const box = element.getBoundingClientRect();
+    return box.left < alarms.right && box.right > alarms.left && box.top < alarms.bottom && box.bottom > alarms.top;
+  });
+
+  return { hasTip: showing.some(it => it.role === "tooltip"), overlapping: overlapping.map(it => it.textContent) };
+}
+
+// Going either way by Tab, the alarm never hides the focus, and no tooltip hides the alarm.
+await withTab([], async tab => {
+  await tab.setTextSize(24);
+  await tab.resize(320, 390);
+  await tab.openGame("chapel_bay", "r2040 e e e");
+  const stops = [];
+  for (const shift of [...Array(16).fill(false), ...Array(15).fill(true)]) {
+    await tab.pressTab({ shift });
+    await tab.settle();
+    stops.push(await tab.run(lookAtFocus));
+  }
+
+  assert.deepEqual(stops.flatMap(stop => stop.overlapping), []);
+  assert.ok(stops.some(stop => stop.hasTip), "a tooltip shows where there's room for one");
+});

@@ -1,8 +1,10 @@
 /* The alarm starts in the picture's sky, and slides down this track to the foot of the page. The
-   track takes no room, so nothing moves when a warning comes or goes. */
-.track { position: absolute; grid-area: 2 / 1 / auto / 2; inset: 0; z-index: 1; pointer-events: none; }
+   track takes no room, so nothing moves when a warning comes or goes. It begins a window's height
+   above the sky, so the alarm can also slide up over a masthead that fills the window. */
+.track { position: absolute; grid-area: 2 / 1 / auto / 2; inset: -100vh 0 0; z-index: 1; pointer-events: none; }
+.track::before { content: ""; display: block; height: 100vh; }
 
-#alarms { position: sticky; top: 0.25rem; display: grid; justify-items: center; gap: 2px; width: fit-content; margin: 0.5rem auto; }
+#alarms { position: sticky; inset-block: 0.25rem; display: grid; justify-items: center; gap: 2px; width: fit-content; margin: 0.5rem auto; }
 
 /* A click on the alarm mustn't reach whatever it hides, which may be End season. */
 p {
@@ -28,4 +30,10 @@ p {
 @media (max-width: 32rem) {
   #alarms:has(#notice) { margin-top: 0.25rem; }
   #notice { padding-block: 0.1rem; line-height: 1.1; }
+}
+
+/* With large text, the words need all the room. */
+@media (width < 20rem) {
+  p { padding: 0.1rem 0.5rem; line-height: 1.1; }
+  p :global(svg) { display: none; }
 }

@@ -1,7 +1,7 @@
 // Words about a coming fall that never leave the window, since a key can end the season from
 // anywhere.
 import icons { Icon }
-import page
+import page { Rect }
 import widgets/floating { Placement }
 import ./bulletin
 import ./session
@@ -15,6 +15,22 @@ live notice = bulletin.notice(session.shown)
 pub live tip_placement = Placement {
   align: :center,
   window_padding: if @notice is none { 40 } else { 80 },
+}
+
+// With large text that isn't always enough, and then the tooltip has to go unseen.
+var tip_box: Rect? = none
+var alarm_box: Rect? = none
+
+pub live is_tip_in_the_way = @tip_box is some(tip) and @alarm_box?.overlaps(tip) == true
+
+task watch_tips {
+  await page.watch_rect("[role=tooltip]", box => @tip_box = box)
+}
+
+task watch_alarm {
+  run while @tip_box is not none
+
+  await page.watch_rect("#alarms:has(p)", box => @alarm_box = box)
 }
 
 pub view Alarm() {

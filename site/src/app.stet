@@ -32,7 +32,10 @@ view Page() {
     }
     <Chooser/>
     <dialog.ConfirmDialog/>
-    <Tooltips placement={alarm.tip_placement}/>
+    <Tooltips
+      placement={alarm.tip_placement}
+      popup_class={if alarm.is_tip_in_the_way { "unseen" } else { none }}
+    />
   </div>
 }
 

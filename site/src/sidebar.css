@@ -36,3 +36,8 @@ dd { margin: 0; font-weight: 700; font-variant-numeric: tabular-nums; }
   section { align-content: start; }
   #coastguard, #advice { order: -1; grid-column: 1 / -1; }
 }
+
+/* With large text, four seasons in a row would be wider than the window. */
+@media (width < 16rem) {
+  #almanac ol { grid-template-columns: repeat(2, 1fr); }
+}

@@ -33,3 +33,11 @@
   .tools button { flex: 1; flex-direction: column; gap: 0.1rem; min-width: 0; height: 4.4rem; padding: 0; text-align: center; }
   #hint { min-height: 2.7rem; }
 }
+
+/* Large text mustn't make the page wider than the window, or the alarm could be scrolled off it. */
+@media (width < 20rem) {
+  .tools { flex-wrap: wrap; }
+  .tools button { flex-basis: 3.5rem; }
+  .seasons { flex-shrink: 1; min-width: 0; }
+  .seasons > .primary { flex-shrink: 1; }
+}

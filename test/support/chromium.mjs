@@ -117,6 +117,12 @@ class Tab {
     return this.run(it => [...document.querySelectorAll(it)].map(found => found.textContent).join(" | "), selector);
   }
 
+  async pressTab({ shift }) {
+    for (const type of ["keyDown", "keyUp"]) {
+      await this.call("Input.dispatchKeyEvent", { type, key: "Tab", windowsVirtualKeyCode: 9, modifiers: shift ? 8 : 0 });
+    }
+  }
+
   // A phone's scroll bars take no room, and it zooms out on a page that's too wide.
   resize(width, height, mobile = false) {
     return this.call("Emulation.setDeviceMetricsOverride", { width, height, deviceScaleFactor: 1, mobile });
