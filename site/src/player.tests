@@ -11,8 +11,13 @@ pub fn slot_of(coast: Coast) -> Text {
 }
 
 // Opens the page with a game saved, in which these moves have been made.
-pub fn open_game(moves: List<Move> = [], coast: Coast = :fossil_cliffs) -> BrowserTab {
+pub fn open_game(
+  moves: List<Move> = [],
+  coast: Coast = :fossil_cliffs,
+  has_touch_screen: Bool = false,
+) -> BrowserTab {
   tab = open_blank_tab()
+  if has_touch_screen { tab.add_touch_screen() }
   tab.store(:local, slot_of(coast), saved_text(moves))
   tab.store(:local, "coast", if coast == :fossil_cliffs { none } else { json.encode(coast) })
   tab.set_frame_rate(2)
@@ -54,6 +59,13 @@ pub fn click_at(tab: BrowserTab, stretch: Int, row: Int) {
   point_at(tab, stretch, row)
   tab.pointer_down()
   tab.pointer_up()
+}
+
+pub fn tap_at(tab: BrowserTab, stretch: Int, row: Int) {
+  (x, y) = (50 + stretch * 100, 382 - row * 44)
+  tab.finger_down(css("#coast"), F64(x) * scale(tab), F64(y) * scale(tab))
+  tab.finger_up()
+  wait(1s)
 }
 
 pub fn is_turf(color: TestColor) -> Bool { color.g > color.r and color.g > color.b + 20 }

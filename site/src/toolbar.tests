@@ -1,7 +1,8 @@
 import test_tabs { BrowserTab, css, wait }
-import ./player { click_at, is_fall_in_sight, open_game, switch_to, text }
+import ./player { click_at, is_fall_in_sight, open_game, switch_to, tap_at, text }
 import ./rules/examples {
-  at, crowded_moves, idle, museum_threatened, three_homes_threatened, two_homes_threatened,
+  at, crowded_moves, idle, moves_in, museum_threatened, three_homes_threatened,
+  two_homes_threatened,
 }
 import ./rules/game { Move }
 
@@ -79,4 +80,29 @@ test "Wait out the year is beside End season, which is larger, and it adds no ro
   }
 
   expect tab.attribute("Wait out the year", "aria-description") == "1 building will fall"
+}
+
+test "on a phone, one tap presses a button after a hint of three lines" {
+  set_time_limit(120s)
+  (moves, button, outcome) = each(
+    ("r2096 e", "End season", "Autumn, year 1 | 45 coins | Move 8 coins"),
+    ("r2096 e b0", "Undo", "Summer, year 1 | 38 coins | Move 8 coins"),
+    ("r2096 e b0", "Wait out the year", "Spring, year 2 | 56 coins | Move 8 coins"),
+    ("r2096 e b0", "Barrier", "Summer, year 1 | 30 coins | Barrier 8 coins"),
+  )
+
+  tab = open_game(has_touch_screen: true)
+  tab.resize(390, 844)
+  tab.scroll_by(css("h1"), 0.0, 100.0)
+  for down in [0.1, 0.5, 0.9] {
+    switch_to(tab, moves_in(moves))
+    tab.press("1")
+    tap_at(tab, 3, 1)
+    expect text(tab, "#hint").ends_with("It falls when the season ends!")
+    box = tab.bounding_box(button)
+    tab.finger_down(button, box.width / 2.0, box.height * down)
+    tab.finger_up()
+    wait(4s)
+    expect text(tab, "#date strong, #coins, .tools [aria-pressed=true]") == outcome
+  }
 }
