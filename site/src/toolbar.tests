@@ -4,7 +4,7 @@ import ./rules/examples {
   at, crowded_moves, idle, moves_in, museum_threatened, three_homes_threatened,
   two_homes_threatened,
 }
-import ./rules/game { Move }
+import ./rules/game { Game, Move }
 
 with test_tabs
 
@@ -105,4 +105,58 @@ test "on a phone, one tap presses a button after a hint of three lines" {
     wait(4s)
     expect text(tab, "#date strong, #coins, .tools [aria-pressed=true]") == outcome
   }
+}
+
+// Presses a button just inside its top or its foot, and does something before letting go.
+fn press_edge(tab: BrowserTab, button: Str, is_finger: Bool, is_foot: Bool, meanwhile: fn()) {
+  box = tab.bounding_box(button)
+  (x, y) = (box.width / 2.0, if is_foot { box.height - 3.0 } else { 3.0 })
+  if is_finger {
+    tab.finger_down(button, x, y)
+  } else {
+    tab.point_at(button, x, y)
+    tab.pointer_down()
+  }
+
+  meanwhile()
+  expect tab.bounding_box(button) == box
+  if is_finger { tab.finger_up() } else { tab.pointer_up() }
+}
+
+// The arrow keys put the cursor on Blue Lias, in this row or the one behind it.
+fn aim_at_blue_lias(tab: BrowserTab, tool: Tool, is_on_crack: Bool) {
+  tab.press("{Int(tool) + 1}")
+  for key in ["left", "left", "down"] { tab.press_in(css("#coast"), key) }
+  if is_on_crack { tab.press("down") }
+  hint = tab.bounding_box(css("#hint"))
+  expect hint.y + hint.height <= tab.bounding_box(css(".toolbar")).y
+}
+
+// The hint changes as the coast loses the focus, and again as another tab builds at the cursor.
+test "whatever the hint says or comes to say, a press keeps the button that it landed on" {
+  set_time_limit(180s)
+  (width, is_finger) = each((320, true), (390, true), (768, true), (390, false), (768, false))
+  tab = open_game(has_touch_screen: is_finger)
+  tab.resize(width, 1400)
+  for tool in Tool.all {
+    other = if tool == :steps { Tool.move } else { Tool.steps }
+    for (is_on_crack, is_foot) in [(true, true), (false, false)] {
+      switch_to(tab, moves_in("r2096 e"))
+      aim_at_blue_lias(tab, tool, is_on_crack)
+      press_edge(
+        tab,
+        other.title,
+        is_finger,
+        is_foot,
+        () => switch_to(tab, moves_in("r2096 e b3 c32")),
+      )
+      expect tab.attribute(other.title, "aria-pressed") == "true"
+      expect text(tab, "#hint") == other.purpose(Game())
+    }
+  }
+
+  // The cards' button is under the hint too.
+  aim_at_blue_lias(tab, :move, true)
+  press_edge(tab, "Visit the museum", is_finger, true, () => wait(500ms))
+  expect tab.count(css("dialog")) == 1
 }
