@@ -7,9 +7,10 @@ import ./rules/skeleton { bone_count }
 import ./rules/tourism
 import ./rules/weather { Season, quarter_of, season_count, weather_in }
 import ./session
+import ./toolbar
 
 pub view Sidebar() {
-  <aside>
+  <aside on.pointerdown={toolbar.hold_hint()}>
     if session.shown.season == 0 { <Welcome/> }
     <Goals/>
     <Coastguard/>

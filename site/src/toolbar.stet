@@ -1,12 +1,29 @@
 import icons { Icon }
 import ./bulletin
-import ./controls
+import ./controls { Hint }
 import ./session
 import ./tools { Tool }
 
+// A finger's click comes within this long of its lifting, if it comes at all.
+const click_delay = 500ms
+
+var held_hint: Hint? = none
+
+live hint = @held_hint else controls.hint
+
+// A hint with more lines or fewer moves every button below it, so it waits until a press is over.
+pub action hold_hint() {
+  restart if running
+
+  @held_hint = @hint
+  await Window.wait_for(["pointerup", "pointercancel", "contextmenu"])
+  await race(() => await Window.wait_for(["click"]), () => await sleep(click_delay))
+  @held_hint = none
+}
+
 pub view Toolbar() {
-  <p id="hint" role="status" class.refused={controls.hint.is_refusal}>{controls.hint.text}</p>
-  <div class="toolbar">
+  <p id="hint" role="status" class.refused={@hint.is_refusal}>{@hint.text}</p>
+  <div class="toolbar" on.pointerdown={hold_hint()}>
     <div class="tools" role="group" aria-label="Tools">
       for tool in Tool.all { <ToolButton tool={tool}/> }
     </div>

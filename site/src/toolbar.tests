@@ -119,7 +119,10 @@ fn press_edge(tab: BrowserTab, button: Str, is_finger: Bool, is_foot: Bool, mean
   }
 
   meanwhile()
-  expect tab.bounding_box(button) == box
+
+  // A button that's down is drawn a little smaller, about its middle.
+  down = tab.bounding_box(button)
+  expect (down.y + down.height / 2.0 - (box.y + box.height / 2.0)).abs() < 0.01
   if is_finger { tab.finger_up() } else { tab.pointer_up() }
 }
 
@@ -128,8 +131,8 @@ fn aim_at_blue_lias(tab: BrowserTab, tool: Tool, is_on_crack: Bool) {
   tab.press("{Int(tool) + 1}")
   for key in ["left", "left", "down"] { tab.press_in(css("#coast"), key) }
   if is_on_crack { tab.press("down") }
-  hint = tab.bounding_box(css("#hint"))
-  expect hint.y + hint.height <= tab.bounding_box(css(".toolbar")).y
+  line = tab.bounding_box(css("#hint"))
+  expect line.y + line.height <= tab.bounding_box(css(".toolbar")).y
 }
 
 // The hint changes as the coast loses the focus, and again as another tab builds at the cursor.
@@ -159,4 +162,14 @@ test "whatever the hint says or comes to say, a press keeps the button that it l
   aim_at_blue_lias(tab, :move, true)
   press_edge(tab, "Visit the museum", is_finger, true, () => wait(500ms))
   expect tab.count(css("dialog")) == 1
+}
+
+test "the hint goes on after a press that makes no click" {
+  tab = open_game(moves_in("r2096 e"), has_touch_screen: true)
+  tap_at(tab, 3, 1)
+  tab.finger_down("End season", 20.0, 20.0)
+  tab.cancel_touch()
+  tab.press("3")
+  wait(1s)
+  expect text(tab, "#hint") == "That ground is cracked, and falls when the season ends."
 }
