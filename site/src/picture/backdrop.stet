@@ -12,7 +12,14 @@ data Look { brink: List<F64>, buried: List<Bone>, quarter: Quarter, pixels: Int 
 
 pub type Backdrop { canvas: HTMLCanvasElement, drawn: Look? = none }
 
-pub fn Backdrop.new() -> Backdrop { Backdrop { canvas: document.create_element("canvas") } }
+// When the browser's graphics restart, a canvas comes back blank.
+var is_wiped = false
+
+pub fn Backdrop.new() -> Backdrop {
+  canvas = document.create_element("canvas")
+  canvas.on_contextrestored(_ => @is_wiped = true)
+  Backdrop { canvas }
+}
 
 pub fn Backdrop.draw(
   edit self,
@@ -23,11 +30,12 @@ pub fn Backdrop.draw(
   quarter: Quarter,
 ) {
   look = Look { brink: outline.brink, buried, quarter, pixels: pen.canvas.width }
-  if @drawn != look {
+  if @drawn != look or backdrop.is_wiped {
     @canvas.width = pen.canvas.width
     @canvas.height = pen.canvas.height
     if @canvas.get_context("2d") is some(own_pen) { draw_land(own_pen, casts, look) }
     @drawn = look
+    backdrop.is_wiped = false
   }
 
   pen.draw_image(@canvas, 0, 0, width, height)
