@@ -35,7 +35,7 @@ async function expectPictureBack(tab, what) {
 
 await withTab(gpuFlags, async tab => {
   // Then nothing in the picture moves, and every pixel can be compared.
-  await tab.call("Emulation.setEmulatedMedia", { features: [{ name: "prefers-reduced-motion", value: "reduce" }] });
+  await tab.reduceMotion();
   await tab.resize(1280, 800);
   await tab.openGame("fossil_cliffs", "r2096 e");
   await tab.run(watchPicture);

@@ -1,9 +1,35 @@
 import test_tabs { css, open_tab, wait }
-import ./player { click_at, color, finish_season, is_sand, open_game, saved_text, text }
+import ./player { click_at, color, finish_season, is_sand, open_game, point_at, saved_text, text }
 import ./rules/examples { at, idle, moves_in, winning_moves }
 import ./rules/game { Move }
 
 with test_tabs
+
+// README.md gives these steps as its example, so keep the two alike.
+test "the first two seasons go as README.md shows them" {
+  set_time_limit(120s)
+  tab = open_game()
+  click_at(tab, 2, 0)
+  point_at(tab, 9, 6)
+  expect text(tab, "#hint") == "Move it here for 8 coins. It's 4 rows back at East Head."
+  click_at(tab, 9, 6)
+  tab.click("Museum")
+  point_at(tab, 0, 6)
+  expect text(tab, "#hint") == "Build the museum for 24 coins. It's 3 rows back at West Ness."
+  click_at(tab, 0, 6)
+  expect text(tab, "#hint") == "Built the museum at West Ness."
+  finish_season(tab)
+  expect text(tab, "#coins, #goals dd") == "14 coins | 1 of 25 | 4 of 12 | 0"
+
+  tab.click("Steps")
+  point_at(tab, 2, 0)
+  expect text(tab, "#hint") == "Build steps at Seal Point for 6 coins."
+  click_at(tab, 2, 0)
+  expect text(tab, "#hint") == "Built steps at Seal Point."
+  finish_season(tab)
+  expect text(tab, "#date strong, #coins, #goals dd")
+    == "Autumn, year 1 | 18 coins | 2 of 25 | 4 of 12 | 0"
+}
 
 test "ending a season moves the date on and collects the visitors' coins" {
   tab = open_game()

@@ -75,6 +75,13 @@ test "other advice stays when no move can be paid for, or the chapel needs the c
   expect advice(both) == "Get more sand onto Crab Hole, or draw the storm elsewhere."
 }
 
+test "when no move can be paid for and nothing else needs advising, the advice is still to move" {
+  game = replay(crowded_moves() + moves_in("s2 s7 c55 s0 s1"))
+  expect game.coins == 6 and warnings(game).size == 2
+  expect warnings(game).all(it => it.ends_with("Moving it costs 8 coins, and the village has 6."))
+  expect advice(game) == "Move what's on cracked ground before you end the season."
+}
+
 test "eight coins are enough to be offered a move, and with seven every warning gives the price" {
   exact = replay([:build_museum(at(0, 6)), :build_barrier(0)])
   expect exact.coins == 8

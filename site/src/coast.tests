@@ -1,6 +1,8 @@
 import test_tabs { BrowserTab, css }
 import ./picture/anatomy { figure_of }
-import ./player { color, colors, finish_season, is_sand, is_sea, is_turf, open_game, switch_to }
+import ./player {
+  arrow_heads, color, colors, finish_season, is_sand, is_sea, is_turf, open_game, switch_to,
+}
 import ./rules/coasts { Coast }
 import ./rules/examples {
   at, crowded_moves, idle, moves_in, museum_threatened, two_homes_threatened, winning_moves,
@@ -160,7 +162,6 @@ fn brightest(tab: BrowserTab, x: F64, y: F64) -> Int {
   [-3.0, 0.0, 3.0].map(aside => color(tab, x + aside, y).r).max() else 0
 }
 
-// An arrow is at (500, 547), and only its head is wide enough to reach these points.
 test "where the drift turns, arrows on the water point its way" {
   for (coast, moves, heads) in [
     (Coast.turning_sands, "r2096 e", [false, true]),
@@ -169,7 +170,7 @@ test "where the drift turns, arrows on the water point its way" {
   ] {
     tab = open_game(moves_in(moves), coast: coast)
     tab.set_reduced_motion(true)
-    expect colors(tab, [(490, 543), (510, 543)]).map(is_sand) == heads
+    expect arrow_heads(tab) == heads
     tab.close()
   }
 }

@@ -18,6 +18,22 @@ test "a cottage is offered, built, drawn and undone" {
   expect text(tab, "#coins") == "40 coins" and is_turf(color(tab, 50.0, 104.0))
 }
 
+test "pointing says what's there, or what the tool would do" {
+  tab = open_game(moves_in("b4"))
+  for (tool, stretch, row, hint) in [
+    ("Move", 0, 0, "The shore at West Ness has 4 loads of sand."),
+    ("Move", 0, 4, "Open ground, with a sea view. It's 1 row back at West Ness."),
+    ("Barrier", 4, 0, "Take down the barrier at Black Ven, and let its sand go."),
+    ("Steps", 4, 0, "There are steps here already."),
+  ] {
+    tab.click(tool)
+    player.point_at(tab, stretch, row)
+    expect text(tab, "#hint") == hint
+  }
+
+  expect text(tab, "#coins") == "32 coins"
+}
+
 test "a refused click says why, and costs nothing" {
   tab = open_game()
   tab.click("Museum")

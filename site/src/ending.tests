@@ -1,6 +1,6 @@
 import test_tabs { css }
-import ./player { click_at, finish_season, open_game, text }
-import ./rules/examples { at, crowded_moves, idle, moves_in, winning_moves }
+import ./player { arrow_heads, click_at, color, finish_season, is_turf, open_game, switch_to, text }
+import ./rules/examples { at, crowded_moves, idle, moves_in, two_bones_short, winning_moves }
 import ./rules/game { Move, replay }
 
 with test_tabs
@@ -53,7 +53,9 @@ test "the chapel's fall is warned of with no advice, and ends the game with no r
   expect text(tab, ".threat") == "The chapel falls when this season ends. It can't be moved."
   expect text(tab, ".track p") == "1 building will fall this season"
   finish_season(tab)
-  expect text(tab, "dialog h2") == "The chapel has fallen"
+  expect text(tab, "#coins, dialog h2") == "73 coins | The chapel has fallen"
+  expect text(tab, "dialog p")
+    == "The sea has taken the chapel, and the village has lost heart. They had collected 0 of the 25 bones."
   expect text(tab, "#goals dd") == "0 of 25 | 4 of 12 | 0"
   tab.click(css("dialog button", text: "Coasts"))
   expect tab.texts(css(".best"))[1] == "Not won yet"
@@ -64,6 +66,25 @@ test "time runs out after the sixth winter" {
   expect text(tab, "dialog p")
     == "The village has 0 of the 25 bones, and 2 of the 12 homes that it hoped for. It has no museum."
   expect text(tab, "#date") == "Winter, year 6 0 seasons left"
+}
+
+test "a game that can't be won may have all in hand, and stays in its last winter once it's over" {
+  set_time_limit(120s)
+  tab = open_game(coast: :turning_sands)
+  tab.set_reduced_motion(true)
+  spring_turf = color(tab, 205.0, 100.0)
+  switch_to(tab, idle(3), coast: :turning_sands)
+  winter_turf = color(tab, 205.0, 100.0)
+  expect is_turf(winter_turf) and winter_turf != spring_turf
+
+  switch_to(tab, two_bones_short(), coast: :turning_sands)
+  expect text(tab, "#date, #coins, #goals dd")
+    .starts_with("Winter, year 6 1 season left | 199 coins | 23 of 25 | 12 of 12")
+  expect text(tab, "#advice") == "All is in hand. End the season when you're ready."
+  finish_season(tab)
+  expect text(tab, "#date strong, #coins, dialog h2")
+    == "Winter, year 6 | 230 coins | Six years have gone by"
+  expect color(tab, 205.0, 100.0) == winter_turf and arrow_heads(tab) == [true, false]
 }
 
 test "a game in progress is only thrown away after asking" {

@@ -74,6 +74,12 @@ pub fn is_sand(color: TestColor) -> Bool { color.r > 200 and color.r > color.g >
 
 pub fn is_sea(color: TestColor) -> Bool { color.b > color.r + 20 and color.g > color.r + 20 }
 
+// Whether an arrow on the water has its head at the west, and whether at the east. The arrow is at
+// (500, 547), and only its head is wide enough to reach these points.
+pub fn arrow_heads(tab: BrowserTab) -> List<Bool> {
+  colors(tab, [(490, 543), (510, 543)]).map(is_sand)
+}
+
 pub fn text(tab: BrowserTab, selector: Str) -> Text { tab.texts(css(selector)).join(" | ") }
 
 pub fn finish_season(tab: BrowserTab) {

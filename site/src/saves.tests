@@ -193,3 +193,11 @@ test "a best that couldn't be saved is saved once there's room" {
   tab.reload()
   expect bests_listed(tab) == only_on(:fossil_cliffs, "3 stars in 17 seasons")
 }
+
+test "damaged best results start afresh, and cost no game" {
+  tab = open_game(moves_in("r2096 e"))
+  tab.store(:local, "bests", `{"scores":[["chapel_bay",{"stars":9,"seasons":19}]]}`)
+  tab.reload()
+  expect text(tab, "#date strong, #coins") == "Summer, year 1 | 38 coins"
+  expect bests_listed(tab) == List.filled(4, "Not won yet")
+}

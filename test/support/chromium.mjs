@@ -128,6 +128,10 @@ class Tab {
     return this.call("Emulation.setDeviceMetricsOverride", { width, height, deviceScaleFactor: 1, mobile });
   }
 
+  reduceMotion() {
+    return this.call("Emulation.setEmulatedMedia", { features: [{ name: "prefers-reduced-motion", value: "reduce" }] });
+  }
+
   setTextSize(pixels) {
     return this.call("Page.setFontSizes", { fontSizes: { standard: pixels } });
   }

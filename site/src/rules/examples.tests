@@ -56,6 +56,14 @@ pub fn chapel_cut_at_the_last() -> List<Move> {
   moves[..moves.size - 3] + moves_in("e e e e e e b5")
 }
 
+// Turning Sands in its last season, with 12 homes and 23 bones, and no way to get the rest.
+pub fn two_bones_short() -> List<Move> {
+  moves_in(
+    "r2004 m16 e s2 e e c63 e r4334 s5 e b6 e c35 e c45 e s6 e b9 e b1 c75 e c05 c76 e c46 x9 s9 e "
+      + "c44 b8 e e b3 x1 b4 e r7506 e r7614 b5 s3 e s0 e s9 b7 e e b9 e e"
+  )
+}
+
 // A game that's won in the spring of year 5, with no home lost. Each line is a season.
 pub fn winning_moves() -> List<Move> {
   seasons: List<List<Move>> = [
