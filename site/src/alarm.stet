@@ -4,12 +4,12 @@ import icons { Icon }
 import page { Rect }
 import widgets/floating { Placement }
 import ./bulletin
-import ./session
+import ./playback
 
 const focus_ring = 4.0
 
-live toll = bulletin.toll(session.shown)
-live notice = bulletin.notice(session.shown)
+live toll = bulletin.toll(playback.shown)
+live notice = bulletin.notice(playback.shown)
 
 // Tooltips are drawn over everything, so they keep out of the top of the window.
 pub live tip_placement = Placement {

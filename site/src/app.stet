@@ -9,6 +9,7 @@ import ./ending { Finale }
 import ./gauges { Gauges }
 import ./help { Help }
 import ./keys
+import ./playback
 import ./rules/weather { season_count, season_name }
 import ./saves
 import ./session
@@ -27,8 +28,8 @@ view Page() {
       <Toolbar/>
     </main>
     <Sidebar/>
-    if session.shown.ending() is some(ending) {
-      <Finale key={session.shown.coast} game={session.shown} ending={ending}/>
+    if playback.shown.ending() is some(ending) {
+      <Finale key={playback.shown.coast} game={playback.shown} ending={ending}/>
     }
     <Chooser/>
     <dialog.ConfirmDialog/>
@@ -56,19 +57,19 @@ action ask_to_start_again() {
 }
 
 view Masthead() {
-  live seasons_left = season_count - session.shown.season
+  live seasons_left = season_count - playback.shown.season
 
   <header class="masthead">
     <h1>"The Retreating Fossil Coast"</h1>
     <div class="place">
-      <p id="coast-name">{session.shown.coast.title}</p>
+      <p id="coast-name">{playback.shown.coast.title}</p>
       <button class="ghost" on.click={chooser.open()}><Icon name={icons.map}/>"Coasts"</button>
     </div>
     <p id="date">
-      <strong>{season_name(min(session.shown.season, season_count - 1))}</strong>
+      <strong>{season_name(min(playback.shown.season, season_count - 1))}</strong>
       <small>" {@seasons_left.with_noun("season", "seasons")} left"</small>
     </p>
-    <p id="coins"><Icon name={icons.coins}/>{session.shown.coins.with_noun("coin", "coins")}</p>
+    <p id="coins"><Icon name={icons.coins}/>{playback.shown.coins.with_noun("coin", "coins")}</p>
     <Help/>
     <button class="ghost" disabled={not session.has_begun} on.click={ask_to_start_again()}>
       <Icon name={icons.rotate_ccw}/>

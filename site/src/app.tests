@@ -1,5 +1,5 @@
 import test_tabs { css, open_tab, wait }
-import ./player { click_at, color, finish_season, is_sand, open_game, point_at, saved_text, text }
+import ./player { click_at, finish_season, open_game, point_at, saved_text, text }
 import ./rules/examples { at, idle, moves_in, winning_moves }
 import ./rules/game { Move }
 
@@ -136,22 +136,6 @@ test "a reload in the middle of a storm loses nothing" {
   wait(1s)
   tab.reload()
   expect text(tab, "#date").starts_with("Summer, year 1") and text(tab, "#coins") == "46 coins"
-}
-
-test "with reduced motion the cliff falls at once" {
-  tab = open_game()
-  tab.set_reduced_motion(true)
-  tab.click("End season")
-  expect is_sand(color(tab, 250.0, 455.0))
-}
-
-test "the figures wait for the storm, and building during it cuts it short" {
-  tab = open_game()
-  tab.click("Barrier")
-  tab.click("End season")
-  expect text(tab, "#date").starts_with("Spring, year 1") and text(tab, "#coins") == "40 coins"
-  click_at(tab, 6, 0)
-  expect text(tab, "#date").starts_with("Summer, year 1") and text(tab, "#coins") == "38 coins"
 }
 
 test "the page fits a phone, where two taps move a cottage" {

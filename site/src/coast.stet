@@ -3,20 +3,17 @@ import browser
 import page
 import ./alarm
 import ./controls
+import ./one_press { is_first_click, is_first_stroke }
 import ./picture/cursor { Cursor }
 import ./picture/layout { Point }
 import ./picture/paint { Pen, scale_to }
-import ./picture/passage { Passage }
 import ./picture/scene { Painter, Scene }
+import ./playback
 import ./session
 
 live scene = Scene {
   game: session.game,
-  passage: session.passing.map(before => Passage {
-    before,
-    after: session.outcome,
-    progress: session.progress,
-  }),
+  passage: playback.passage,
   prospects: controls.prospects,
   cursor: Cursor {
     plot: controls.cursor,
@@ -32,7 +29,7 @@ fn animate(canvas: HTMLCanvasElement) {
   loop {
     now = await Window.next_frame()
     fit(canvas, pen)
-    painter.draw(pen, @scene, if session.is_motion_reduced() { 0.0 } else { now / 1000.0 })
+    painter.draw(pen, @scene, if playback.is_motion_reduced() { 0.0 } else { now / 1000.0 })
   }
 }
 
@@ -53,8 +50,7 @@ fn follow(event: PointerEvent) {
 }
 
 fn click(event: PointerEvent) {
-  // The second half of a double click would take down the barrier that the first half built.
-  if event.click_count > 1 { return }
+  if not is_first_click(event) { return }
   follow(event)
   controls.use_tool()
 }
@@ -80,7 +76,7 @@ fn press(event: KeyEvent) {
     "ArrowRight" => nudge(1, 0)
     "ArrowUp" => nudge(0, 1)
     "ArrowDown" => nudge(0, -1)
-    "Enter" | " " => if not event.repeat { controls.use_tool() }
+    "Enter" | " " => if is_first_stroke(event) { controls.use_tool() }
     else => return
   }
 

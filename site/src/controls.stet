@@ -1,4 +1,7 @@
 // The tool in the player's hand, and the plot that it's pointed at.
+import ./last_press
+import ./one_press
+import ./playback
 import ./rules/forecast { forecast }
 import ./rules/game { Game, Move }
 import ./rules/grid { Plot, Row, Stretch, row_count, stretch_count }
@@ -40,7 +43,7 @@ pub live refusal = if @aim is some(move) {
 
 // The forecast allows for the move under the cursor, so a barrier's effect shows before it's paid
 // for.
-pub live prospects = forecast(session.passing else with_aim() else session.game)
+pub live prospects = forecast(playback.passing else with_aim() else session.game)
 
 pub live hint = if @just_made is some(move) {
   Hint { text: tools.receipt(session.game, move) }
@@ -61,7 +64,7 @@ fn refusal_of(move: Move) -> Refusal? {
 }
 
 fn prompt() -> Text {
-  if session.shown.ending() is not none { return Refusal.game_is_over.reason }
+  if playback.shown.ending() is not none { return Refusal.game_is_over.reason }
   if @aim is some(move) { return tools.offer(session.game, move) }
   if @held is some(plot) {
     return "{session.game.village.buildings[plot].title()} is on rollers. Choose where it goes."
@@ -69,7 +72,7 @@ fn prompt() -> Text {
 
   if @cursor is some(plot) {
     tools.describe(session.game, plot)
-  } else if session.is_wait_stopped {
+  } else if last_press.is_wait_stopped and playback.passing is none {
     "The wait stopped early, so that you don't miss this season's warning."
   } else {
     @tool.purpose(session.game)
@@ -82,10 +85,11 @@ pub fn choose(tool: Tool) {
   let_go()
 }
 
-// Nothing that was in hand comes along to another coast, whichever tab chose it.
+// Neither a storm nor what was in hand comes along to another coast, whichever tab chose it.
 task arrive {
   restart on saves.chosen
 
+  playback.cut_short()
   look_away()
   choose(:move)
 }
@@ -127,6 +131,9 @@ pub fn use_tool() {
   @just_made = none
   move = move_at_cursor() else return pick_up()
   session.play(move) catch _ { return }
+
+  // Whoever builds during a storm has seen enough of it.
+  playback.cut_short()
   @picked = none
   @just_made = move
   if @tool == :museum { @tool = :move }
@@ -145,15 +152,16 @@ pub fn undo() {
 
 pub fn start_again() {
   choose(:move)
+  playback.cut_short()
   session.start_again()
 }
 
 pub fn end_season() {
   look_away()
-  session.pass(:season)
+  one_press.pass(:season)
 }
 
 pub fn wait_out_the_year() {
   look_away()
-  session.pass(:rest_of_year)
+  one_press.pass(:rest_of_year)
 }

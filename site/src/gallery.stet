@@ -1,10 +1,10 @@
 // The museum's skeleton, with an outline in the place of each bone that hasn't come yet.
 import widgets/dialog
 import ./picture/anatomy { figure_of }
+import ./playback
 import ./rules/game { Game }
 import ./rules/grid { stretch_name }
 import ./rules/skeleton { Bone, bone_count }
-import ./session
 
 type Whereabouts = buried | on_shore | collected
 
@@ -28,13 +28,13 @@ pub view Skeleton() {
     class="skeleton-mount"
     viewBox="0 -8 1004 326"
     role="img"
-    aria-label="A plesiosaur, with {session.shown.collection.bones().size} of its {bone_count} bones"
+    aria-label="A plesiosaur, with {playback.shown.collection.bones().size} of its {bone_count} bones"
   >
     for bone in Bone.all {
       <path
         d={@paths[Int(bone)]}
         data-bone={bone.name}
-        data-place={whereabouts(session.shown, bone).name}
+        data-place={whereabouts(playback.shown, bone).name}
       >
         <title>"The {bone.title}"</title>
       </path>
@@ -58,9 +58,9 @@ pub view Gallery() {
       <div class="case"><Skeleton/></div>
       <ul>
         for bone in Bone.all {
-          <li data-place={whereabouts(session.shown, bone).name}>
+          <li data-place={whereabouts(playback.shown, bone).name}>
             <span>"{bone.title} "</span>
-            <small>{label(session.shown, bone)}</small>
+            <small>{label(playback.shown, bone)}</small>
           </li>
         }
       </ul>

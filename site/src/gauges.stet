@@ -1,11 +1,11 @@
 // The row of figures under the picture, with one gauge below each stretch.
 import icons { Icon }
 import ./controls
+import ./playback
 import ./rules/cliff { wide_beach }
 import ./rules/forecast { Prospect }
 import ./rules/grid { Stretch, stretch_count, stretch_name }
 import ./rules/skeleton { buried_in }
-import ./session
 
 pub view Gauges() {
   <ol class="gauges" aria-label="The stretches, from west to east">
@@ -16,8 +16,8 @@ pub view Gauges() {
 }
 
 view Gauge(stretch: Stretch, prospect: Prospect?) {
-  live sand = session.shown.shore.beaches[stretch]
-  live buried = buried_in(session.shown.cliff, stretch)
+  live sand = playback.shown.shore.beaches[stretch]
+  live buried = buried_in(playback.shown.cliff, stretch)
 
   <li class.pointed={controls.cursor?.stretch == stretch}>
     <strong>{stretch_name(stretch)}</strong>

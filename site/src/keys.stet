@@ -1,6 +1,7 @@
 // The keyboard's shortcuts. The help dialog lists them from here.
 import widgets/shortcuts { Command, Listener }
 import ./controls
+import ./one_press { is_first_stroke }
 import ./tools { Tool }
 
 pub type Shortcut = choose(Tool) | put_down | undo | end_season | wait
@@ -18,8 +19,7 @@ pub live commands: List<Command<Shortcut>> = Tool.all.map(tool => {
 var listener = Listener()
 
 pub fn press(event: KeyEvent) {
-  // A key that's held down mustn't run through the seasons.
-  if event.repeat { return }
+  if not is_first_stroke(event) { return }
   shortcut = @listener.press(event, @commands) else return
   match shortcut {
     :choose(tool) => controls.choose(tool)

@@ -2,19 +2,20 @@
 import icons { Icon }
 import ./bulletin
 import ./gallery { Gallery }
+import ./last_press
+import ./playback
 import ./rules/game { homes_wanted, losses_to_abandon }
 import ./rules/skeleton { bone_count }
 import ./rules/tourism
 import ./rules/weather { Season, quarter_of, season_count, weather_in }
-import ./session
 import ./toolbar
 
 pub view Sidebar() {
   <aside on.pointerdown={toolbar.hold_hint()}>
-    if session.shown.season == 0 { <Welcome/> }
+    if playback.shown.season == 0 { <Welcome/> }
     <Goals/>
     <Coastguard/>
-    if session.shown.ending() is none {
+    if playback.shown.ending() is none {
       <Almanac/>
       <Visitors/>
     }
@@ -32,14 +33,14 @@ view Welcome() {
 }
 
 view Goals() {
-  live homes = session.shown.village.homes()
+  live homes = playback.shown.village.homes()
 
   <section id="goals" aria-label="Goals">
     <Gallery/>
     <dl>
       <Figure
         label="Bones collected"
-        figure="{session.shown.collection.bones().size} of {bone_count}"
+        figure="{playback.shown.collection.bones().size} of {bone_count}"
       />
       <Figure
         label="Homes standing"
@@ -47,7 +48,7 @@ view Goals() {
       />
       <Figure
         label="Homes lost ({losses_to_abandon} ends the game)"
-        figure="{session.shown.homes_lost}"
+        figure="{playback.shown.homes_lost}"
       />
     </dl>
   </section>
@@ -55,24 +56,24 @@ view Goals() {
 
 view Coastguard() {
   <div id="coastguard" role="alert">
-    for warning in bulletin.warnings(session.shown) {
+    for warning in bulletin.warnings(playback.shown) {
       <p class="threat"><Icon name={icons.triangle_alert}/>{warning}</p>
     }
   </div>
-  if session.shown.ending() is none and bulletin.advice(session.shown) is some(advice) {
+  if playback.shown.ending() is none and bulletin.advice(playback.shown) is some(advice) {
     <p id="advice"><Icon name={icons.lightbulb}/>{advice}</p>
   }
 }
 
 view News() {
-  live count = session.in_the_news.size
+  live count = last_press.in_the_news.size
 
-  if @count > 0 and session.passing is none {
+  if @count > 0 and playback.passing is none {
     <section id="news" aria-live="polite">
       <h2>
         if @count == 1 { "Last season" } else { "Last {@count} seasons" }
       </h2>
-      for i, before in session.in_the_news key i {
+      for i, before in last_press.in_the_news key i {
         <p>
           if @count > 1 { <b>"{quarter_of(before.season).title}: "</b> }
           {bulletin.news(before).join(" ")}
@@ -83,8 +84,8 @@ view News() {
 }
 
 view Almanac() {
-  live now = session.shown.season
-  live shore = session.shown.shore
+  live now = playback.shown.season
+  live shore = playback.shown.shore
 
   <section id="almanac">
     <h2>"Weather"</h2>
@@ -113,15 +114,15 @@ view Outlook(season: Season) {
     />
     <b>"{@weather.title} "</b>
     <small>{Int(@weather.force).with_noun("cut", "cuts")}</small>
-    if session.shown.coast.has_turning_drift {
-      heading = session.shown.coast.heading_in(season)
+    if playback.shown.coast.has_turning_drift {
+      heading = playback.shown.coast.heading_in(season)
       <small class="heading" class.west={heading == :west}>" Drifts {heading.name}"</small>
     }
   </li>
 }
 
 view Visitors() {
-  live trade = session.shown.trade()
+  live trade = playback.shown.trade()
 
   <section id="visitors">
     <h2>"Visitors " <span>"+{@trade.visitors()} coins"</span></h2>

@@ -1,6 +1,8 @@
 import icons { Icon }
 import ./bulletin
 import ./controls { Hint }
+import ./one_press { is_first_click }
+import ./playback
 import ./session
 import ./tools { Tool }
 
@@ -35,19 +37,16 @@ pub view Toolbar() {
   </div>
 }
 
-// A double click is one press, however slow the player's system lets one be.
-fn is_first_click(event: PointerEvent) -> Bool { event.click_count <= 1 }
-
 // The button counts the warnings, since in a small window they and the red signs can be out of
 // sight.
 view EndSeason() {
-  live toll = bulletin.toll(session.shown)
+  live toll = bulletin.toll(playback.shown)
 
   <button
     class="primary"
     aria-label="End season"
     aria-description={@toll}
-    aria-busy={session.pass.running}
+    aria-busy={one_press.pass.running}
     disabled={session.game.ending() is not none}
     on.click={if is_first_click(event) { controls.end_season() }}
   >
@@ -59,8 +58,8 @@ view EndSeason() {
 view WaitOutTheYear() {
   <button
     class="wait"
-    aria-description={bulletin.toll(session.shown)}
-    aria-busy={session.pass.running}
+    aria-description={bulletin.toll(playback.shown)}
+    aria-busy={one_press.pass.running}
     disabled={session.game.ending() is not none}
     on.click={if is_first_click(event) { controls.wait_out_the_year() }}
   >
