@@ -3,7 +3,7 @@ import ./player { finish_season, is_in_sight, make_move, open_game, saved_text, 
 import ./rules/coasts { Coast }
 import ./rules/examples {
   at, chapel_cut_at_the_last, idle, moves_in, museum_threatened, three_homes_threatened,
-  won_but_for_a_crack,
+  won_but_for_a_home,
 }
 import ./rules/game { Move, replay }
 import ./rules/grid { all_plots }
@@ -61,7 +61,7 @@ test "in any window, one press ends the season, and fells a building just if tha
   tab.set_reduced_motion(true)
   tab.resize(width, height)
   for moves in [
-    idle(0), idle(1), museum_threatened(), three_homes_threatened(), won_but_for_a_crack(at(4, 6)),
+    idle(0), idle(1), museum_threatened(), three_homes_threatened(), won_but_for_a_home(),
   ] {
     switch_to(tab, moves)
     does_fall =

@@ -1,6 +1,6 @@
 import test_tabs { css, open_tab, wait }
 import ./player { click_at, finish_season, open_game, point_at, saved_text, text }
-import ./rules/examples { at, idle, moves_in, winning_moves }
+import ./rules/examples { at, idle, moves_in, win_on }
 import ./rules/game { Move }
 
 with test_tabs
@@ -102,7 +102,7 @@ test "in a tab that slept, a double click or a double tap on End season only cat
 }
 
 test "Play again in a tab that slept doesn't wipe the game that another has begun" {
-  tab = open_game(winning_moves())
+  tab = open_game(win_on(:fossil_cliffs))
   tab.store(:local, "village", saved_text(idle(3)), is_heard: false)
   tab.click("Play again")
   expect text(tab, "#date").starts_with("Winter, year 1")
@@ -183,6 +183,6 @@ test "a whole game can be won by hand" {
   set_time_limit(300s)
   tab = open_game()
   tab.set_reduced_motion(true)
-  for move in winning_moves() { player.make_move(tab, move) }
+  for move in win_on(:fossil_cliffs) { player.make_move(tab, move) }
   expect text(tab, "dialog h2") == "The giant is whole" and text(tab, "#coins") == "18 coins"
 }

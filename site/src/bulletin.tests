@@ -1,7 +1,7 @@
 import ./rules/examples {
-  at, chapel_cut_at_the_last, crowded_moves, idle, moves_in, museum_threatened,
-  three_homes_threatened, two_homes_threatened, win_on, winning_moves, won_at_the_last,
-  won_but_for_a_crack, won_but_for_the_chapel,
+  at, chapel_cut_at_the_last, crowded_and_out_of_time, crowded_moves, first_seasons, idle, moves_in,
+  museum_threatened, one_move_short, three_homes_threatened, two_homes_threatened, win_on,
+  won_at_the_last, won_but_for_a_home, won_but_for_the_chapel, won_but_for_the_museum,
 }
 import ./rules/game { Move, replay }
 
@@ -95,10 +95,9 @@ test "eight coins are enough to be offered a move, and with seven every warning 
 
 test "nobody is warned once the game is over" {
   expect warnings(Game()) == ["Samphire Cottage falls when this season ends, unless you move it."]
-  expect warnings(replay(winning_moves())) == []
+  expect warnings(replay(win_on(:fossil_cliffs))) == []
 
-  // This game runs out of time with a cottage on a crack.
-  over = replay(crowded_moves() + [:relocate(at(4, 4), at(5, 5)), :end_season])
+  over = replay(crowded_and_out_of_time())
   expect over.village.threatened(over.cliff).size == 1 and warnings(over) == []
 }
 
@@ -111,13 +110,12 @@ test "the advice doesn't give the all-clear for a season that would empty the vi
 }
 
 test "the advice promises a win for moving only while that would win" {
-  home = won_but_for_a_crack(at(4, 6))
+  home = won_but_for_a_home()
   promise = "Move what's on cracked ground, and the game is won."
-  expect advice(replay(home)) == promise
-    and advice(replay(won_but_for_a_crack(at(6, 3)))) == promise
+  expect advice(replay(home)) == promise and advice(replay(won_but_for_the_museum())) == promise
 
   // These are short of coins, short of a home, and over.
-  for moves in [home + [:build_barrier(5)], home[..home.size - 1].list(), won_at_the_last()] {
+  for moves in [home + [:build_barrier(5)], one_move_short(home), won_at_the_last()] {
     expect advice(replay(moves)) != promise
   }
 }
@@ -152,8 +150,8 @@ test "there's no notice of the last storm, whose cracks don't count" {
 }
 
 test "a win that's there for the moving is advised before the chapel, whose notice stays" {
-  won = win_on(:chapel_bay)
-  game = replay(won[..won.size - 6] + moves_in("e s8 c56 e b5 e e"), coast: :chapel_bay)
+  moves = first_seasons(win_on(:chapel_bay), 15) + moves_in("e s8 c56 e b5 e e")
+  game = replay(moves, coast: :chapel_bay)
   expect notice(game) is not none
   expect advice(game) == "Move what's on cracked ground, and the game is won."
 }

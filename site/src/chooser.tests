@@ -1,6 +1,6 @@
 import test_tabs { BrowserTab, css, open_tab, wait }
 import ./player { choose_coast, make_move, open_game, saved_text, text }
-import ./rules/examples { idle, moves_in, winning_moves }
+import ./rules/examples { idle, moves_in, win_on }
 
 with test_tabs
 
@@ -69,7 +69,7 @@ test "a tab that slept shows the coast that it chooses as that game now stands" 
 }
 
 test "a game's end offers the coasts, and each ended game has its own ending" {
-  tab = open_game(winning_moves())
+  tab = open_game(win_on(:fossil_cliffs))
   tab.store(:local, "village.chapel_bay", saved_text(moves_in("r2096 e e e e e")))
   tab.click(css("dialog button", text: "Coasts"))
   expect text(tab, "dialog h2") == "Choose a coast"
@@ -77,7 +77,7 @@ test "a game's end offers the coasts, and each ended game has its own ending" {
   expect text(tab, "dialog h2") == "The chapel has fallen"
   tab.click("Play again")
   expect text(tab, "#coast-name, #coins") == "Chapel Bay | 40 coins"
-  expect tab.stored(:local, "village") == saved_text(winning_moves())
+  expect tab.stored(:local, "village") == saved_text(win_on(:fossil_cliffs))
 }
 
 test "the keyboard alone chooses a coast, from the masthead or from a game's end" {
@@ -92,7 +92,7 @@ test "the keyboard alone chooses a coast, from the masthead or from a game's end
 }
 
 test "on a phone, the list and the ending fit, and a tap chooses the last coast" {
-  tab = open_game(winning_moves())
+  tab = open_game(win_on(:fossil_cliffs))
   tab.resize(320, 390)
   expect not tab.overflows_horizontally(css("dialog"))
   tab.tap(css("dialog button", text: "Coasts"))

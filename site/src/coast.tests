@@ -5,8 +5,8 @@ import ./player {
 }
 import ./rules/coasts { Coast }
 import ./rules/examples {
-  at, crowded_moves, idle, moves_in, museum_threatened, two_homes_threatened, winning_moves,
-  won_at_the_last,
+  at, crowded_and_out_of_time, crowded_moves, first_seasons, idle, moves_in, museum_threatened,
+  nearly_won, two_homes_threatened, won_at_the_last,
 }
 import ./rules/game { Ending, Move, replay }
 import ./rules/grid { Plot }
@@ -82,7 +82,7 @@ test "a sign hangs over each threatened building in any row, and over no other" 
     (two_homes_threatened(), [at(3, 2), at(4, 1)]),
     (idle(5), [at(4, 3)]),
     (crowded, [at(4, 4), at(9, 5)]),
-    (crowded[..crowded.size - 10].list(), [at(0, 6)]),
+    (first_seasons(crowded, 20), [at(0, 6)]),
   ]
 
   tab = open_game()
@@ -94,15 +94,14 @@ test "a sign hangs over each threatened building in any row, and over no other" 
 }
 
 test "no sign says that a home will fall once time has run out" {
-  tab = open_game(crowded_moves() + [:relocate(at(4, 4), at(5, 5)), :end_season])
+  tab = open_game(crowded_and_out_of_time())
   expect not has_sign(tab, at(4, 5))
 }
 
 test "however a game ends, its signs, written warnings and hints agree on what will fall" {
   set_time_limit(120s)
-  won = winning_moves()
   endings: List<(Ending?, List<Move>)> = [
-    (none, won[..won.size - 3] + [:build_cottage(at(0, 5)), :end_season, :build_cottage(at(7, 5))]),
+    (none, nearly_won() + moves_in("c05 e c75")),
     (:won, won_at_the_last()),
     (
       :abandoned,
@@ -110,7 +109,7 @@ test "however a game ends, its signs, written warnings and hints agree on what w
         + idle(3)
         + [:relocate(at(6, 4), at(6, 2)), :end_season],
     ),
-    (:out_of_time, crowded_moves() + [:relocate(at(4, 4), at(5, 5)), :end_season]),
+    (:out_of_time, crowded_and_out_of_time()),
   ]
 
   tab = open_game()

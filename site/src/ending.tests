@@ -1,13 +1,15 @@
 import test_tabs { css }
 import ./player { arrow_heads, click_at, color, finish_season, is_turf, open_game, switch_to, text }
-import ./rules/examples { at, crowded_moves, idle, moves_in, two_bones_short, winning_moves }
-import ./rules/game { Move, replay }
+import ./rules/examples {
+  at, crowded_and_out_of_time, crowded_moves, idle, moves_in, nearly_won, one_move_short,
+  two_bones_short, win_on,
+}
+import ./rules/game { replay }
 
 with test_tabs
 
 test "the twelfth home wins, and playing again starts afresh" {
-  moves = winning_moves()
-  tab = open_game(moves[..moves.size - 1])
+  tab = open_game(one_move_short(win_on(:fossil_cliffs)))
   expect tab.count(css("dialog")) == 0 and text(tab, "#goals dd") == "25 of 25 | 11 of 12 | 0"
   tab.click("Cottage")
   click_at(tab, 3, 6)
@@ -21,16 +23,13 @@ test "the twelfth home wins, and playing again starts afresh" {
 }
 
 test "a slow win misses a star" {
-  moves = winning_moves()
-  tab = open_game(moves[..moves.size - 1] + idle(4) + [:build_cottage(at(2, 6))])
+  tab = open_game(one_move_short(win_on(:fossil_cliffs)) + moves_in("e e e e c26"))
   expect text(tab, "dialog .earned").contains("The whole skeleton")
   expect text(tab, "dialog li:not(.earned)").contains("Within 20 seasons")
 }
 
 test "a win that lost a home misses that star alone" {
-  moves = winning_moves()
-  loss = [Move.build_cottage(at(0, 5))] + idle(2)
-  tab = open_game(moves[..moves.size - 3] + loss + moves[moves.size - 2..])
+  tab = open_game(nearly_won() + moves_in("c05 e e c75 c36"))
   expect text(tab, "dialog li") == "The whole skeleton | Missed: No home lost | Within 20 seasons"
 }
 
@@ -98,7 +97,7 @@ test "a game in progress is only thrown away after asking" {
 }
 
 test "a village that runs out of time with homes to spare is told that it had enough" {
-  game = replay(crowded_moves() + [:relocate(at(4, 4), at(5, 5)), :end_season])
+  game = replay(crowded_and_out_of_time())
   expect story(game, :out_of_time)
     == "The village has 23 of the 25 bones, and the 12 homes that it hoped for."
 }

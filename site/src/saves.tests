@@ -1,6 +1,6 @@
 import test_tabs { BrowserTab, css, wait }
 import ./player { click_at, make_move, open_game, saved_text, slot_of, switch_to, text }
-import ./rules/examples { idle, moves_in, win_on, winning_moves, won_at_the_last }
+import ./rules/examples { idle, moves_in, one_move_short, win_on, won_at_the_last }
 
 with test_tabs
 
@@ -116,7 +116,7 @@ fn only_on(won: Coast, best: Str) -> List<Text> {
 // The last move is made by hand, so that the win happens in this tab.
 fn finish(tab: BrowserTab, moves: List<Move>, coast: Coast = :fossil_cliffs) {
   tab.set_reduced_motion(true)
-  switch_to(tab, moves[..moves.size - 1].list(), coast: coast)
+  switch_to(tab, one_move_short(moves), coast: coast)
   make_move(tab, moves[moves.size - 1])
   expect text(tab, "dialog h2") == "The giant is whole"
 }
@@ -124,7 +124,7 @@ fn finish(tab: BrowserTab, moves: List<Move>, coast: Coast = :fossil_cliffs) {
 test "an earlier version's win is the best, and outlasts Undo, New game, a reload and a worse win" {
   set_time_limit(120s)
   best = only_on(:fossil_cliffs, "3 stars in 17 seasons")
-  tab = open_game(winning_moves())
+  tab = open_game(win_on(:fossil_cliffs))
   expect text(tab, "#coast-name, dialog h2") == "Fossil Cliffs | The giant is whole"
   expect bests_listed(tab) == best
   tab.click("Undo")
@@ -142,7 +142,7 @@ test "a better win replaces the best" {
   tab = open_game()
   finish(tab, won_at_the_last())
   expect bests_listed(tab) == only_on(:fossil_cliffs, "2 stars in 24 seasons")
-  finish(tab, winning_moves())
+  finish(tab, win_on(:fossil_cliffs))
   expect bests_listed(tab) == only_on(:fossil_cliffs, "3 stars in 17 seasons")
 }
 
@@ -157,8 +157,7 @@ test "a win on a later coast is the best there, and nowhere else" {
 
 // This text is in people's browsers, so it mustn't change.
 test "a win is saved as the best before its storm has played out" {
-  moves = win_on(:chapel_bay)
-  tab = open_game(moves[..moves.size - 1], coast: :chapel_bay)
+  tab = open_game(one_move_short(win_on(:chapel_bay)), coast: :chapel_bay)
   tab.press("e")
   expect tab.count(css("dialog")) == 0
   expect tab.stored(:local, "bests") == `{"scores":[["chapel_bay",{"stars":3,"seasons":19}]]}`
@@ -166,7 +165,7 @@ test "a win is saved as the best before its storm has played out" {
 
 test "a tab that slept through a better win doesn't put its own in that one's place" {
   moves = won_at_the_last()
-  tab = open_game(moves[..moves.size - 1])
+  tab = open_game(one_move_short(moves))
   tab.store(
     :local,
     "bests",
@@ -179,7 +178,7 @@ test "a tab that slept through a better win doesn't put its own in that one's pl
 
 test "a win in a tab of the earlier version counts, though that tab then starts again" {
   tab = open_game(coast: :chapel_bay)
-  switch_to(tab, winning_moves())
+  switch_to(tab, win_on(:fossil_cliffs))
   switch_to(tab, [])
   expect bests_listed(tab) == only_on(:fossil_cliffs, "3 stars in 17 seasons")
 }
@@ -187,7 +186,7 @@ test "a win in a tab of the earlier version counts, though that tab then starts 
 test "a best that couldn't be saved is saved once there's room" {
   tab = open_game()
   tab.set_storage_full(true)
-  switch_to(tab, winning_moves())
+  switch_to(tab, win_on(:fossil_cliffs))
   tab.set_storage_full(false)
   tab.click("Play again")
   tab.reload()

@@ -1,5 +1,5 @@
 import ./rules/coasts { Coast }
-import ./rules/examples { idle, moves_in, win_on }
+import ./rules/examples { chapel_bay_all_but_won, moves_in }
 import ./rules/game { replay }
 
 fn length_of_wait(moves: Str, coast: Coast = :fossil_cliffs) -> Size {
@@ -12,8 +12,7 @@ test "a wait goes up to the next spring, from any season" {
 }
 
 test "a wait ends with the game" {
-  moves = win_on(:chapel_bay)
-  expect seasons_to_end(replay(moves[..moves.size - 2], coast: :chapel_bay)).size == 2
+  expect seasons_to_end(replay(chapel_bay_all_but_won(), coast: :chapel_bay)).size == 2
 }
 
 // The first storm cracks (3, 1).

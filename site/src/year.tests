@@ -5,7 +5,7 @@ import ./player {
   wait_out_the_year,
 }
 import ./rules/coasts { Coast }
-import ./rules/examples { at, idle, moves_in, win_on }
+import ./rules/examples { at, chapel_bay_all_but_won, idle, moves_in, win_on }
 
 with test_tabs
 
@@ -239,8 +239,7 @@ test "a wait stops at the chapel's notice, and again before the chapel falls" {
 
 test "a win on the way ends the wait, and is the coast's best" {
   set_time_limit(120s)
-  moves = win_on(:chapel_bay)
-  tab = open_game(moves[..moves.size - 2], coast: :chapel_bay)
+  tab = open_game(chapel_bay_all_but_won(), coast: :chapel_bay)
   expect text(tab, "#date strong") == "Summer, year 5"
   tab.focus(button)
   hold(tab, "enter")
@@ -248,7 +247,7 @@ test "a win on the way ends the wait, and is the coast's best" {
   tab.click("Look at the coast")
   expect tab.is_disabled(button)
   tab.press("w")
-  expect tab.stored(:local, "village.chapel_bay") == saved_text(moves)
+  expect tab.stored(:local, "village.chapel_bay") == saved_text(win_on(:chapel_bay))
   expect text(tab, "#news h2") == "Last 2 seasons"
   tab.click("Coasts")
   expect tab.texts(css(".best"))[1] == "3 stars in 19 seasons"

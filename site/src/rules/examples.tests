@@ -1,4 +1,4 @@
-// Games that several tests share.
+// Games that several tests share. Each is on Fossil Cliffs, unless another coast is named.
 import ./coasts { Coast }
 import ./game { Move }
 import ./grid { Plot, Row, Stretch }
@@ -25,10 +25,27 @@ pub fn moves_in(short: Str) -> List<Move> {
   })
 }
 
-// A game that earns three stars. On the later coasts, it's won as its 19th season ends.
+// A game as far as the end of this many seasons.
+pub fn first_seasons(moves: [Move], count: Size) -> List<Move> {
+  var kept = List<Move>()
+  for move in moves {
+    if kept.count(it => it == :end_season) == count { return kept }
+    kept.push(move)
+  }
+
+  panic("the game doesn't go on after {count} seasons")
+}
+
+pub fn one_move_short(moves: [Move]) -> List<Move> { moves[..moves.size - 1] }
+
+// A game that earns three stars. On Fossil Cliffs it's won by building, after 17 seasons, and on
+// the later coasts as its 19th season ends.
 pub fn win_on(coast: Coast) -> List<Move> {
   match coast {
-    :fossil_cliffs => winning_moves()
+    :fossil_cliffs => moves_in(
+      "r2096 e m63 e s1 e e s3 e r4346 s5 e b4 b8 e b0 e x8 s4 s8 e x0 x4 s0 e c15 e b1 b4 e "
+        + "x4 c74 e c95 e x1 b7 c56 e x7 c45 e s1 s7 c85 e c75 c36"
+    )
     :chapel_bay => moves_in(
       "r2074 m36 e s2 e b0 e e c34 e s6 b2 e b6 x0 e x6 x2 c15 e e r4344 s3 b4 b1 e c75 e x4 c85 e "
         + "x1 c45 e s1 b1 b8 b4 e x1 c25 c35 e c05 e e s8 e e"
@@ -44,16 +61,34 @@ pub fn win_on(coast: Coast) -> List<Move> {
   }
 }
 
+// The win, just before its 17th storm cracks (0, 5) and (3, 5). `e c75 c36` would finish it.
+pub fn nearly_won() -> List<Move> {
+  first_seasons(win_on(:fossil_cliffs), 16) + moves_in("s1 s7 c85")
+}
+
+// In these two the win is held up, since a building was moved to (0, 5) before that storm.
+pub fn won_but_for_a_home() -> List<Move> { nearly_won() + moves_in("r4605 e c75 c36") }
+
+pub fn won_but_for_the_museum() -> List<Move> { nearly_won() + moves_in("r6305 e c75 c36") }
+
+// A game that's won as its last season ends, by a storm that cracks (3, 6) under a home.
+pub fn won_at_the_last() -> List<Move> {
+  first_seasons(win_on(:fossil_cliffs), 16) + idle(7) + moves_in("s2 s8 c16 c26 c36 b2 e")
+}
+
+// Chapel Bay's win, with nothing left to do but end two seasons.
+pub fn chapel_bay_all_but_won() -> List<Move> {
+  first_seasons(win_on(:chapel_bay), 17) + moves_in("s8")
+}
+
 // Chapel Bay's win, but finished so that its last storm cracks the ground under the chapel.
 pub fn won_but_for_the_chapel() -> List<Move> {
-  moves = win_on(:chapel_bay)
-  moves[..moves.size - 6] + moves_in("c05 e b5 e s8 e e")
+  first_seasons(win_on(:chapel_bay), 15) + moves_in("c05 e b5 e s8 e e")
 }
 
 // Chapel Bay in its 24th season, whose storm will crack the ground under the chapel.
 pub fn chapel_cut_at_the_last() -> List<Move> {
-  moves = win_on(:chapel_bay)
-  moves[..moves.size - 3] + moves_in("e e e e e e b5")
+  first_seasons(win_on(:chapel_bay), 17) + idle(6) + moves_in("b5")
 }
 
 // Turning Sands in its last season, with 12 homes and 23 bones, and no way to get the rest.
@@ -64,74 +99,20 @@ pub fn two_bones_short() -> List<Move> {
   )
 }
 
-// A game that's won in the spring of year 5, with no home lost. Each line is a season.
-pub fn winning_moves() -> List<Move> {
-  seasons: List<List<Move>> = [
-    [:relocate(at(2, 0), at(9, 6))],
-    [:build_museum(at(6, 3))],
-    [:build_steps(1)],
-    [],
-    [:build_steps(3)],
-    [:relocate(at(4, 3), at(4, 6)), :build_steps(5)],
-    [:build_barrier(4), :build_barrier(8)],
-    [:build_barrier(0)],
-    [:remove_barrier(8), :build_steps(4), :build_steps(8)],
-    [:remove_barrier(0), :remove_barrier(4), :build_steps(0)],
-    [:build_cottage(at(1, 5))],
-    [:build_barrier(1), :build_barrier(4)],
-    [:remove_barrier(4), :build_cottage(at(7, 4))],
-    [:build_cottage(at(9, 5))],
-    [:remove_barrier(1), :build_barrier(7), :build_cottage(at(5, 6))],
-    [:remove_barrier(7), :build_cottage(at(4, 5))],
-    [:build_steps(1), :build_steps(7), :build_cottage(at(8, 5))],
-  ]
-
-  seasons.flat_map(moves => moves + [Move.end_season])
-    + [:build_cottage(at(7, 5)), :build_cottage(at(3, 6))]
-}
-
-// The winning game, but with one building moved to (0, 5), just before the 17th storm cracks that.
-pub fn won_but_for_a_crack(moved: Plot) -> List<Move> {
-  var moves = winning_moves()
-  moves.insert(moves.size - 3, :relocate(moved, at(0, 5)))
-  moves
-}
-
-// A game that's won as its last season ends, by a storm that cracks (3, 6) under a home.
-pub fn won_at_the_last() -> List<Move> {
-  opening = winning_moves()
-  opening[..opening.size - 6] + idle(7) + [
-    :build_steps(2), :build_steps(8), :build_cottage(at(1, 6)), :build_cottage(at(2, 6)),
-    :build_cottage(at(3, 6)), :build_barrier(2), :end_season,
-  ]
-}
-
 // Two cottages are on cracks, at Blue Lias and Black Ven, and a third is two rows behind one.
-pub fn two_homes_threatened() -> List<Move> {
-  [Move.build_cottage(at(3, 2)), :build_cottage(at(4, 1))] + idle(3)
-}
+pub fn two_homes_threatened() -> List<Move> { moves_in("c32 c41 e e e") }
 
 // No storm makes more than three cuts, so no more buildings than this can fall at once.
-pub fn three_homes_threatened() -> List<Move> {
-  [Move.relocate(at(2, 0), at(6, 2)), :relocate(at(4, 3), at(4, 2)), :build_cottage(at(0, 3))]
-    + idle(4)
-}
+pub fn three_homes_threatened() -> List<Move> { moves_in("r2062 r4342 c03 e e e e") }
 
-pub fn museum_threatened() -> List<Move> { [Move.build_museum(at(3, 1))] + idle(1) }
+pub fn museum_threatened() -> List<Move> { moves_in("m31 e") }
 
-// The winning game, but with bones left on the shore so that it goes on. By its last season it
-// has built 17 cottages, and the first and the last are both on cracks.
+// The win, but with bones left on the shore so that it goes on. By its last season it has built 17
+// cottages, and the first and the last are both on cracks.
 pub fn crowded_moves() -> List<Move> {
-  seasons: List<List<Move>> = [
-    [:build_cottage(at(0, 6)), :build_cottage(at(1, 6))],
-    [:build_cottage(at(2, 6)), :build_cottage(at(3, 6))],
-    [:build_cottage(at(6, 6))],
-    [:build_cottage(at(7, 6))],
-    [:build_cottage(at(8, 6)), :build_cottage(at(6, 5))],
-    [:build_barrier(3), :build_barrier(8)],
-    [:relocate(at(9, 5), at(7, 5)), :relocate(at(9, 6), at(9, 5)), :relocate(at(6, 5), at(4, 4))],
-  ]
-
-  opening = winning_moves()
-  opening[..opening.size - 6] + seasons.flat_map(moves => moves + [Move.end_season])
+  first_seasons(win_on(:fossil_cliffs), 16)
+    + moves_in("c06 c16 e c26 c36 e c66 e c76 e c86 c65 e b3 b8 e r9575 r9695 r6544 e")
 }
+
+// The crowded game saves one of those two, and runs out of time with another home on a crack.
+pub fn crowded_and_out_of_time() -> List<Move> { crowded_moves() + moves_in("r4455 e") }

@@ -1,6 +1,6 @@
 import ./examples {
-  at, crowded_moves, idle, winning_moves, won_at_the_last, won_but_for_a_crack,
-  won_but_for_the_chapel,
+  at, crowded_moves, idle, moves_in, nearly_won, win_on, won_at_the_last, won_but_for_a_home,
+  won_but_for_the_chapel, won_but_for_the_museum,
 }
 
 test "a move costs its price, and is refused without it" {
@@ -56,7 +56,7 @@ test "the third lost home empties the village" {
 
 test "the game can be won with three stars, and only by its last move" {
   var game = Game()
-  for move in winning_moves() {
+  for move in win_on(:fossil_cliffs) {
     expect game.ending() is none
     game.play(move)
   }
@@ -66,7 +66,7 @@ test "the game can be won with three stars, and only by its last move" {
 }
 
 test "a home on a crack holds up the win, until the move that clears it" {
-  var game = replay(won_but_for_a_crack(at(4, 6)))
+  var game = replay(won_but_for_a_home())
   expect game.is_skeleton_on_show() and game.village.homes() == 12 and game.coins == 12
   expect game.cliff.is_cracked(at(0, 5)) and game.ending() is none
   game.play(:relocate(at(0, 5), at(4, 6)))
@@ -74,20 +74,20 @@ test "a home on a crack holds up the win, until the move that clears it" {
 }
 
 test "a home that holds up the win falls like any other, and the game goes on" {
-  game = replay(won_but_for_a_crack(at(4, 6)) + idle(1))
+  game = replay(won_but_for_a_home() + idle(1))
   expect game.ending() is none
   expect game.village.homes() == 11 and game.homes_lost == 1 and game.coins == 46
 }
 
 test "the museum on a crack holds up the win too" {
-  var game = replay(won_but_for_a_crack(at(6, 3)))
+  var game = replay(won_but_for_the_museum())
   expect game.ending() is none and game.coins == 10
   game.play(:relocate(at(0, 5), at(6, 3)))
   expect game.ending() == :won and game.coins == 2
 }
 
 test "homes to spare don't make up for one on a crack" {
-  var game = Game { ..replay(won_but_for_a_crack(at(4, 6))), coins: 20 }
+  var game = Game { ..replay(won_but_for_a_home()), coins: 20 }
   game.play(:build_cottage(at(6, 6)))
   expect game.village.homes() == 13 and game.ending() is none
 }
@@ -105,8 +105,7 @@ fn after_clearing_the_cracks(take game: Game) -> Game {
 
 // A home and the museum are on cracks, and new cottages fill the sound land one plot at a time.
 test "a win by moving is promised just when moving wins, whatever the coins and the room" {
-  moves = won_but_for_a_crack(at(4, 6))
-  var game = replay(moves[..moves.size - 3] + [:relocate(at(6, 3), at(3, 5)), :end_season])
+  var game = replay(nearly_won() + moves_in("r4605 r6335 e"))
   expect game.village.threatened(game.cliff).size == 2
 
   var promises = 0
@@ -137,19 +136,19 @@ test "the last storm may crack the chapel's ground, but a fall in the last seaso
 }
 
 test "a win loses a star for a lost home, and another for taking over five years" {
-  won = replay(winning_moves())
+  won = replay(win_on(:fossil_cliffs))
   expect not Game { ..won, homes_lost: 1 }.is_unscathed()
   expect Game { ..won, season: 20 }.is_quick() and not Game { ..won, season: 21 }.is_quick()
   expect Game { ..won, season: 24 }.ending() == :won
 }
 
 test "twelve homes don't win without the skeleton on show" {
-  won = replay(winning_moves())
+  won = replay(win_on(:fossil_cliffs))
   expect Game { ..won, collection: Collection() }.ending() is none
 }
 
 test "all the bones aren't on show while there's no museum" {
-  won = replay(winning_moves())
+  won = replay(win_on(:fossil_cliffs))
   expect won.is_skeleton_on_show()
 
   // A storm over a bare beach at Crab Hole brings the museum down.

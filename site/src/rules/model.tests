@@ -4,7 +4,7 @@ import random
 import ../waiting
 import ./coasts { Coast }
 import ./examples {
-  at, crowded_moves, idle, win_on, winning_moves, won_at_the_last, won_but_for_a_crack,
+  at, crowded_moves, idle, win_on, won_at_the_last, won_but_for_a_home, won_but_for_the_museum,
 }
 import ./game { Ending, Game, Move, replay }
 import ./grid { Plot }
@@ -226,10 +226,10 @@ fn choose_move(edit dice: random.Rng, model: Model) -> Move {
 
 test "the examples play out as the plain version does" {
   games = [
-    winning_moves(),
+    win_on(:fossil_cliffs),
     crowded_moves(),
-    won_but_for_a_crack(at(4, 6)) + idle(1),
-    won_but_for_a_crack(at(6, 3)) + [:relocate(at(0, 5), at(6, 3))],
+    won_but_for_a_home() + idle(1),
+    won_but_for_the_museum() + [:relocate(at(0, 5), at(6, 3))],
     won_at_the_last(),
   ]
 
