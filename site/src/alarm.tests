@@ -42,7 +42,7 @@ fn sightings(tab: BrowserTab, width: Int, height: Int, of: Str = "fall") -> List
 
 test "a small window shows the fall wherever it's scrolled, until the home is moved" {
   set_time_limit(180s)
-  tab = open_game([Move.relocate(at(2, 0), at(6, 2))] + idle(4))
+  tab = open_game(moves_in("r2062 e e e e"))
   for (width, height) in small_windows {
     tab.resize(width, height)
     expect sightings(tab, width, height) == [true, true, true]
@@ -114,7 +114,7 @@ fn is_focus_in_sight(tab: BrowserTab, height: Int) -> Bool {
 
 test "going either way by Tab, the alarm never hides the focus, and no tooltip hides the alarm" {
   set_time_limit(180s)
-  (moves, coast) = or_with_notice([:build_steps(1)], each(false, true))
+  (moves, coast) = or_with_notice(moves_in("s1"), each(false, true))
   tab = open_game(moves, coast: coast)
   for (width, height) in small_windows {
     tab.resize(width, height)
@@ -133,17 +133,17 @@ test "going either way by Tab, the alarm never hides the focus, and no tooltip h
 }
 
 test "a dialog can cover the alarm, so no season ends behind one" {
-  tab = open_game([:build_steps(1)])
+  tab = open_game(moves_in("s1"))
   tab.click(each("Coasts", "How to play", "New game", "Visit the museum"))
   key = each("e", "w")
   tab.press(key)
   tab.click(css("dialog h2"))
   tab.press(key)
-  expect tab.stored(:local, "village") == saved_text([:build_steps(1)])
+  expect tab.stored(:local, "village") == saved_text(moves_in("s1"))
 }
 
 test "an alarm that comes up over the focus moves it clear" {
-  tab = open_game([:build_steps(1), :relocate(at(2, 0), at(2, 6))])
+  tab = open_game(moves_in("s1 r2026"))
   tab.resize(320, 390)
   tab.focus("Undo")
   scroll_to(tab, tab.bounding_box("Undo").y - tab.bounding_box(css("body")).y)

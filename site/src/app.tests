@@ -1,7 +1,6 @@
 import test_tabs { css, open_tab, wait }
 import ./player { click_at, finish_season, open_game, point_at, saved_text, text }
-import ./rules/examples { at, idle, moves_in, win_on }
-import ./rules/game { Move }
+import ./rules/examples { idle, moves_in, win_on }
 
 with test_tabs
 
@@ -54,7 +53,7 @@ test "the game is still there after a reload, and two tabs play the same one" {
 
 test "while one tab plays a storm out, what another does can't spend the turn twice or undo it" {
   set_time_limit(120s)
-  tab = open_game([:build_cottage(at(3, 1))])
+  tab = open_game(moves_in("c31"))
   other = open_tab("/")
   other.set_frame_rate(2)
   tab.press("e")
@@ -74,7 +73,7 @@ test "while one tab plays a storm out, what another does can't spend the turn tw
 
 // A tab that's frozen, or kept for the Back button, doesn't hear what another tab saves.
 test "a tab that slept through a season can't end the next one, whose warning it never showed" {
-  moves: List<Move> = [:relocate(at(2, 0), at(3, 1))]
+  moves = moves_in("r2031")
   tab = open_game(moves)
   tab.store(:local, "village", saved_text(moves + idle(1)), is_heard: false)
   expect tab.count(css(".threat")) == 0
@@ -109,7 +108,7 @@ test "Play again in a tab that slept doesn't wipe the game that another has begu
 }
 
 test "a saved move that breaks the rules is passed over" {
-  tab = open_game([:build_barrier(1), :build_barrier(1), :remove_barrier(5)])
+  tab = open_game(moves_in("b1 b1 x5"))
   expect text(tab, "#coins") == "32 coins"
 }
 
@@ -163,7 +162,7 @@ test "the game goes on when the browser can't save it" {
 test "a building that's held in one tab can be moved away in another" {
   tab = open_game()
   click_at(tab, 2, 0)
-  tab.store(:local, "village", saved_text([:relocate(at(2, 0), at(0, 6))]))
+  tab.store(:local, "village", saved_text(moves_in("r2006")))
   click_at(tab, 5, 5)
   expect text(tab, "#hint") == "Open ground. It's 4 rows back at Old Nab."
     and text(tab, "#coins") == "32 coins"

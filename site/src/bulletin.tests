@@ -3,7 +3,7 @@ import ./rules/examples {
   museum_threatened, one_move_short, three_homes_threatened, two_homes_threatened, win_on,
   won_at_the_last, won_but_for_a_home, won_but_for_the_chapel, won_but_for_the_museum,
 }
-import ./rules/game { Move, replay }
+import ./rules/game { replay }
 
 test "the news tells what fell, what was found and what was cracked" {
   expect news(Game()) == [
@@ -13,7 +13,7 @@ test "the news tells what fell, what was found and what was cracked" {
     "Visitors spent 6 coins.",
   ]
 
-  expect news(replay([:build_museum(at(0, 6))] + idle(3))) == [
+  expect news(replay(moves_in("m06 e e e"))) == [
     "The steps fell at Black Ven.",
     "Uncovered: the lower back and right front ribs.",
     "The storm cracked West Ness, Black Ven and Crab Hole.",
@@ -28,11 +28,11 @@ test "the news names each building that fell" {
 }
 
 test "the news counts the bones that the museum took in" {
-  expect news(replay([:build_museum(at(0, 6))])).has("The museum took in 1 bone.")
+  expect news(replay(moves_in("m06"))).has("The museum took in 1 bone.")
 }
 
 test "the advice follows what the village lacks" {
-  museum: List<Move> = [:build_museum(at(0, 6))]
+  museum = moves_in("m06")
   expect advice(replay(moves_in("r2096")))?.starts_with("Build a museum") == true
   expect advice(replay(moves_in("r2096 m06")))
       ?.starts_with("A town worth staying in needs 12 homes")
@@ -40,9 +40,9 @@ test "the advice follows what the village lacks" {
   expect advice(replay(museum + idle(1)))
     == "Nobody can reach the right hind paddle. Build steps at or beside Seal Point."
 
-  reached = museum + [:relocate(at(4, 3), at(4, 6)), :build_steps(1)]
+  reached = museum + moves_in("r4346 s1")
   expect advice(replay(reached + idle(2)))?.starts_with("Visitors are being turned away") == true
-  later = reached + idle(5) + [:build_steps(3), :build_steps(5)] + idle(1)
+  later = reached + moves_in("e e e e e s3 s5 e")
   expect advice(replay(later))
     == "The storm will cut Crab Hole and find no bone. Steer it with barriers."
   expect advice(replay(later + idle(4)))?.starts_with("The storm has force to spare") == true
@@ -51,21 +51,20 @@ test "the advice follows what the village lacks" {
 test "the advice is to move a threatened home before anything is built" {
   move_first = "Move what's on cracked ground before you end the season."
   museum = "Build a museum, well back from the brink, to take in the bones."
-  three_on_cracks = "r2062 r4342 c03 e e e e"
   for (moves, coins, on_cracks, words) in [
-    (three_on_cracks, 35, 3, move_first),
-    ("{three_on_cracks} r6266 r4246", 19, 1, move_first),
-    ("{three_on_cracks} r6266 r4246 r0306", 11, 0, museum),
-    ("", 40, 1, move_first),
-    ("r2096", 32, 0, museum),
+    (three_homes_threatened(), 35, 3, move_first),
+    (three_homes_threatened() + moves_in("r6266 r4246"), 19, 1, move_first),
+    (three_homes_threatened() + moves_in("r6266 r4246 r0306"), 11, 0, museum),
+    (moves_in(""), 40, 1, move_first),
+    (moves_in("r2096"), 32, 0, museum),
   ] {
-    game = replay(moves_in(moves))
+    game = replay(moves)
     expect (game.coins, warnings(game).size) == (coins, on_cracks) and advice(game) == words
   }
 }
 
 test "other advice stays when no move can be paid for, or the chapel needs the coins" {
-  poor = replay(moves_in("r2062 r4342 c03 e e e e m96 r6266"))
+  poor = replay(three_homes_threatened() + moves_in("m96 r6266"))
   expect poor.coins == 3 and warnings(poor).size == 2
   expect advice(poor)
     == "Nobody can reach the right hind paddle. Build steps at or beside Seal Point."
@@ -83,11 +82,11 @@ test "when no move can be paid for and nothing else needs advising, the advice i
 }
 
 test "eight coins are enough to be offered a move, and with seven every warning gives the price" {
-  exact = replay([:build_museum(at(0, 6)), :build_barrier(0)])
+  exact = replay(moves_in("m06 b0"))
   expect exact.coins == 8
   expect warnings(exact) == ["Samphire Cottage falls when this season ends, unless you move it."]
 
-  short = replay(three_homes_threatened() + [:build_cottage(at(0, 6)), :build_barrier(0)])
+  short = replay(three_homes_threatened() + moves_in("c06 b0"))
   expect warnings(short).sorted() == ["Samphire", "Tamarisk", "Thrift"].map(name => {
     "{name} Cottage falls when this season ends. Moving it costs 8 coins, and the village has 7."
   })
@@ -103,7 +102,7 @@ test "nobody is warned once the game is over" {
 
 // One home has been lost and two are on cracks. Moving either would win the game.
 test "the advice doesn't give the all-clear for a season that would empty the village" {
-  game = replay(crowded_moves() + [:build_steps(2), :build_steps(7)])
+  game = replay(crowded_moves() + moves_in("s2 s7"))
   expect game.after(:end_season)?.ending() == :abandoned
   expect game.after(:relocate(at(4, 4), at(5, 5)))?.after(:end_season)?.ending() == :won
   expect advice(game) == "Move what's on cracked ground before you end the season."
@@ -115,7 +114,7 @@ test "the advice promises a win for moving only while that would win" {
   expect advice(replay(home)) == promise and advice(replay(won_but_for_the_museum())) == promise
 
   // These are short of coins, short of a home, and over.
-  for moves in [home + [:build_barrier(5)], one_move_short(home), won_at_the_last()] {
+  for moves in [home + moves_in("b5"), one_move_short(home), won_at_the_last()] {
     expect advice(replay(moves)) != promise
   }
 }

@@ -33,7 +33,7 @@ test "the buried giant is marked out on the turf" {
 // tail are thin, so this looks along a short line through each bone's middle.
 test "each bone that's still buried shows on the turf" {
   set_time_limit(120s)
-  tab = open_game([:relocate(at(4, 3), at(4, 6))] + idle(2))
+  tab = open_game(moves_in("r4346 e e"))
   hidden = Bone.all.filter(bone => {
     center = figure_of(bone).center
     (x, y) = (center.x.to_int_clamped(0, 1000), 184 + center.y.to_int_clamped(0, 310) * 44 / 62)
@@ -71,7 +71,7 @@ test "the chapel's spire rises at Crab Hole, on the coasts that have one" {
 test "a warning sign hangs over the threatened cottage, until it's moved" {
   sign = color(open_game(), 236.0, 340.0)
   expect sign.r > 200 and sign.g < 90
-  expect color(open_game([:relocate(at(2, 0), at(0, 6))]), 236.0, 340.0).g > 140
+  expect color(open_game(moves_in("r2006")), 236.0, 340.0).g > 140
 }
 
 test "a sign hangs over each threatened building in any row, and over no other" {
@@ -103,12 +103,7 @@ test "however a game ends, its signs, written warnings and hints agree on what w
   endings: List<(Ending?, List<Move>)> = [
     (none, nearly_won() + moves_in("c05 e c75")),
     (:won, won_at_the_last()),
-    (
-      :abandoned,
-      [Move.build_cottage(at(3, 1)), :build_cottage(at(4, 1))]
-        + idle(3)
-        + [:relocate(at(6, 4), at(6, 2)), :end_season],
-    ),
+    (:abandoned, moves_in("c31 c41 e e e r6462 e")),
     (:out_of_time, crowded_and_out_of_time()),
   ]
 
@@ -137,7 +132,7 @@ fn has_sign(tab: BrowserTab, plot: Plot) -> Bool {
 }
 
 test "the land is drawn afresh after a fall, and after the window changes size" {
-  tab = open_game([:relocate(at(2, 0), at(0, 6))])
+  tab = open_game(moves_in("r2006"))
   expect color(tab, 250.0, 490.0).r > 200
   finish_season(tab)
   expect is_sea(color(tab, 250.0, 497.0)) and is_sand(color(tab, 250.0, 455.0))
@@ -146,7 +141,7 @@ test "the land is drawn afresh after a fall, and after the window changes size" 
 }
 
 test "cracks, found bones, steps and barriers are drawn on their own stretches" {
-  tab = open_game([:build_barrier(7), :build_steps(9)])
+  tab = open_game(moves_in("b7 s9"))
   expect color(tab, 250.0, 475.0).b < 60 and color(tab, 350.0, 431.0).b > 60
   expect color(tab, 790.0, 434.0).r < 100 and is_sand(color(tab, 690.0, 415.0))
   expect color(tab, 935.0, 380.0).r > color(tab, 935.0, 380.0).b
@@ -154,7 +149,7 @@ test "cracks, found bones, steps and barriers are drawn on their own stretches" 
 
   // The paddle at Old Nab shines in its cliff until the museum takes it in.
   expect brightest(tab, 556.0, 408.0) > 240
-  expect brightest(open_game([:build_museum(at(0, 6))] + idle(1)), 556.0, 408.0) < 200
+  expect brightest(open_game(moves_in("m06 e")), 556.0, 408.0) < 200
 }
 
 fn brightest(tab: BrowserTab, x: F64, y: F64) -> Int {

@@ -91,7 +91,7 @@ test "a double click builds a barrier, and a later click takes it down" {
 }
 
 test "a season that has ended can't be undone" {
-  tab = open_game([:build_steps(1)])
+  tab = open_game(moves_in("s1"))
   expect tab.is_enabled("Undo")
   finish_season(tab)
   expect tab.is_disabled("Undo")

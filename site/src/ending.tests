@@ -1,7 +1,7 @@
 import test_tabs { css }
 import ./player { arrow_heads, click_at, color, finish_season, is_turf, open_game, switch_to, text }
 import ./rules/examples {
-  at, crowded_and_out_of_time, crowded_moves, idle, moves_in, nearly_won, one_move_short,
+  crowded_and_out_of_time, crowded_moves, idle, moves_in, nearly_won, one_move_short,
   two_bones_short, win_on,
 }
 import ./rules/game { replay }
@@ -34,7 +34,7 @@ test "a win that lost a home misses that star alone" {
 }
 
 test "the third lost home ends the game, and nothing more can be built" {
-  tab = open_game([:build_cottage(at(3, 1))] + idle(5))
+  tab = open_game(moves_in("c31 e e e e e"))
   finish_season(tab)
   expect text(tab, "dialog p")
     == "With 3 homes lost to the sea, nobody dares to stay. They had collected 0 of the 25 bones."
@@ -61,7 +61,7 @@ test "the chapel's fall is warned of with no advice, and ends the game with no r
 }
 
 test "time runs out after the sixth winter" {
-  tab = open_game([:relocate(at(4, 3), at(4, 6))] + idle(24))
+  tab = open_game(moves_in("r4346") + idle(24))
   expect text(tab, "dialog p")
     == "The village has 0 of the 25 bones, and 2 of the 12 homes that it hoped for. It has no museum."
   expect text(tab, "#date") == "Winter, year 6 0 seasons left"

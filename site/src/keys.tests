@@ -1,6 +1,7 @@
 import test_tabs { BrowserTab, css, role, wait }
 import ./player { click_at, open_game, text }
 import ./rules/coasts { Coast }
+import ./rules/examples { moves_in }
 
 with test_tabs
 
@@ -56,7 +57,7 @@ test "the help gives the rules of the coast that's chosen, and no other's" {
 
 // The first steps cost 6 of the 40 coins, and then 8 visitors came.
 test "the undo key takes back this season's moves one by one, and stops at the last season" {
-  tab = open_game([:build_steps(1), :end_season, :build_barrier(4), :build_steps(7)])
+  tab = open_game(moves_in("s1 e b4 s7"))
   var purses = [text(tab, "#coins")].list()
   for _ in 0..4 {
     tab.press("ctrl+z")
@@ -97,7 +98,7 @@ test "the keyboard can find out how much sand a season brings" {
 // Tab.
 test "whatever a tooltip tells the mouse, Tab or the help tells the keyboard" {
   set_time_limit(120s)
-  tab = open_game([:end_season])
+  tab = open_game(moves_in("e"))
   expect tab.count(css("[data-tip]:not(.gauges *, button, [tabindex='0'])")) == 0
   expect tips_by_keyboard(tab).size == 4
   expect tab.count(css(".gauges [data-tip]:not(.sand, .buried)")) == 0

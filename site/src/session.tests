@@ -1,6 +1,6 @@
 import test_tabs { BrowserTab, css, wait }
 import ./player { make_move, open_game, saved_text, switch_to, text }
-import ./rules/examples { at, idle, moves_in }
+import ./rules/examples { at, moves_in }
 import ./rules/game { Move }
 
 with test_tabs
@@ -38,8 +38,8 @@ fn make_change(tab: BrowserTab, change: Change) {
 // Every change is allowed in both games, which have as many moves as each other.
 test "a tab only changes the game that it's showing, and catches up if that's out of date" {
   set_time_limit(180s)
-  seen = [Move.build_steps(0), :build_barrier(1)].list()
-  newer = idle(1) + [:build_barrier(1)]
+  seen = moves_in("s0 b1")
+  newer = moves_in("e b1")
   tab = open_game()
   tab.set_reduced_motion(true)
   var blind = List<Change>()

@@ -1,7 +1,7 @@
 import test_tabs { css }
 import ./picture/anatomy { figure_of }
 import ./player { click_at, finish_season, open_game, text }
-import ./rules/examples { at, crowded_moves, idle, museum_threatened, two_homes_threatened }
+import ./rules/examples { crowded_moves, idle, moves_in, museum_threatened, two_homes_threatened }
 import ./rules/skeleton { Bone }
 
 with test_tabs
@@ -37,19 +37,19 @@ test "a village with homes to spare just counts them" {
 
 // Three bones and four wide beaches are in reach, and one of the three cottages has a sea view.
 test "visitors who find no bed pay nothing" {
-  tab = open_game([:relocate(at(4, 3), at(4, 6)), :build_steps(1)] + idle(2))
+  tab = open_game(moves_in("r4346 s1 e e"))
   expect text(tab, "#visitors dd") == "9 | 0 | 6 | 8"
     and text(tab, "#visitors h2") == "Visitors +8 coins"
   expect text(tab, "#visitors .short") == "Beds for them 8"
 }
 
 test "the almanac stops at the last season" {
-  tab = open_game([:relocate(at(4, 3), at(4, 6))] + idle(23))
+  tab = open_game(moves_in("r4346") + idle(23))
   expect text(tab, "#almanac li") == "Winter Tempest 3 cuts"
 }
 
 test "each bone lights up its own place in the museum" {
-  tab = open_game([:build_museum(at(0, 6))] + idle(1))
+  tab = open_game(moves_in("m06 e"))
   expect tab.attribute(css("path[data-place=collected]"), "data-bone") == "right_fore_paddle"
   expect tab.attribute(css("path[data-place=on_shore]"), "data-bone") == "right_hind_paddle"
   tab.click("Visit the museum")
@@ -129,7 +129,7 @@ test "each threatened home has its own warning, and so does the museum" {
 }
 
 test "a new warning shows as soon as the storm is over, even on a phone" {
-  tab = open_game([:relocate(at(2, 0), at(3, 1))])
+  tab = open_game(moves_in("r2031"))
   tab.resize(390, 800)
   expect tab.count(css(".threat")) == 0
   finish_season(tab)

@@ -1,8 +1,7 @@
 import test_tabs { BrowserTab, css, wait }
 import ./player { click_at, is_fall_in_sight, open_game, switch_to, tap_at, text }
 import ./rules/examples {
-  at, crowded_moves, idle, moves_in, museum_threatened, three_homes_threatened,
-  two_homes_threatened,
+  crowded_moves, idle, moves_in, museum_threatened, three_homes_threatened, two_homes_threatened,
 }
 import ./rules/game { Game, Move }
 
@@ -10,7 +9,7 @@ with test_tabs
 
 // A phone shows the five western stretches, so the red sign at Crab Hole is out of sight.
 test "a phone warns of a home on the part of the coast that it isn't showing" {
-  tab = open_game([Move.relocate(at(2, 0), at(6, 2))] + idle(4))
+  tab = open_game(moves_in("r2062 e e e e"))
   tab.resize(390, 800)
   expect is_fall_in_sight(tab, 390, 800)
 }

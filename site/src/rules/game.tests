@@ -25,32 +25,32 @@ test "a season pays, drifts the sand, fells what's cracked and cuts again" {
 }
 
 test "a home that's moved in time is saved" {
-  game = replay([:relocate(at(2, 0), at(2, 5)), :end_season])
+  game = replay(moves_in("r2025 e"))
   expect game.homes_lost == 0 and game.village.buildings.get(at(2, 5)) == :cottage(0)
 }
 
 test "a bone is brought in once there's a museum, if steps reach it" {
-  game = replay([:build_museum(at(0, 6)), :end_season, :end_season])
+  game = replay(moves_in("m06 e e"))
   expect game.collection.bones() == [:right_fore_paddle]
   expect game.collection.waiting(game.cliff) == [:right_hind_paddle, :right_rear_ribs]
 }
 
 test "a museum that falls keeps its bones for the next one, and isn't counted as a home" {
-  var game = replay([:build_museum(at(3, 1)), :end_season, :end_season])
+  var game = replay(moves_in("m31 e e"))
   expect not game.village.has_museum() and game.homes_lost == 1
   expect game.collection.bones() == [:right_fore_paddle]
 }
 
 test "left alone, the sea doesn't dig up the giant" {
   // Black Ven's cottage is moved back, or the village wouldn't last.
-  var game = replay([:relocate(at(4, 3), at(4, 6))] + idle(season_count))
+  var game = replay(moves_in("r4346") + idle(season_count))
   expect game.ending() == :out_of_time
   expect game.collection.waiting(game.cliff).size == 9
   expect game.play(:end_season) fails Refusal.game_is_over
 }
 
 test "the third lost home empties the village" {
-  game = replay([:build_cottage(at(3, 1))] + idle(season_count))
+  game = replay(moves_in("c31") + idle(season_count))
   expect game.ending() == :abandoned and game.homes_lost == 3 and game.season == 6
 }
 

@@ -4,7 +4,8 @@ import random
 import ../waiting
 import ./coasts { Coast }
 import ./examples {
-  at, crowded_moves, idle, win_on, won_at_the_last, won_but_for_a_home, won_but_for_the_museum,
+  at, crowded_moves, idle, moves_in, win_on, won_at_the_last, won_but_for_a_home,
+  won_but_for_the_museum,
 }
 import ./game { Ending, Game, Move, replay }
 import ./grid { Plot }
@@ -229,7 +230,7 @@ test "the examples play out as the plain version does" {
     win_on(:fossil_cliffs),
     crowded_moves(),
     won_but_for_a_home() + idle(1),
-    won_but_for_the_museum() + [:relocate(at(0, 5), at(6, 3))],
+    won_but_for_the_museum() + moves_in("r0563"),
     won_at_the_last(),
   ]
 
