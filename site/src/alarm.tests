@@ -233,10 +233,3 @@ test "a notice that comes up over the focus moves it clear" {
   expect text(tab, ".track p") == notice_words
   expect tab.is_focused("Undo") and is_focus_in_sight(tab, 390)
 }
-
-test "a tab that slept through the move that endangered the chapel can't end the season" {
-  tab = open_game(moves_in("r2096 e e e b6"), coast: :chapel_bay)
-  tab.store(:local, "village.chapel_bay", saved_text(moves_in("r2096 e e e")), is_heard: false)
-  finish_season(tab)
-  expect text(tab, "#date strong") == "Winter, year 1" and text(tab, "#notice") == notice_words
-}

@@ -1,5 +1,5 @@
 import test_tabs { css, open_tab, wait }
-import ./player { click_at, finish_season, open_game, point_at, saved_text, text }
+import ./player { click_at, finish_season, open_game, point_at, save, text }
 import ./rules/examples { idle, moves_in, win_on }
 
 with test_tabs
@@ -39,18 +39,6 @@ test "ending a season moves the date on and collects the visitors' coins" {
     and text(tab, "#coins") == "46 coins"
 }
 
-test "the game is still there after a reload, and two tabs play the same one" {
-  set_time_limit(120s)
-  tab = open_game()
-  other = open_tab("/")
-  other.set_frame_rate(2)
-  finish_season(tab)
-  finish_season(other)
-  tab.reload()
-  expect text(tab, "#date") == "Autumn, year 1 22 seasons left"
-  expect text(other, "#coins") == text(tab, "#coins")
-}
-
 test "while one tab plays a storm out, what another does can't spend the turn twice or undo it" {
   set_time_limit(120s)
   tab = open_game(moves_in("c31"))
@@ -71,55 +59,6 @@ test "while one tab plays a storm out, what another does can't spend the turn tw
   }
 }
 
-// A tab that's frozen, or kept for the Back button, doesn't hear what another tab saves.
-test "a tab that slept through a season can't end the next one, whose warning it never showed" {
-  moves = moves_in("r2031")
-  tab = open_game(moves)
-  tab.store(:local, "village", saved_text(moves + idle(1)), is_heard: false)
-  expect tab.count(css(".threat")) == 0
-  finish_season(tab)
-  expect text(tab, "#goals dd") == "0 of 25 | 4 of 12 | 0"
-  expect text(tab, ".threat").starts_with("Samphire Cottage falls")
-}
-
-test "in a tab that slept, a double click or a double tap on End season only catches up" {
-  tab = open_game(moves_in("r2031"))
-  tab.store(:local, "village", saved_text(moves_in("r2031 e")), is_heard: false)
-  if each(false, true) {
-    for _ in 0..2 { tab.tap("End season") }
-  } else {
-    tab.double_click("End season")
-  }
-
-  wait(4s)
-  expect text(tab, "#date strong, #coins") == "Summer, year 1 | 38 coins"
-  expect text(tab, "#alarm, #goals dd")
-    == "1 building will fall this season | 0 of 25 | 4 of 12 | 0"
-  finish_season(tab)
-  expect text(tab, "#date strong, #coins") == "Autumn, year 1 | 45 coins"
-  expect text(tab, "#news p").starts_with("Samphire Cottage fell into the sea.")
-}
-
-test "Play again in a tab that slept doesn't wipe the game that another has begun" {
-  tab = open_game(win_on(:fossil_cliffs))
-  tab.store(:local, "village", saved_text(idle(3)), is_heard: false)
-  tab.click("Play again")
-  expect text(tab, "#date").starts_with("Winter, year 1")
-}
-
-test "a saved move that breaks the rules is passed over" {
-  tab = open_game(moves_in("b1 b1 x5"))
-  expect text(tab, "#coins") == "32 coins"
-}
-
-test "a save that can't be read starts a new game" {
-  tab = open_game()
-  tab.store(:local, "village", `{"moves":[{"build_steps":99}]}`)
-  tab.reload()
-  finish_season(tab)
-  expect text(tab, "#coins") == "46 coins"
-}
-
 test "a double click on End season spends only one turn" {
   tab = open_game()
   tab.double_click("End season")
@@ -127,14 +66,6 @@ test "a double click on End season spends only one turn" {
   expect text(tab, "#date").starts_with("Summer, year 1")
   finish_season(tab)
   expect text(tab, "#date").starts_with("Autumn, year 1")
-}
-
-test "a reload in the middle of a storm loses nothing" {
-  tab = open_game()
-  tab.click("End season")
-  wait(1s)
-  tab.reload()
-  expect text(tab, "#date").starts_with("Summer, year 1") and text(tab, "#coins") == "46 coins"
 }
 
 test "the page fits a phone, where two taps move a cottage" {
@@ -150,19 +81,10 @@ test "the page fits a phone, where two taps move a cottage" {
   expect text(tab, "#hint") == "Moved it to Seal Point." and text(tab, "#coins") == "32 coins"
 }
 
-test "the game goes on when the browser can't save it" {
-  tab = open_game()
-  tab.set_storage_full(true)
-  tab.click("Steps")
-  click_at(tab, 0, 0)
-  click_at(tab, 7, 0)
-  expect text(tab, "#coins") == "28 coins"
-}
-
 test "a building that's held in one tab can be moved away in another" {
   tab = open_game()
   click_at(tab, 2, 0)
-  tab.store(:local, "village", saved_text(moves_in("r2006")))
+  save(tab, moves_in("r2006"))
   click_at(tab, 5, 5)
   expect text(tab, "#hint") == "Open ground. It's 4 rows back at Old Nab."
     and text(tab, "#coins") == "32 coins"

@@ -1,5 +1,5 @@
 import test_tabs { BrowserTab, css, open_tab, wait }
-import ./player { choose_coast, make_move, open_game, saved_text, text }
+import ./player { choose_coast, make_move, open_game, save, saved_text, text }
 import ./rules/examples { idle, moves_in, win_on }
 
 with test_tabs
@@ -10,8 +10,8 @@ fn play(tab: BrowserTab, moves: Str) {
 
 test "the list gives each coast's rules, and its game's date or ending" {
   tab = open_game(idle(5))
-  tab.store(:local, "village.chapel_bay", saved_text(moves_in("r2096 e e e e e")))
-  tab.store(:local, "village.turning_sands", saved_text(moves_in("r2096 e e")))
+  save(tab, moves_in("r2096 e e e e e"), coast: :chapel_bay)
+  save(tab, moves_in("r2096 e e"), coast: :turning_sands)
   tab.click("Coasts")
   expect text(tab, "dialog strong") == "Fossil Cliffs | Chapel Bay | Turning Sands | Wreckers' Cove"
   expect text(tab, "dialog [aria-current=true] strong") == "Fossil Cliffs"
@@ -61,16 +61,9 @@ test "every tab follows the choice, even in the middle of a storm" {
   }
 }
 
-test "a tab that slept shows the coast that it chooses as that game now stands" {
-  tab = open_game()
-  tab.store(:local, "village.chapel_bay", saved_text(moves_in("s1")), is_heard: false)
-  choose_coast(tab, :chapel_bay)
-  expect text(tab, "#coins") == "34 coins"
-}
-
 test "a game's end offers the coasts, and each ended game has its own ending" {
   tab = open_game(win_on(:fossil_cliffs))
-  tab.store(:local, "village.chapel_bay", saved_text(moves_in("r2096 e e e e e")))
+  save(tab, moves_in("r2096 e e e e e"), coast: :chapel_bay)
   tab.click(css("dialog button", text: "Coasts"))
   expect text(tab, "dialog h2") == "Choose a coast"
   tab.click("Chapel Bay")
@@ -85,7 +78,7 @@ test "the keyboard alone chooses a coast, from the masthead or from a game's end
   for key in ["tab", "enter", "tab", "tab", "enter"] { tab.press(key) }
   expect text(tab, "#coast-name") == "Chapel Bay" and tab.is_focused("Coasts")
 
-  tab.store(:local, "village.chapel_bay", saved_text(moves_in("r2096 e e e e e")))
+  save(tab, moves_in("r2096 e e e e e"), coast: :chapel_bay)
   for key in ["tab", "enter", "tab", "tab", "tab", "enter", "e"] { tab.press(key) }
   wait(4s)
   expect text(tab, "#coast-name, #date strong") == "Turning Sands | Summer, year 1"

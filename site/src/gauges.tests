@@ -1,10 +1,8 @@
 import test_tabs { BrowserTab, css }
-import ./player { color, finish_season, is_sea, open_game, point_at, text }
+import ./player { color, finish_season, is_sea, open_game, point_at, sand, text }
 import ./rules/examples { crowded_moves, idle, moves_in }
 
 with test_tabs
-
-fn sand(tab: BrowserTab) -> Text { tab.texts(css(".sand")).join(" ").replace("Sand: ", "") }
 
 fn buried(tab: BrowserTab) -> Text {
   tab.texts(css(".buried")).join(" ").replace("Bones buried: ", "")

@@ -2,12 +2,23 @@
 import json
 import test_tabs { BrowserTab, TestColor, css, open_blank_tab, wait }
 import ./rules/coasts { Coast }
+import ./rules/examples { moves_in, one_move_short }
 import ./rules/game { Move }
 
 pub fn saved_text(moves: List<Move>) -> Text { `{"moves":` + json.encode(moves) + "}" }
 
 pub fn slot_of(coast: Coast) -> Text {
   if coast == :fossil_cliffs { "village" } else { "village.{coast.name}" }
+}
+
+// Saves a game as another tab would.
+pub fn save(
+  tab: BrowserTab,
+  moves: List<Move>,
+  coast: Coast = :fossil_cliffs,
+  is_heard: Bool = true,
+) {
+  tab.store(:local, slot_of(coast), saved_text(moves), is_heard: is_heard)
 }
 
 // Opens the page with a game saved, in which these moves have been made.
@@ -18,16 +29,16 @@ pub fn open_game(
 ) -> BrowserTab {
   tab = open_blank_tab()
   if has_touch_screen { tab.add_touch_screen() }
-  tab.store(:local, slot_of(coast), saved_text(moves))
+  save(tab, moves, coast: coast)
   tab.store(:local, "coast", if coast == :fossil_cliffs { none } else { json.encode(coast) })
   tab.set_frame_rate(2)
   tab.visit("/")
   tab
 }
 
-// Puts another game in the open tab, as a second tab would. That's quicker than opening one.
+// Puts another game in the open tab, which is quicker than opening one.
 pub fn switch_to(tab: BrowserTab, moves: List<Move>, coast: Coast = :fossil_cliffs) {
-  tab.store(:local, slot_of(coast), saved_text(moves))
+  save(tab, moves, coast: coast)
   wait(500ms)
 }
 
@@ -82,6 +93,9 @@ pub fn arrow_heads(tab: BrowserTab) -> List<Bool> {
 
 pub fn text(tab: BrowserTab, selector: Str) -> Text { tab.texts(css(selector)).join(" | ") }
 
+// Each beach's loads, now and when the storm comes.
+pub fn sand(tab: BrowserTab) -> Text { tab.texts(css(".sand")).join(" ").replace("Sand: ", "") }
+
 pub fn finish_season(tab: BrowserTab) {
   tab.click("End season")
   wait(4s)
@@ -128,4 +142,36 @@ pub fn is_in_sight(tab: BrowserTab, phrase: Str, width: Int, height: Int) -> Boo
       and box.x + box.width <= F64(width)
       and box.y + box.height <= F64(height) + 1.0
   })
+}
+
+// This puts away the ending, if that's showing.
+pub fn bests_listed(tab: BrowserTab) -> List<Text> {
+  if tab.count(css("dialog")) > 0 { tab.click("Look at the coast") }
+  tab.click("Coasts")
+  listed = tab.texts(css(".best"))
+  tab.click("Close")
+  listed
+}
+
+pub fn only_on(won: Coast, best: Str) -> List<Text> {
+  Coast.all.map(coast => if coast == won { best } else { "Not won yet" })
+}
+
+// The last move is made by hand, so that the win happens in this tab.
+pub fn win_by_hand(tab: BrowserTab, moves: List<Move>, coast: Coast = :fossil_cliffs) {
+  tab.set_reduced_motion(true)
+  switch_to(tab, one_move_short(moves), coast: coast)
+  make_move(tab, moves[moves.size - 1])
+  expect text(tab, "dialog h2") == "The giant is whole"
+}
+
+// Fossil Cliffs, a year after `r2096`.
+pub fn expect_second_spring(tab: BrowserTab) {
+  expect text(tab, "#date strong, #coins") == "Spring, year 2 | 63 coins"
+  expect sand(tab) == "3→4 5→4 5→5 4→5 3→3 4→4 3→3 4→4 4→4 4→4"
+  expect text(tab, "#almanac p").ends_with("and 9 offshore.")
+  expect text(tab, ".gauges li:has([data-fate^=falls]) strong")
+    == "West Ness | Black Ven | Crab Hole"
+  expect tab.is_disabled("Undo")
+  expect tab.stored(:local, "village") == saved_text(moves_in("r2096 e e e e"))
 }

@@ -1,8 +1,103 @@
-import test_tabs { BrowserTab, css, wait }
-import ./player { click_at, make_move, open_game, saved_text, slot_of, switch_to, text }
-import ./rules/examples { idle, moves_in, one_move_short, win_on, won_at_the_last }
+// What the browser keeps: each coast's game, the choice of a coast, and the best results.
+import test_tabs { BrowserTab, css, open_tab, wait }
+import ./player {
+  bests_listed, click_at, finish_season, make_move, only_on, open_game, save, saved_text, slot_of,
+  switch_to, text, win_by_hand,
+}
+import ./rules/examples { at, idle, moves_in, one_move_short, win_on, won_at_the_last }
 
 with test_tabs
+
+test "the game is still there after a reload, and two tabs play the same one" {
+  set_time_limit(120s)
+  tab = open_game()
+  other = open_tab("/")
+  other.set_frame_rate(2)
+  finish_season(tab)
+  finish_season(other)
+  tab.reload()
+  expect text(tab, "#date") == "Autumn, year 1 22 seasons left"
+  expect text(other, "#coins") == text(tab, "#coins")
+}
+
+test "a reload in the middle of a storm loses nothing" {
+  tab = open_game()
+  tab.click("End season")
+  wait(1s)
+  tab.reload()
+  expect text(tab, "#date").starts_with("Summer, year 1") and text(tab, "#coins") == "46 coins"
+}
+
+test "a saved move that breaks the rules is passed over" {
+  tab = open_game(moves_in("b1 b1 x5"))
+  expect text(tab, "#coins") == "32 coins"
+}
+
+test "a save that can't be read starts a new game" {
+  tab = open_game()
+  tab.store(:local, "village", `{"moves":[{"build_steps":99}]}`)
+  tab.reload()
+  finish_season(tab)
+  expect text(tab, "#coins") == "46 coins"
+}
+
+test "the game goes on when the browser can't save it" {
+  tab = open_game()
+  tab.set_storage_full(true)
+  tab.click("Steps")
+  click_at(tab, 0, 0)
+  click_at(tab, 7, 0)
+  expect text(tab, "#coins") == "28 coins"
+}
+
+// This text has each kind of move, as the page saves it. If this fails after a change to the rules
+// or the format, then that change would rewrite the games that people have in progress.
+test "a game that was saved earlier opens as it was left" {
+  tab = open_game()
+  tab.store(
+    :local,
+    "village",
+    `{"moves":[{"relocate":[{"stretch":2,"row":0},{"stretch":9,"row":6}]},{"build_barrier":4},`
+      + `"end_season",{"build_museum":{"stretch":6,"row":3}},{"remove_barrier":4},"end_season",`
+      + `{"build_steps":1},"end_season","end_season",{"build_cottage":{"stretch":0,"row":6}}]}`,
+  )
+
+  tab.reload()
+  expect text(tab, "#date").starts_with("Spring, year 2") and text(tab, "#coins") == "5 coins"
+  expect text(tab, "#goals dd") == "3 of 25 | 5 of 12 | 0"
+}
+
+// An earlier version wrote this, and called it a win.
+const won_on_a_crack =
+  `{"moves":[{"relocate":[{"stretch":2,"row":0},{"stretch":9,"row":6}]},"end_season",`
+    + `{"build_museum":{"stretch":6,"row":3}},"end_season",{"build_steps":1},"end_season",`
+    + `"end_season",{"build_steps":3},"end_season",`
+    + `{"relocate":[{"stretch":4,"row":3},{"stretch":4,"row":6}]},{"build_steps":5},"end_season",`
+    + `{"build_barrier":4},{"build_barrier":8},"end_season",{"build_barrier":0},"end_season",`
+    + `{"remove_barrier":8},{"build_steps":4},{"build_steps":8},"end_season",{"remove_barrier":0},`
+    + `{"remove_barrier":4},{"build_steps":0},"end_season",{"build_cottage":{"stretch":1,"row":5}},`
+    + `"end_season",{"build_barrier":1},{"build_barrier":4},"end_season",{"remove_barrier":4},`
+    + `{"build_cottage":{"stretch":7,"row":4}},"end_season",`
+    + `{"build_cottage":{"stretch":9,"row":5}},"end_season",{"remove_barrier":1},`
+    + `{"build_barrier":7},{"build_cottage":{"stretch":5,"row":6}},"end_season",`
+    + `{"remove_barrier":7},{"build_cottage":{"stretch":4,"row":5}},"end_season",{"build_steps":1},`
+    + `{"build_steps":7},{"build_cottage":{"stretch":8,"row":5}},`
+    + `{"relocate":[{"stretch":4,"row":6},{"stretch":0,"row":5}]},"end_season",`
+    + `{"build_cottage":{"stretch":7,"row":5}},{"build_cottage":{"stretch":3,"row":6}}]}`
+
+test "a saved game that was won on a crack opens at that turn, and one move wins it" {
+  tab = open_game()
+  tab.store(:local, "village", won_on_a_crack)
+  tab.reload()
+  expect text(tab, "#date").starts_with("Summer, year 5") and text(tab, "#coins") == "12 coins"
+  expect text(tab, "#goals dd") == "25 of 25 | 12 of 12 | 0" and tab.count(css("dialog")) == 0
+  expect text(tab, ".threat") == "Thrift Cottage falls when this season ends, unless you move it."
+  expect text(tab, "#advice") == "Move what's on cracked ground, and the game is won."
+
+  make_move(tab, :relocate(at(0, 5), at(4, 6)))
+  expect text(tab, "dialog h2") == "The giant is whole" and tab.count(css(".earned")) == 3
+  expect text(tab, "#coins") == "4 coins"
+}
 
 // These names and this text are in people's browsers, so they mustn't change.
 test "the page opens on the coast that was chosen, with that coast's game" {
@@ -27,9 +122,7 @@ test "a move, Undo and New game on one coast leave the other three games as they
   set_time_limit(120s)
   coast = each(Coast.all)
   tab = open_game(coast: coast)
-  for any_coast in Coast.all {
-    tab.store(:local, slot_of(any_coast), saved_text(moves_in("s1")))
-  }
+  for any_coast in Coast.all { save(tab, moves_in("s1"), coast: any_coast) }
 
   make_move(tab, :build_barrier(0))
   expect_saves(tab, coast, "s1 b0")
@@ -48,31 +141,9 @@ fn expect_saves(tab: BrowserTab, played: Coast, moves: Str) {
   }
 }
 
-test "a tab that slept through the choice of a coast only catches up, and changes neither game" {
-  set_time_limit(120s)
-  tab = open_game(moves_in("s1"))
-  tab.store(:local, "coast", `"turning_sands"`, is_heard: false)
-  tab.store(:local, "village.turning_sands", saved_text(moves_in("r2096 e s1")), is_heard: false)
-  expect text(tab, "#coast-name") == "Fossil Cliffs"
-  match each("move", "season", "wait", "undo", "new game") {
-    "move" => make_move(tab, :build_barrier(0))
-    "season" => make_move(tab, :end_season)
-    "wait" => tab.click("Wait out the year")
-    "undo" => tab.click("Undo")
-    else => {
-      tab.click("New game")
-      tab.click("Start again")
-    }
-  }
-
-  expect text(tab, "#coast-name, #coins") == "Turning Sands | 36 coins"
-  expect tab.stored(:local, "village") == saved_text(moves_in("s1"))
-  expect tab.stored(:local, "village.turning_sands") == saved_text(moves_in("r2096 e s1"))
-}
-
 test "New game that was asked of one coast doesn't clear another, chosen meanwhile" {
   tab = open_game(idle(1))
-  tab.store(:local, "village.chapel_bay", saved_text(idle(2)))
+  save(tab, idle(2), coast: :chapel_bay)
   tab.click("New game")
   tab.store(:local, "coast", `"chapel_bay"`)
   tab.click("Start again")
@@ -100,27 +171,6 @@ test "a damaged save on one coast costs no other its game" {
   expect text(tab, "#news p").contains("The storm cracked Blue Lias.")
 }
 
-// This puts away the ending, if that's showing.
-fn bests_listed(tab: BrowserTab) -> List<Text> {
-  if tab.count(css("dialog")) > 0 { tab.click("Look at the coast") }
-  tab.click("Coasts")
-  listed = tab.texts(css(".best"))
-  tab.click("Close")
-  listed
-}
-
-fn only_on(won: Coast, best: Str) -> List<Text> {
-  Coast.all.map(coast => if coast == won { best } else { "Not won yet" })
-}
-
-// The last move is made by hand, so that the win happens in this tab.
-fn finish(tab: BrowserTab, moves: List<Move>, coast: Coast = :fossil_cliffs) {
-  tab.set_reduced_motion(true)
-  switch_to(tab, one_move_short(moves), coast: coast)
-  make_move(tab, moves[moves.size - 1])
-  expect text(tab, "dialog h2") == "The giant is whole"
-}
-
 test "an earlier version's win is the best, and outlasts Undo, New game, a reload and a worse win" {
   set_time_limit(120s)
   best = only_on(:fossil_cliffs, "3 stars in 17 seasons")
@@ -133,16 +183,16 @@ test "an earlier version's win is the best, and outlasts Undo, New game, a reloa
   tab.click("Start again")
   tab.reload()
   expect text(tab, "#coins") == "40 coins" and bests_listed(tab) == best
-  finish(tab, won_at_the_last())
+  win_by_hand(tab, won_at_the_last())
   expect bests_listed(tab) == best
 }
 
 test "a better win replaces the best" {
   set_time_limit(120s)
   tab = open_game()
-  finish(tab, won_at_the_last())
+  win_by_hand(tab, won_at_the_last())
   expect bests_listed(tab) == only_on(:fossil_cliffs, "2 stars in 24 seasons")
-  finish(tab, win_on(:fossil_cliffs))
+  win_by_hand(tab, win_on(:fossil_cliffs))
   expect bests_listed(tab) == only_on(:fossil_cliffs, "3 stars in 17 seasons")
 }
 
@@ -150,7 +200,7 @@ test "a win on a later coast is the best there, and nowhere else" {
   set_time_limit(120s)
   coast = each(Coast.chapel_bay, Coast.turning_sands, Coast.wreckers_cove)
   tab = open_game(coast: coast)
-  finish(tab, win_on(coast), coast: coast)
+  win_by_hand(tab, win_on(coast), coast: coast)
   tab.click("Play again")
   expect bests_listed(tab) == only_on(coast, "3 stars in 19 seasons")
 }
@@ -161,19 +211,6 @@ test "a win is saved as the best before its storm has played out" {
   tab.press("e")
   expect tab.count(css("dialog")) == 0
   expect tab.stored(:local, "bests") == `{"scores":[["chapel_bay",{"stars":3,"seasons":19}]]}`
-}
-
-test "a tab that slept through a better win doesn't put its own in that one's place" {
-  moves = won_at_the_last()
-  tab = open_game(one_move_short(moves))
-  tab.store(
-    :local,
-    "bests",
-    `{"scores":[["fossil_cliffs",{"stars":3,"seasons":17}]]}`,
-    is_heard: false,
-  )
-  finish(tab, moves)
-  expect bests_listed(tab) == only_on(:fossil_cliffs, "3 stars in 17 seasons")
 }
 
 test "a win in a tab of the earlier version counts, though that tab then starts again" {

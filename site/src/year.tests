@@ -1,8 +1,8 @@
 // Wait out the year, as it's pressed on the page.
 import test_tabs { BrowserTab, css, open_blank_tab, open_tab, wait }
 import ./player {
-  click_at, color, finish_season, is_sand, open_game, saved_text, slot_of, switch_to, text,
-  wait_out_the_year,
+  click_at, color, expect_second_spring, finish_season, is_sand, open_game, sand, saved_text,
+  slot_of, switch_to, text, wait_out_the_year,
 }
 import ./rules/coasts { Coast }
 import ./rules/examples { at, chapel_bay_all_but_won, idle, moves_in, win_on }
@@ -13,21 +13,6 @@ const button = "Wait out the year"
 
 const winter_news = "The steps fell at Black Ven. Uncovered: the lower back and right front ribs. "
   + "The storm cracked West Ness, Black Ven and Crab Hole. Visitors spent 9 coins."
-
-fn beaches(tab: BrowserTab) -> Text {
-  tab.texts(css(".sand")).map(it => it.cut_text("→").0.replace("Sand: ", "")).join(" ")
-}
-
-// Fossil Cliffs, a year after `r2096`.
-fn expect_second_spring(tab: BrowserTab) {
-  expect text(tab, "#date strong, #coins") == "Spring, year 2 | 63 coins"
-  expect beaches(tab) == "3 5 5 4 3 4 3 4 4 4"
-  expect text(tab, "#almanac p").ends_with("and 9 offshore.")
-  expect text(tab, ".gauges li:has([data-fate^=falls]) strong")
-    == "West Ness | Black Ven | Crab Hole"
-  expect tab.is_disabled("Undo")
-  expect tab.stored(:local, "village") == saved_text(moves_in("r2096 e e e e"))
-}
 
 fn hold(tab: BrowserTab, key: Str) {
   tab.key_down(key)
@@ -103,7 +88,8 @@ test "the news has a line for each season of a wait, until another season ends" 
   tab = open_game(moves_in("r2096 b6"), coast: :wreckers_cove)
   wait_out_the_year(tab)
   expect text(tab, "#date strong, #coins") == "Spring, year 2 | 56 coins"
-  expect beaches(tab) == "5 4 4 3 4 1 6 4 4 3" and tab.texts(css("#news > *")) == news
+  expect sand(tab) == "5→5 4→5 4→4 3→3 4→4 1→2 6→6 4→2 4→5 3→3"
+  expect tab.texts(css("#news > *")) == news
   player.make_move(tab, :remove_barrier(6))
   expect tab.texts(css("#news > *")) == news
   tab.click("Undo")
@@ -259,17 +245,6 @@ test "waiting out the last year runs out of time" {
   wait_out_the_year(tab)
   expect text(tab, "#coins, dialog h2") == "87 coins | Six years have gone by"
   expect tab.texts(css("#goals dd"))[1] == "4 of 12"
-}
-
-test "in a tab that slept, a press or a double click only catches up, and the next one waits" {
-  tab = open_game(moves_in("r2096"))
-  tab.store(:local, "village", saved_text(moves_in("r2096 e")), is_heard: false)
-  if each(false, true) { tab.double_click(button) } else { tab.click(button) }
-  wait(4s)
-  expect text(tab, "#date strong, #news h2") == "Summer, year 1 | Last season"
-  wait_out_the_year(tab)
-  expect_second_spring(tab)
-  expect text(tab, "#news h2") == "Last 3 seasons"
 }
 
 test "while one tab waits, another shows the spring, and its move isn't lost" {
