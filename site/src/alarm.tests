@@ -142,13 +142,20 @@ test "a dialog can cover the alarm, so no season ends behind one" {
   expect tab.stored(:local, "village") == saved_text(moves_in("s1"))
 }
 
-test "an alarm that comes up over the focus moves it clear" {
-  tab = open_game(moves_in("s1 r2026"))
+// Undoing the last move brings the threat back.
+test "an alarm or a notice that comes up over the focus moves it clear" {
+  (moves, coast, words) = each(
+    ("s1 r2026", Coast.fossil_cliffs, "1 building will fall this season"),
+    ("r2096 e e e s1 b6", Coast.chapel_bay, notice_words),
+  )
+
+  tab = open_game(moves_in(moves), coast: coast)
   tab.resize(320, 390)
   tab.focus("Undo")
   scroll_to(tab, tab.bounding_box("Undo").y - tab.bounding_box(css("body")).y)
   tab.press("enter")
   wait(500ms)
+  expect text(tab, ".track p") == words
   expect tab.is_focused("Undo") and is_focus_in_sight(tab, 390)
 }
 
@@ -221,15 +228,4 @@ test "in any window, the notice and the alarm are both in sight, and neither cov
 
   switch_to(tab, chapel_cut_at_the_last(), coast: :chapel_bay)
   expect tab.count(css("#notice")) == 0
-}
-
-test "a notice that comes up over the focus moves it clear" {
-  tab = open_game(moves_in("r2096 e e e s1 b6"), coast: :chapel_bay)
-  tab.resize(320, 390)
-  tab.focus("Undo")
-  scroll_to(tab, tab.bounding_box("Undo").y - tab.bounding_box(css("body")).y)
-  tab.press("enter")
-  wait(500ms)
-  expect text(tab, ".track p") == notice_words
-  expect tab.is_focused("Undo") and is_focus_in_sight(tab, 390)
 }

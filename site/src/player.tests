@@ -61,9 +61,15 @@ pub fn colors(tab: BrowserTab, points: [(Int, Int)]) -> List<TestColor> {
   points.map(((x, y)) => tab.color_at(css("#coast"), F64(x) * size, F64(y) * size))
 }
 
+// Where a plot's middle is, in pixels from the canvas's corner.
+fn middle_of(tab: BrowserTab, stretch: Int, row: Int) -> (F64, F64) {
+  size = scale(tab)
+  (F64(50 + stretch * 100) * size, F64(382 - row * 44) * size)
+}
+
 pub fn point_at(tab: BrowserTab, stretch: Int, row: Int) {
-  (x, y) = (50 + stretch * 100, 382 - row * 44)
-  tab.point_at(css("#coast"), F64(x) * scale(tab), F64(y) * scale(tab))
+  (x, y) = middle_of(tab, stretch, row)
+  tab.point_at(css("#coast"), x, y)
 }
 
 pub fn click_at(tab: BrowserTab, stretch: Int, row: Int) {
@@ -73,8 +79,8 @@ pub fn click_at(tab: BrowserTab, stretch: Int, row: Int) {
 }
 
 pub fn tap_at(tab: BrowserTab, stretch: Int, row: Int) {
-  (x, y) = (50 + stretch * 100, 382 - row * 44)
-  tab.finger_down(css("#coast"), F64(x) * scale(tab), F64(y) * scale(tab))
+  (x, y) = middle_of(tab, stretch, row)
+  tab.finger_down(css("#coast"), x, y)
   tab.finger_up()
   wait(1s)
 }

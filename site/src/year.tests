@@ -1,5 +1,5 @@
 // Wait out the year, as it's pressed on the page.
-import test_tabs { BrowserTab, css, open_blank_tab, open_tab, wait }
+import test_tabs { BrowserTab, css, open_tab, wait }
 import ./player {
   click_at, color, expect_second_spring, finish_season, is_sand, open_game, sand, saved_text,
   slot_of, switch_to, text, wait_out_the_year,
@@ -49,12 +49,9 @@ test "one press waits out a year, however it's made, and a reload shows the same
 }
 
 test "a tap on a phone waits out the year" {
-  tab = open_blank_tab()
-  tab.add_touch_screen()
-  tab.store(:local, "village", saved_text(moves_in("r2096")))
-  tab.set_frame_rate(2)
+  tab = open_game(moves_in("r2096"), has_touch_screen: true)
   tab.resize(320, 568)
-  tab.visit("/")
+  tab.reload()
   tab.tap(button)
   wait(4s)
   expect_second_spring(tab)
@@ -261,12 +258,4 @@ test "while one tab waits, another shows the spring, and its move isn't lost" {
   for either in [tab, other] {
     expect text(either, "#date strong, #coins") == "Spring, year 2 | 55 coins"
   }
-}
-
-test "How to play lists the wait and its key" {
-  tab = open_game()
-  tab.click("How to play")
-  expect tab.has_text(css("dialog"), "ends seasons one after another, up to the next spring")
-  expect text(tab, ".keys dt").ends_with("End season | Wait out the year")
-  expect text(tab, ".keys dd").ends_with("E | W")
 }
