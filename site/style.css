@@ -11,7 +11,8 @@
   --bone: #fff3d2;
   --sand: #f2dca4;
   --gold: #f2b544;
-  --alarm: #ff8f7d;
+  --alarm: #b32f23;  /* Behind any words that say a building will fall. */
+  --caution: #ff8f7d;  /* For words about something that's refused, or in short supply. */
   --velvet: radial-gradient(#55262b, #2c151b);
   --quiet: #a5bccb;
 }
@@ -19,19 +20,6 @@
 dialog { border-color: var(--line); background: var(--panel); }
 dialog button:not(.primary, .danger) { border-color: var(--line); background: var(--deep); }
 dialog h2 { font-family: var(--font-heading); font-size: 1.5rem; color: var(--bone); }
-
-/* Whatever takes the focus is scrolled clear of the alarm. */
-html { scroll-padding-top: 2.5rem; }
-html:has(#notice) { scroll-padding-top: 5rem; }
-
-/* With large text the alarm takes more lines, and can lie over the masthead. */
-@media (width < 20rem) {
-  html { scroll-padding-top: 3rem; }
-  html:has(#notice) { scroll-padding-top: 6rem; }
-  .masthead:has(+ .track p) button { scroll-margin-bottom: 6rem; }
-}
-
-.unseen { visibility: hidden; }
 
 body { background: var(--deep); }
 

@@ -15,7 +15,7 @@ p {
   padding: 0.25rem 0.75rem;
   border: 1px solid #fff;
   border-radius: 1rem;
-  background: #b32f23;
+  background: var(--alarm);
   font-size: 0.875rem;
   font-weight: 600;
   line-height: 1.35;
@@ -37,3 +37,17 @@ p {
   p { padding: 0.1rem 0.5rem; line-height: 1.1; }
   p :global(svg) { display: none; }
 }
+
+/* The room that's kept free for the alarm, as alarm.stet explains. `--alarm-room` has to cover the
+   height that the rules above give it, and the notice takes as much again. `room_pixels` in
+   alarm.stet is the first of these two lengths, so change them together. */
+:global(html) { --alarm-room: 2.5rem; scroll-padding-top: var(--alarm-room); }
+:global(html:has(#notice)) { scroll-padding-top: calc(2 * var(--alarm-room)); }
+
+/* With large text the alarm takes more lines, and can lie over the masthead. */
+@media (width < 20rem) {
+  :global(html) { --alarm-room: 3rem; }
+  :global(.masthead:has(+ .track p) button) { scroll-margin-bottom: calc(2 * var(--alarm-room)); }
+}
+
+:global(.tip-in-the-way) { visibility: hidden; }

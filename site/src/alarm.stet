@@ -1,37 +1,26 @@
 // Words about a coming fall that never leave the window, since a key can end the season from
-// anywhere.
+// anywhere. All that keeps clear of them is here and in alarm.css, and does so in one of two ways:
+//
+// - The browser's scrolling to the focus, and the placing of a tooltip, take a length beforehand.
+//   They're given a fixed room: `--alarm-room` in alarm.css, and `room_pixels` here.
+// - The rest measures `alarms`, so it follows any change to their size.
 import icons { Icon }
 import page { Rect }
 import widgets/floating { Placement }
+import widgets/tooltips { Tooltips }
 import ./bulletin
 import ./playback
+
+// The box round the alarm and the notice, which is only found while one of them shows.
+const alarms = "#alarms:has(p)"
+
+// This is `--alarm-room` with text of 16 pixels, so change them together.
+const room_pixels = 40
 
 const focus_ring = 4.0
 
 live toll = bulletin.toll(playback.shown)
 live notice = bulletin.notice(playback.shown)
-
-// Tooltips are drawn over everything, so they keep out of the top of the window.
-pub live tip_placement = Placement {
-  align: :center,
-  window_padding: if @notice is none { 40 } else { 80 },
-}
-
-// With large text that isn't always enough, and then the tooltip has to go unseen.
-var tip_box: Rect? = none
-var alarm_box: Rect? = none
-
-pub live is_tip_in_the_way = @tip_box is some(tip) and @alarm_box?.overlaps(tip) == true
-
-task watch_tips {
-  await page.watch_rect("[role=tooltip]", box => @tip_box = box)
-}
-
-task watch_alarm {
-  run while @tip_box is not none
-
-  await page.watch_rect("#alarms:has(p)", box => @alarm_box = box)
-}
 
 pub view Alarm() {
   <div class="track">
@@ -50,9 +39,34 @@ pub view Alarm() {
   </div>
 }
 
+// Tooltips are drawn over everything, so they keep out of the alarm's room. With large text that
+// isn't always enough, and then the tooltip goes unseen.
+pub view TipsClearOfAlarm() {
+  var tip_box: Rect? = none
+  var alarm_box: Rect? = none
+
+  live room = if @notice is none { room_pixels } else { 2 * room_pixels }
+  live is_in_the_way = @tip_box is some(tip) and @alarm_box?.overlaps(tip) == true
+
+  task watch_tips {
+    await page.watch_rect("[role=tooltip]", box => @tip_box = box)
+  }
+
+  task watch_alarm {
+    run while @tip_box is not none
+
+    await page.watch_rect(alarms, box => @alarm_box = box)
+  }
+
+  <Tooltips
+    placement={Placement { align: :center, window_padding: @room }}
+    popup_class={if @is_in_the_way { "tip-in-the-way" } else { none }}
+  />
+}
+
 fn uncover_focus() {
   (some(alarm), some(focus)) =
-    (page.rect("#alarms:has(p)"), page.rect(":is(.toolbar, aside) :focus")) else return
+    (page.rect(alarms), page.rect(":is(.toolbar, aside) :focus")) else return
   if alarm.overlaps(focus) { scroll_clear(focus.y, focus.y + focus.height) }
 }
 
@@ -60,7 +74,7 @@ fn uncover_focus() {
 // alarm.
 pub fn scroll_clear(top: F64, bottom: F64) {
   body = page.rect("body") else panic("a page has a body")
-  ceiling = page.rect("#alarms:has(p)").map(alarm => alarm.y + alarm.height + focus_ring) else 0.0
+  ceiling = page.rect(alarms).map(alarm => alarm.y + alarm.height + focus_ring) else 0.0
   shift = if top < ceiling {
     (top - ceiling).floor()
   } else {

@@ -1,7 +1,6 @@
 import icons { Icon }
 import widgets/dialog
-import widgets/tooltips { Tooltips }
-import ./alarm { Alarm }
+import ./alarm { Alarm, TipsClearOfAlarm }
 import ./chooser { Chooser }
 import ./coast { Coast }
 import ./controls
@@ -33,10 +32,7 @@ view Page() {
     }
     <Chooser/>
     <dialog.ConfirmDialog/>
-    <Tooltips
-      placement={alarm.tip_placement}
-      popup_class={if alarm.is_tip_in_the_way { "unseen" } else { none }}
-    />
+    <TipsClearOfAlarm/>
   </div>
 }
 

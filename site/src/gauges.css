@@ -8,7 +8,7 @@ strong { font-size: 0.78rem; font-weight: 600; color: var(--quiet); }
 
 .figures { position: relative; display: flex; justify-content: space-evenly; font-variant-numeric: tabular-nums; }
 .sand { color: var(--sand); }
-.thin { color: var(--alarm); }
+.thin { color: var(--caution); }
 .buried { display: flex; align-items: center; gap: 0.15rem; color: var(--bone); }
 .buried :global(svg) { width: 0.85rem; height: 0.85rem; }
 .dug-out { opacity: 0.45; }

@@ -11,7 +11,7 @@ dl { display: grid; gap: 0.05rem; margin: 0; }
 dl div { display: flex; justify-content: space-between; }
 dt { font-size: inherit; font-weight: 400; color: var(--quiet); }
 dd { margin: 0; font-weight: 700; font-variant-numeric: tabular-nums; }
-.short dt, .short dd { color: var(--alarm); }
+.short dt, .short dd { color: var(--caution); }
 
 #almanac ol { display: grid; grid-template-columns: repeat(4, 1fr); gap: 0.25rem; margin: 0; padding: 0; list-style: none; }
 #almanac li { display: grid; justify-items: center; gap: 0.1rem; margin: 0; padding: 0.3rem 0; border-radius: 8px; font-size: 0.82rem; line-height: 1.2; color: var(--quiet); }
@@ -24,7 +24,7 @@ dd { margin: 0; font-weight: 700; font-variant-numeric: tabular-nums; }
 #coastguard:empty { position: absolute; }
 
 .threat, #advice { display: flex; gap: 0.5rem; padding: 0.5rem 0.75rem; border-radius: var(--radius); font-size: 0.875rem; line-height: 1.35; }
-.threat { background: #b32f23; font-weight: 600; color: #fff; }
+.threat { background: var(--alarm); font-weight: 600; color: #fff; }
 #advice { background: var(--bone); color: #33260c; }
 .threat :global(svg), #advice :global(svg) { flex: none; margin-top: 0.1rem; }
 

@@ -1,5 +1,5 @@
 #hint { min-height: 1.5rem; margin: 0; padding-inline: 0.2rem; color: var(--bone); }
-#hint.refused { color: var(--alarm); }
+#hint.refused { color: var(--caution); }
 
 .toolbar, .tools { display: flex; flex-wrap: wrap; gap: 0.45rem; }
 .toolbar { container-type: inline-size; }
@@ -13,12 +13,12 @@
 
 /* Its width doesn't depend on its words, so the button stays put when a warning comes or goes. */
 .seasons > .primary { flex: 1 0 7.75rem; flex-direction: column; gap: 0.1rem; min-width: 0; padding: 0; font-size: 1.05rem; font-weight: 700; }
-.toll { padding: 0.1rem 0.35rem; border-radius: 1rem; background: #b32f23; font-size: 0.72rem; font-weight: 600; color: #fff; }
+.toll { padding: 0.1rem 0.35rem; border-radius: 1rem; background: var(--alarm); font-size: 0.72rem; font-weight: 600; color: #fff; }
 
 .tools button { gap: 0.55rem; padding-inline: 0.8rem; border-color: var(--line); background: var(--panel); text-align: start; }
 .tools button :global(svg) { width: 1.4rem; height: 1.4rem; }
 .tools small { display: block; font-size: 0.78rem; font-weight: 400; color: var(--gold); }
-.tools .too-dear small { color: var(--alarm); }
+.tools .too-dear small { color: var(--caution); }
 .tools button:hover, .wait:enabled:hover { border-color: var(--quiet); }
 .tools [aria-pressed="true"] { border-color: var(--gold); background: #2a4c62; box-shadow: inset 0 0 0 1px var(--gold); }
 
