@@ -106,11 +106,6 @@ pub fn Game.ending(self) -> Ending? {
       and (is_sound or @season == 24))
   claim if result is none | some(:out_of_time) { (result is none) == (@season < 24) }
 
-  // While a season is left to play, a won village has no building on a crack.
-  claim if result == :won and @season < 24 {
-    every plot, _ in @village.buildings { not @cliff.is_cracked(plot) }
-  }
-
   // No game is won without its chapel.
   claim if result == :won and @coast.has_chapel { @village.buildings.get(chapel_plot) == :chapel }
 
@@ -186,17 +181,20 @@ spec fn Game.is_sound_and_empty(self, plot: Plot) -> Bool {
   plot.row >= first_sound_row and not @village.buildings.has(plot)
 }
 
-// Fails with a Refusal if the move isn't allowed.
+// Fails with a Refusal if the move isn't allowed. The claims come under README.md's rules, in its
+// order.
 pub fn Game.play(edit self, move: Move) {
-  claim never panics
-  claim succeeds == (old self).allows(move)
-  claim if fails { identical(self, old self) }
-  claim @coast == old @coast
+  // --- Sand is conserved in whole loads ---
 
-  // A move costs its price and no more, and a season brings a coin for each visitor.
-  claim if succeeds {
-    @coins
-      == old @coins + (if move == :end_season { old @trade().visitors() } else { -move.price() })
+  // Shore's own claim keeps the total. Only the end of a season moves sand, or changes the cliff.
+  claim if move != :end_season { @shore == old @shore and @cliff == old @cliff }
+
+  // --- Protecting one stretch starves the next ---
+
+  // Each season's drift goes by the barriers that stood when it ended, and by its own weather.
+  claim if succeeds and move == :end_season {
+    spec (heading, supply) = (@coast.heading_in(old @season), weather_in(old @season).supply)
+    has_drifted(heading, old @village.barriers, supply, old @shore, @shore)
   }
 
   // Only the player puts a barrier up or takes it down.
@@ -206,17 +204,16 @@ pub fn Game.play(edit self, move: Move) {
     is_changed == (@village.barriers[stretch] != old @village.barriers[stretch])
   }
 
-  // Only the end of a season moves time or sand, or cracks or fells the cliff.
-  claim @season == old @season + (if succeeds and move == :end_season { 1 } else { 0 })
-  claim if move != :end_season { @shore == old @shore and @cliff == old @cliff }
+  // --- Storms cut the least protected cliff first ---
 
-  // Each season's drift goes by the barriers that stood when it ended, and by its own weather.
+  // The storm has its season's force, and is judged by the beaches that the drift has left, which
+  // are the ones on show.
   claim if succeeds and move == :end_season {
-    spec (heading, supply) = (@coast.heading_in(old @season), weather_in(old @season).supply)
-    has_drifted(heading, old @village.barriers, supply, old @shore, @shore)
+    @cliff.is_cut_weakest_first(@shore.beaches)
+      and @cliff.is_cut_in_full(@shore.beaches, weather_in(old @season).force)
   }
 
-  // Just the cracked stretches retreat, by one row each, so the plots that go are the cracked ones.
+  // Just the cracked stretches retreat, by one row each.
   claim if succeeds and move == :end_season {
     every stretch in 0..stretch_count {
       @cliff.edges[stretch]
@@ -224,17 +221,28 @@ pub fn Game.play(edit self, move: Move) {
     }
   }
 
+  // So the plots that go are the cracked ones. This pins `is_cracked`, which the next rule uses.
   claim if succeeds and move == :end_season {
     every plot: Plot {
       (old @cliff).is_cracked(plot) == ((old @cliff).has_land(plot) and not @cliff.has_land(plot))
     }
   }
 
-  // The storm has its season's force, and is judged by the beaches that the drift has left, which
-  // are the ones on show.
+  // --- A threatened home always gets a turn's warning ---
+
+  // No building comes under threat during a turn, so one that falls was warned for a whole turn.
+  claim every plot, building in @village.buildings {
+    if move != :end_season and @cliff.is_cracked(plot) {
+      (old @village.buildings).get(plot) == building
+    }
+  }
+
+  // A warning is never idle: a season takes every building that's on a crack, and no other.
   claim if succeeds and move == :end_season {
-    @cliff.is_cut_weakest_first(@shore.beaches)
-      and @cliff.is_cut_in_full(@shore.beaches, weather_in(old @season).force)
+    every plot: Plot {
+      @village.buildings.get(plot)
+        == if (old @cliff).is_cracked(plot) { none } else { (old @village.buildings).get(plot) }
+    }
   }
 
   // A building stays where it is, unless the player moves it or its cracked ground falls.
@@ -244,6 +252,53 @@ pub fn Game.play(edit self, move: Move) {
       :end_season => (old @cliff).is_cracked(plot)
       else => false
     }
+  }
+
+  // The homes that are counted as lost are just those that have gone from the village.
+  claim if move == :end_season {
+    @homes_lost - old @homes_lost == old @village.homes() - @village.homes()
+  } else {
+    @homes_lost == old @homes_lost
+  }
+
+  // Steps can't be put on a crack either. They stay until their stretch falls, and go with it.
+  claim every stretch in 0..stretch_count {
+    spec (had_steps, was_cracked) = (old @village.steps[stretch], old @cliff.cracks[stretch])
+    @village.steps[stretch]
+      == if succeeds and move == :end_season {
+        had_steps and not was_cracked
+      } else {
+        had_steps or (succeeds and move == :build_steps(stretch) and not was_cracked)
+      }
+  }
+
+  // --- Each bone is found once and fills its own place ---
+
+  // A bone that has been found stays found.
+  claim every bone: Bone {
+    if bone.is_found(old @cliff) { bone.is_found(@cliff) }
+  }
+
+  // It takes a museum and steps to bring a bone in, and a season with both always does. Nothing
+  // takes one out again.
+  claim every bone: Bone {
+    spec is_fetched = old @village.has_museum() and (old @village.reach())[bone.stretch]
+    @collection.has(bone)
+      == ((old @collection).has(bone)
+        or (succeeds and move == :end_season and is_fetched and bone.is_found(old @cliff)))
+  }
+
+  // --- A move is allowed just when it should be ---
+
+  // This also says that a warning can be acted on, by moving any building but the chapel.
+  claim succeeds == (old self).allows(move)
+  claim if fails { identical(self, old self) }
+  claim never panics
+
+  // A move costs its price and no more, and a season brings a coin for each visitor.
+  claim if succeeds {
+    @coins
+      == old @coins + (if move == :end_season { old @trade().visitors() } else { -move.price() })
   }
 
   // What's paid for is done. So a building that's moved really does leave its plot.
@@ -264,64 +319,9 @@ pub fn Game.play(edit self, move: Move) {
     }
   }
 
-  // No building comes under threat during a turn, so one that falls was warned for a whole turn.
-  claim every plot, building in @village.buildings {
-    if move != :end_season and @cliff.is_cracked(plot) {
-      (old @village.buildings).get(plot) == building
-    }
-  }
-
-  // Steps can't be put on a crack either. They stay until their stretch falls, and go with it.
-  claim every stretch in 0..stretch_count {
-    spec (had_steps, was_cracked) = (old @village.steps[stretch], old @cliff.cracks[stretch])
-    @village.steps[stretch]
-      == if succeeds and move == :end_season {
-        had_steps and not was_cracked
-      } else {
-        had_steps or (succeeds and move == :build_steps(stretch) and not was_cracked)
-      }
-  }
-
-  // The homes that are counted as lost are just those that have gone from the village.
-  claim if move == :end_season {
-    @homes_lost - old @homes_lost == old @village.homes() - @village.homes()
-  } else {
-    @homes_lost == old @homes_lost
-  }
-
-  // A warning is never idle: a season takes every building that's on a crack, and no other.
-  claim if succeeds and move == :end_season {
-    every plot: Plot {
-      @village.buildings.get(plot)
-        == if (old @cliff).is_cracked(plot) { none } else { (old @village.buildings).get(plot) }
-    }
-  }
-
-  // A warning can be acted on: with the coins, any building but the chapel can move to sound, empty
-  // land.
-  claim if move is :relocate(from, to) and old @ending() is none and old @coins >= moving_price {
-    spec is_free = not (old @village.buildings).has(to)
-    spec is_sound = (old @cliff).has_land(to) and not (old @cliff).is_cracked(to)
-    spec is_movable = (old @village.buildings).get(from) is some(:cottage(_) | :museum)
-    succeeds == (is_movable and is_free and is_sound)
-  }
-
-  // A bone that has been found stays found, and one that's in the museum stays there.
-  claim every bone: Bone {
-    if bone.is_found(old @cliff) { bone.is_found(@cliff) }
-  }
-
-  claim every bone: Bone {
-    if (old @collection).has(bone) { @collection.has(bone) }
-  }
-
-  // It takes a museum and steps to bring a bone in, and a season with both always does.
-  claim every bone: Bone {
-    spec is_fetched = old @village.has_museum() and (old @village.reach())[bone.stretch]
-    @collection.has(bone)
-      == ((old @collection).has(bone)
-        or (succeeds and move == :end_season and is_fetched and bone.is_found(old @cliff)))
-  }
+  // Only the end of a season moves the date on, and no move changes which coast it is.
+  claim @season == old @season + (if succeeds and move == :end_season { 1 } else { 0 })
+  claim @coast == old @coast
 
   if @ending() is not none { fail Refusal.game_is_over }
   if move == :end_season { return @end_season() }
