@@ -2,10 +2,10 @@ import test_tabs { BrowserTab, css, role, wait }
 import ./player { finish_season, is_in_sight, make_move, open_game, saved_text, switch_to, text }
 import ./rules/coasts { Coast }
 import ./rules/examples {
-  at, chapel_cut_at_the_last, idle, moves_in, museum_threatened, three_homes_threatened,
+  at, chapel_cut_at_the_last, game_after, idle, moves_in, museum_threatened, three_homes_threatened,
   won_but_for_a_home,
 }
-import ./rules/game { Move, replay }
+import ./rules/game { Move }
 import ./rules/grid { all_plots }
 import ./tools { describe }
 
@@ -65,7 +65,7 @@ test "in any window, one press ends the season, and fells a building just if tha
   ] {
     switch_to(tab, moves)
     does_fall =
-      replay(moves + idle(1)).village.buildings.size < replay(moves).village.buildings.size
+      game_after(moves + idle(1)).village.buildings.size < game_after(moves).village.buildings.size
     expect sightings(tab, width, height) == List.filled(3, does_fall)
     expect not tab.overflows_horizontally(css("html"))
     make_move(tab, :end_season)
@@ -87,7 +87,7 @@ test "the pointer reaches every plot while the alarm shows" {
   set_time_limit(180s)
   (moves, coast) = or_with_notice(three_homes_threatened(), each(false, true))
   tab = open_game(moves, coast: coast)
-  game = replay(moves, coast: coast)
+  game = game_after(moves, coast: coast)
   tab.resize(320, 390)
   for plot in all_plots {
     // Going to its gauge scrolls each stretch into the window.

@@ -34,7 +34,7 @@ pub view Chooser() {
 }
 
 view Choice(coast: Coast) {
-  live game = replay(saves.moves_on(coast), coast: coast)
+  live game = replay(saves.moves_on(coast), coast)
 
   <li>
     <button

@@ -5,10 +5,10 @@ import ./player {
 }
 import ./rules/coasts { Coast }
 import ./rules/examples {
-  at, crowded_and_out_of_time, crowded_moves, first_seasons, idle, moves_in, museum_threatened,
-  nearly_won, two_homes_threatened, won_at_the_last,
+  at, crowded_and_out_of_time, crowded_moves, first_seasons, game_after, idle, moves_in,
+  museum_threatened, nearly_won, two_homes_threatened, won_at_the_last,
 }
-import ./rules/game { Ending, Move, replay }
+import ./rules/game { Ending, Move }
 import ./rules/grid { Plot }
 import ./rules/skeleton { Bone }
 import ./tools { describe }
@@ -58,7 +58,7 @@ test "every crack and every coming cut is marked, when there are several" {
 
 test "each building of a crowded village is drawn on its plot" {
   tab = open_game(crowded_moves())
-  plots = replay(crowded_moves()).village.buildings.keys()
+  plots = game_after(crowded_moves()).village.buildings.keys()
   walls = colors(tab, plots.map(plot => (72 + plot.stretch * 100, 382 - plot.row * 44)))
   expect plots.size == 17 and walls.count(wall => wall.r > 200 and wall.g > 195) == 17
 }
@@ -88,7 +88,7 @@ test "a sign hangs over each threatened building in any row, and over no other" 
   tab = open_game()
   for (moves, threatened) in games {
     switch_to(tab, moves)
-    signed = replay(moves).village.buildings.keys().filter(plot => has_sign(tab, plot))
+    signed = game_after(moves).village.buildings.keys().filter(plot => has_sign(tab, plot))
     expect signed.sorted_by(plot => plot.stretch) == threatened
   }
 }
@@ -110,10 +110,10 @@ test "however a game ends, its signs, written warnings and hints agree on what w
   tab = open_game()
   var at_odds = List<Ending?>()
   for (ending, moves) in endings {
-    last = replay(moves)
+    last = game_after(moves)
     expect last.ending() == ending and not last.village.threatened(last.cliff).is_empty()
     for played in [moves.size - 1, moves.size] {
-      game = replay(moves[..played])
+      game = game_after(moves[..played])
       switch_to(tab, moves[..played].list())
       plots = game.village.buildings.keys()
       warnings = tab.count(css(".threat"))
@@ -171,7 +171,7 @@ test "where the drift turns, arrows on the water point its way" {
 
 // Whether a barrier's fourth post is in the west half of Old Nab, and whether it's in the east.
 fn posts_at_old_nab(tab: BrowserTab, moves: Str, coast: Coast) -> List<Bool> {
-  foot = 480 - 44 * replay(moves_in(moves), coast: coast).cliff.edges[5]
+  foot = 480 - 44 * game_after(moves_in(moves), coast: coast).cliff.edges[5]
   colors(tab, [(509, foot + 47), (591, foot + 37)]).map(it => it.r < 130 and it.b < 90)
 }
 

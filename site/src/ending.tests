@@ -1,10 +1,9 @@
 import test_tabs { css }
 import ./player { arrow_heads, click_at, color, finish_season, is_turf, open_game, switch_to, text }
 import ./rules/examples {
-  crowded_and_out_of_time, crowded_moves, idle, moves_in, nearly_won, one_move_short,
+  crowded_and_out_of_time, crowded_moves, game_after, idle, moves_in, nearly_won, one_move_short,
   two_bones_short, win_on,
 }
-import ./rules/game { replay }
 
 with test_tabs
 
@@ -97,7 +96,7 @@ test "a game in progress is only thrown away after asking" {
 }
 
 test "a village that runs out of time with homes to spare is told that it had enough" {
-  game = replay(crowded_and_out_of_time())
+  game = game_after(crowded_and_out_of_time())
   expect story(game, :out_of_time)
     == "The village has 23 of the 25 bones, and the 12 homes that it hoped for."
 }
@@ -106,7 +105,7 @@ test "no ending gives a part that's more than its whole, whatever the village's 
   moves = crowded_moves()
   for played in 0..=moves.size {
     for ending in Ending.all {
-      words = story(replay(moves[..played]), ending).words().list()
+      words = story(game_after(moves[..played]), ending).words().list()
       for i in 3..words.size {
         if words[i - 3].to_int() is some(part) and words[i].to_int() is some(whole) {
           expect words[i - 2] != "of" or part <= whole

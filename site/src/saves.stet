@@ -22,8 +22,7 @@ pub live chosen = @choice.value
 pub live bests = @results.value
 
 // The games that stand as won.
-live wins =
-  Coast.all.filter_map(coast => (coast, try score_of(replay(moves_on(coast), coast: coast))))
+live wins = Coast.all.filter_map(coast => (coast, try score_of(replay(moves_on(coast), coast))))
 
 // The version with one coast saved its wins without counting them.
 task count_saved_wins {

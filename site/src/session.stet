@@ -10,11 +10,11 @@ pub type Span = season | rest_of_year
 
 live moves = saves.moves_on(saves.chosen)
 
-pub live game = replay(@moves, coast: saves.chosen)
+pub live game = replay(@moves, saves.chosen)
 
 // The game as it stood just before the latest season ended.
 pub live last_season = if @moves.find_last_where(move => move == :end_season) is some(end) {
-  replay(@moves[..end], coast: saves.chosen)
+  replay(@moves[..end], saves.chosen)
 } else {
   none
 }
@@ -42,7 +42,7 @@ pub fn end_seasons(span: Span) -> List<Game> {
 fn play_all(new_moves: [Move]) {
   coast = saves.chosen
   is_made = change_moves(moves => {
-    var latest = replay(moves, coast: coast)
+    var latest = replay(moves, coast)
     for move in new_moves { latest.play(move) }
     moves.extend(new_moves)
   })

@@ -153,7 +153,7 @@ test "whatever the hint says or comes to say, a press keeps the button that it l
         () => switch_to(tab, moves_in("r2096 e b3 c32")),
       )
       expect tab.attribute(other.title, "aria-pressed") == "true"
-      expect text(tab, "#hint") == other.purpose(Game())
+      expect text(tab, "#hint") == other.purpose(Game(:fossil_cliffs))
     }
   }
 

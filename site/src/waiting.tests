@@ -1,9 +1,8 @@
 import ./rules/coasts { Coast }
-import ./rules/examples { chapel_bay_all_but_won, moves_in }
-import ./rules/game { replay }
+import ./rules/examples { chapel_bay_all_but_won, game_after, moves_in }
 
 fn length_of_wait(moves: Str, coast: Coast = :fossil_cliffs) -> Size {
-  seasons_to_end(replay(moves_in(moves), coast: coast)).size
+  seasons_to_end(game_after(moves_in(moves), coast: coast)).size
 }
 
 test "a wait goes up to the next spring, from any season" {
@@ -12,7 +11,7 @@ test "a wait goes up to the next spring, from any season" {
 }
 
 test "a wait ends with the game" {
-  expect seasons_to_end(replay(chapel_bay_all_but_won(), coast: :chapel_bay)).size == 2
+  expect seasons_to_end(game_after(chapel_bay_all_but_won(), coast: :chapel_bay)).size == 2
 }
 
 // The first storm cracks (3, 1).

@@ -1,12 +1,12 @@
-import ./examples { idle, one_move_short, win_on, won_at_the_last }
-import ./game { replay }
+import ./examples { game_after, idle, one_move_short, win_on, won_at_the_last }
 
 test "a win scores its stars and its seasons, and no other game scores" {
   won = win_on(:fossil_cliffs)
-  expect score_of(replay(won))?.in_words() == "3 stars in 17 seasons"
-  expect score_of(replay(won_at_the_last()))?.in_words() == "2 stars in 24 seasons"
+  expect score_of(game_after(won))?.in_words() == "3 stars in 17 seasons"
+  expect score_of(game_after(won_at_the_last()))?.in_words() == "2 stars in 24 seasons"
   expect Score { stars: 1, seasons: 21 }.in_words() == "1 star in 21 seasons"
-  expect score_of(replay(one_move_short(won))) is none and score_of(replay(idle(24))) is none
+  expect score_of(game_after(one_move_short(won))) is none
+    and score_of(game_after(idle(24))) is none
 }
 
 test "stars count before seasons" {

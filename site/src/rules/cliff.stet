@@ -16,7 +16,7 @@ pub type Cliff { pub readonly edges: [Edge; stretch_count], pub readonly cracks:
   }
 
 // Seal Point starts out cracked, so that the first season has a fall.
-pub fn Cliff.new(coast: Coast = :fossil_cliffs) -> Cliff {
+pub fn Cliff.new(coast: Coast) -> Cliff {
   var cracks = no_marks
   cracks[2] = true
   Cliff { edges: coast.first_edges(), cracks }

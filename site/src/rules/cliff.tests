@@ -25,7 +25,7 @@ test "a storm wastes nothing on bedrock" {
 }
 
 test "only the cracked row falls" {
-  var cliff = Cliff()
+  var cliff = Cliff(:fossil_cliffs)
   expect cliff.is_cracked(Plot { stretch: 2, row: 0 })
   expect not cliff.is_cracked(Plot { stretch: 2, row: 1 })
   cliff.fall()

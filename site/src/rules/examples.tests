@@ -1,6 +1,6 @@
 // Games that several tests share. Each is on Fossil Cliffs, unless another coast is named.
 import ./coasts { Coast }
-import ./game { Move }
+import ./game { Game, Move, replay }
 import ./grid { Plot, Row, Stretch }
 
 pub fn at(stretch: Stretch, row: Row) -> Plot { Plot { stretch, row } }
@@ -24,6 +24,8 @@ pub fn moves_in(short: Str) -> List<Move> {
     }
   })
 }
+
+pub fn game_after(moves: [Move], coast: Coast = :fossil_cliffs) -> Game { replay(moves, coast) }
 
 // A game as far as the end of this many seasons.
 pub fn first_seasons(moves: [Move], count: Size) -> List<Move> {

@@ -76,8 +76,8 @@ pub type Game {
     if @collection.has(bone) { bone.is_found(@cliff) }
   }
 
-pub fn Game.new(coast: Coast = :fossil_cliffs) -> Game {
-  Game { coast, cliff: Cliff(coast: coast), village: Village(coast: coast) }
+pub fn Game.new(coast: Coast) -> Game {
+  Game { coast, cliff: Cliff(coast), village: Village(coast) }
 }
 
 pub fn Game.trade(self) -> Trade { Trade.of(@village, @cliff, @shore, @collection) }
@@ -371,10 +371,10 @@ pub fn Game.after(self, move: Move) -> Game? {
 }
 
 // Plays moves from the start, and passes over any that are refused.
-pub fn replay(moves: [Move], coast: Coast = :fossil_cliffs) -> Game {
+pub fn replay(moves: [Move], coast: Coast) -> Game {
   claim never panics
 
-  var game = Game(coast: coast)
+  var game = Game(coast)
   for move in moves {
     game.play(move) catch _ { continue }
   }

@@ -6,8 +6,8 @@ pub fn can_take_back(moves: [Move]) -> Bool { moves.last() is some(move) and mov
 
 // Whether the date, the sand, the cliff and its toll are the same after both lists of moves.
 spec fn leave_the_same_sea(coast: Coast, moves: [Move], fewer: [Move]) -> Bool {
-  if replay(moves, coast: coast) returns before {
-    if replay(fewer, coast: coast) returns after {
+  if replay(moves, coast) returns before {
+    if replay(fewer, coast) returns after {
       after.season == before.season
         and after.shore == before.shore
         and after.cliff == before.cliff
@@ -32,10 +32,10 @@ pub fn take_back(edit moves: List<Move>) {
   prove every coast: Coast { leave_the_same_sea(coast, old moves, moves) } by {
     // The two replays go the same way until the last move.
     prove every done in 0..old moves.size {
-      if replay.given(old moves, coast: coast).reaches(done) {
+      if replay.given(old moves, coast).reaches(done) {
         identical(
-          replay.given(moves, coast: coast).after(done).game,
-          replay.given(old moves, coast: coast).after(done).game,
+          replay.given(moves, coast).after(done).game,
+          replay.given(old moves, coast).after(done).game,
         )
       }
     }

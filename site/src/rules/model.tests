@@ -4,10 +4,10 @@ import random
 import ../waiting
 import ./coasts { Coast }
 import ./examples {
-  at, crowded_moves, idle, moves_in, win_on, won_at_the_last, won_but_for_a_home,
+  at, crowded_moves, game_after, idle, moves_in, win_on, won_at_the_last, won_but_for_a_home,
   won_but_for_the_museum,
 }
-import ./game { Ending, Game, Move, replay }
+import ./game { Ending, Game, Move }
 import ./grid { Plot }
 import ./weather { weather_in }
 
@@ -235,9 +235,9 @@ test "the examples play out as the plain version does" {
   ]
 
   for moves in games {
-    var game = Game(), model = Model(:fossil_cliffs)
+    var game = Game(:fossil_cliffs), model = Model(:fossil_cliffs)
     for move in moves { play_both(edit game, edit model, move) }
-    expect game == replay(moves) and game.season >= 17
+    expect game == game_after(moves) and game.season >= 17
   }
 }
 
@@ -245,7 +245,7 @@ test "the examples play out as the plain version does" {
 // cliff.
 test "random games play out to their ends as the plain version does" (seed: u32) {
   coast = each(Coast.all)
-  var game = Game(coast: coast), model = Model(coast), dice = random.new(seed)
+  var game = Game(coast), model = Model(coast), dice = random.new(seed)
   opening = win_on(coast)
   for move in opening[..dice.below(opening.size)] { play_both(edit game, edit model, move) }
   while game.ending() is none {
@@ -257,7 +257,7 @@ test "random games play out to their ends as the plain version does" (seed: u32)
 
 test "a wait from any point of a random game ends where the plain version's does" (seed: u32) {
   coast = each(Coast.all)
-  var game = Game(coast: coast), model = Model(coast), dice = random.new(seed)
+  var game = Game(coast), model = Model(coast), dice = random.new(seed)
   opening = win_on(coast)
   for move in opening[..dice.below(opening.size)] { play_both(edit game, edit model, move) }
   while game.ending() is none {

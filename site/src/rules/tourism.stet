@@ -46,7 +46,7 @@ pub fn beds_at(cliff: Cliff, plot: Plot) -> Int {
 }
 
 test "the first season's visitors come for one bone and one wide beach" {
-  trade = Trade.of(Village(), Cliff(), Shore(), Collection())
+  trade = Trade.of(Village(:fossil_cliffs), Cliff(:fossil_cliffs), Shore(), Collection())
   expect trade == Trade { shore_bones: 3, museum_bones: 0, beaches: 1, beds: 12 }
   expect trade.visitors() == 6
 }
@@ -56,10 +56,11 @@ test "only those who find a bed stay" {
 }
 
 test "bones that have been brought in draw nobody while there's no museum" {
-  var village = Village(), collection = Collection()
-  collection.gather(Cliff(), village.reach())
-  expect Trade.of(village, Cliff(), Shore(), collection).interested() == 3
-  village.build(Cliff(), Plot { stretch: 0, row: 6 }, :museum)
-  trade = Trade.of(village, Cliff(), Shore(), collection)
+  cliff = Cliff(:fossil_cliffs)
+  var village = Village(:fossil_cliffs), collection = Collection()
+  collection.gather(cliff, village.reach())
+  expect Trade.of(village, cliff, Shore(), collection).interested() == 3
+  village.build(cliff, Plot { stretch: 0, row: 6 }, :museum)
+  trade = Trade.of(village, cliff, Shore(), collection)
   expect trade == Trade { shore_bones: 0, museum_bones: 1, beaches: 1, beds: 12 }
 }

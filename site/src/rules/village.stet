@@ -30,7 +30,7 @@ pub type Village {
 }
 
 // The first cottage stands on Seal Point's cracked ground, so the game opens with a warning.
-pub fn Village.new(coast: Coast = :fossil_cliffs) -> Village {
+pub fn Village.new(coast: Coast) -> Village {
   var buildings = Map<Plot, Building>(), steps = no_marks
   buildings[Plot { stretch: 2, row: 0 }] = :cottage(0)
   buildings[Plot { stretch: 4, row: 3 }] = :cottage(1)
