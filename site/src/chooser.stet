@@ -3,7 +3,6 @@ import icons { Icon }
 import widgets/dialog
 import ./ending { headline }
 import ./rules/coasts { Coast }
-import ./rules/game { replay }
 import ./rules/weather { season_name }
 import ./saves
 
@@ -34,7 +33,7 @@ pub view Chooser() {
 }
 
 view Choice(coast: Coast) {
-  live game = replay(saves.moves_on(coast), coast)
+  live game = saves.game_on(coast)
 
   <li>
     <button

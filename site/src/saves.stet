@@ -4,7 +4,7 @@ import json { Json }
 import storage
 import ./rules/bests { Bests, score_of }
 import ./rules/coasts { Coast }
-import ./rules/game { Move, replay }
+import ./rules/game { Game, Move, replay }
 
 data Saved is Json { moves: List<Move> = [] }
 
@@ -22,7 +22,7 @@ pub live chosen = @choice.value
 pub live bests = @results.value
 
 // The games that stand as won.
-live wins = Coast.all.filter_map(coast => (coast, try score_of(replay(moves_on(coast), coast))))
+live wins = Coast.all.filter_map(coast => (coast, try score_of(game_on(coast))))
 
 // The version with one coast saved its wins without counting them.
 task count_saved_wins {
@@ -38,23 +38,13 @@ fn count_wins() {
   @results.change(best => for (coast, score) in won { best.record(coast, score) })
 }
 
-pub fn moves_on(coast: Coast) -> List<Move> {
-  match coast {
-    :fossil_cliffs => @fossil_cliffs.value.moves
-    :chapel_bay => @chapel_bay.value.moves
-    :turning_sands => @turning_sands.value.moves
-    :wreckers_cove => @wreckers_cove.value.moves
-  }
-}
+pub fn game_on(coast: Coast) -> Game { replay(moves_on(coast), coast) }
 
 // A tab that was frozen has missed what other tabs saved.
 fn catch_up() {
   @choice.read_again()
   @results.read_again()
-  @fossil_cliffs.read_again()
-  @chapel_bay.read_again()
-  @turning_sands.read_again()
-  @wreckers_cove.read_again()
+  for coast in Coast.all { _ = ask(coast, :read_again) }
 }
 
 pub fn choose(coast: Coast) {
@@ -64,28 +54,53 @@ pub fn choose(coast: Coast) {
 
 // Every change to a game goes through here. If the tab was out of date, its player chose for a game
 // that's gone, or that's on another coast. Then this only catches up, and returns false.
-pub fn change_moves<E>(make_change: pure fn(edit List<Move>) fails E) -> Bool fails E {
+pub fn change_moves<E>(make_change: fn(edit List<Move>) fails E) -> Bool fails E {
   coast = @chosen
   seen = moves_on(coast)
   catch_up()
   if @chosen != coast { return false }
-  is_made = match coast {
-    :fossil_cliffs => @fossil_cliffs.change(saved => saved.change_if(seen, make_change))
-    :chapel_bay => @chapel_bay.change(saved => saved.change_if(seen, make_change))
-    :turning_sands => @turning_sands.change(saved => saved.change_if(seen, make_change))
-    :wreckers_cove => @wreckers_cove.change(saved => saved.change_if(seen, make_change))
-  }
 
+  var moves = moves_on(coast)
+  is_up_to_date = moves == seen
+  if is_up_to_date { make_change(edit moves) }
+  is_made = is_up_to_date and ask(coast, :replace(seen, moves))
   count_wins()
   is_made
 }
 
-fn Saved.change_if<E>(
-  edit self,
-  seen: [Move],
-  make_change: pure fn(edit List<Move>) fails E,
-) -> Bool fails E {
-  if @moves != seen { return false }
-  make_change(edit @moves)
-  true
+// A slot can't be put in a list or returned, so these two pick out a coast's by name: this one to
+// read it, which a live value may do, and the next for all that goes to the storage.
+pub fn moves_on(coast: Coast) -> List<Move> {
+  match coast {
+    :fossil_cliffs => @fossil_cliffs.value.moves
+    :chapel_bay => @chapel_bay.value.moves
+    :turning_sands => @turning_sands.value.moves
+    :wreckers_cove => @wreckers_cove.value.moves
+  }
+}
+
+fn ask(coast: Coast, request: Request) -> Bool {
+  match coast {
+    :fossil_cliffs => carry_out(@fossil_cliffs, request)
+    :chapel_bay => carry_out(@chapel_bay, request)
+    :turning_sands => carry_out(@turning_sands, request)
+    :wreckers_cove => carry_out(@wreckers_cove, request)
+  }
+}
+
+type Request = read_again | replace(seen: List<Move>, moves: List<Move>)
+
+// Returns false if another tab has just replaced the moves that were seen.
+fn carry_out(slot: storage.slot<Saved>, request: Request) -> Bool {
+  match request {
+    :read_again => {
+      slot.read_again()
+      true
+    }
+    :replace(seen, moves) => slot.change(saved => {
+      if saved.moves != seen { return false }
+      saved.moves = moves
+      true
+    })
+  }
 }

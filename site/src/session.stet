@@ -10,7 +10,7 @@ pub type Span = season | rest_of_year
 
 live moves = saves.moves_on(saves.chosen)
 
-pub live game = replay(@moves, saves.chosen)
+pub live game = saves.game_on(saves.chosen)
 
 // The game as it stood just before the latest season ended.
 pub live last_season = if @moves.find_last_where(move => move == :end_season) is some(end) {
@@ -40,9 +40,8 @@ pub fn end_seasons(span: Span) -> List<Game> {
 
 // The moves are saved together, so neither a reload nor another tab can come between them.
 fn play_all(new_moves: [Move]) {
-  coast = saves.chosen
   is_made = change_moves(moves => {
-    var latest = replay(moves, coast)
+    var latest = copy @game
     for move in new_moves { latest.play(move) }
     moves.extend(new_moves)
   })
