@@ -29,11 +29,13 @@ pub fn warnings(game: Game) -> List<Text> {
 
   claim if game.ending() is none and game.is_chapel_on_crack() { result.has(chapel_doomed) }
 
-  if game.ending() is not none { return [] }
-  game.village.threatened(game.cliff).map(building => warning_about(building, game.coins))
+  game.falling().map(building => warning_about(building, game.coins))
 }
 
 fn warning_about(building: Building, coins: Int) -> Text {
+  // `warnings` says as much, but its proof is much quicker with this.
+  claim result.ends_with("unless you move it.") == (coins >= 8 and result != chapel_doomed)
+
   if building == :chapel { return chapel_doomed }
   fate = "{building.title()} falls when this season ends"
   if coins >= moving_price { return "{fate}, unless you move it." }
@@ -48,13 +50,18 @@ pub fn toll(game: Game) -> Text? {
     words == "{falling.with_noun("building", "buildings")} will fall"
   }
 
-  threats = warnings(game).size
+  threats = game.falling().size
   if threats == 0 { return none }
   "{threats.with_noun("building", "buildings")} will fall"
 }
 
-// A crack dooms the chapel, so the player hears of it a season sooner. The last storm's cracks
-// don't count.
+// Whether this season's storm will crack the chapel's plot. The last storm's cracks don't count.
+pub fn is_chapel_at_risk(game: Game) -> Bool {
+  next = game.after(:end_season) else return false
+  next.season != season_count and next.is_chapel_on_crack()
+}
+
+// A crack dooms the chapel, so the player hears of it a season sooner.
 pub fn notice(game: Game) -> Text? {
   claim (result is not none)
     == (game.season < 23
@@ -68,8 +75,7 @@ pub fn notice(game: Game) -> Text? {
     if next.after(:end_season) is some(later) { later.ending() != :chapel_fallen }
   }
 
-  next = try game.after(:end_season)
-  if next.season == season_count or not next.is_chapel_on_crack() { return none }
+  if not is_chapel_at_risk(game) { return none }
   "This season's storm will crack the ground under the chapel."
 }
 
@@ -109,9 +115,20 @@ pub fn advice(game: Game) -> Text? {
 
   if game.is_chapel_on_crack() { return none }
   if game.can_win_by_moving() { return move_to_win }
-  if notice(game) is not none { return save_the_chapel }
-  is_threatened = not warnings(game).is_empty()
-  if is_threatened and game.coins >= moving_price { return move_to_save }
+  if is_chapel_at_risk(game) { return save_the_chapel }
+
+  // Other advice would spend the coins, so it waits while those could save a building.
+  is_threatened = not game.falling().is_empty()
+  can_save_one = is_threatened and game.coins >= moving_price
+  if not can_save_one and improvement(game) is some(words) { return words }
+
+  // All isn't in hand while a building will fall, even if no move can be paid for. The owner has
+  // settled that the advice is then still to move it.
+  if is_threatened { move_to_save } else { all_clear }
+}
+
+// What the village lacks most, on its way to a win.
+fn improvement(game: Game) -> Text? {
   if not game.village.has_museum() {
     return "Build a museum, well back from the brink, to take in the bones."
   }
@@ -131,9 +148,7 @@ pub fn advice(game: Game) -> Text? {
     return "A town worth staying in needs {homes_wanted} homes. Save up for cottages."
   }
 
-  if is_threatened { return move_to_save }
-
-  all_clear
+  none
 }
 
 // Points out a storm that will be wasted, in part or in whole, while there are still bones to cut

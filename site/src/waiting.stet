@@ -10,7 +10,7 @@ fn has_warning(game: Game) -> Bool {
     result == (is_threatened or bulletin.notice(game) is not none)
   }
 
-  not bulletin.warnings(game).is_empty() or bulletin.notice(game) is not none
+  not game.falling().is_empty() or bulletin.is_chapel_at_risk(game)
 }
 
 // The seasons that a press ends, each as the game stands before it does. The first is always tried,

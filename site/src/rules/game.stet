@@ -6,7 +6,7 @@ import ./grid { Plot, Stretch, all_plots, stretch_count }
 import ./shore { Heading, Shore, has_drifted }
 import ./skeleton { Bone, Collection, bone_count }
 import ./tourism { Trade }
-import ./village { Refusal, Village }
+import ./village { Building, Refusal, Village }
 import ./weather { Season, season_count, weather_in }
 
 pub const homes_wanted = 12
@@ -123,6 +123,11 @@ pub fn Game.ending(self) -> Ending? {
 
 // Once the game is over no season will end, so even cracked ground stays where it is.
 pub fn Game.will_fall(self, plot: Plot) -> Bool { @ending() is none and @cliff.is_cracked(plot) }
+
+// The buildings that will fall when this season ends.
+pub fn Game.falling(self) -> List<Building> {
+  if @ending() is none { @village.threatened(@cliff) } else { [] }
+}
 
 pub fn Game.is_chapel_on_crack(self) -> Bool {
   claim result
