@@ -8,8 +8,8 @@ import icons { Icon }
 import page { Rect }
 import widgets/floating { Placement }
 import widgets/tooltips { Tooltips }
-import ./bulletin
 import ./playback
+import ./warnings
 
 // The box round the alarm and the notice, which is only found while one of them shows.
 const alarms = "#alarms:has(p)"
@@ -19,8 +19,8 @@ const room_pixels = 40
 
 const focus_ring = 4.0
 
-live toll = bulletin.toll(playback.shown)
-live notice = bulletin.notice(playback.shown)
+live toll = warnings.toll(playback.shown)
+live notice = warnings.notice(playback.shown)
 
 pub view Alarm() {
   <div class="track">

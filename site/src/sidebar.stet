@@ -1,14 +1,16 @@
 // The cards beside the picture.
 import icons { Icon }
-import ./bulletin
+import ./advice { advice }
 import ./gallery { Gallery }
 import ./last_press
+import ./news { news }
 import ./playback
 import ./rules/game { homes_wanted, losses_to_abandon }
 import ./rules/skeleton { bone_count }
 import ./rules/tourism
 import ./rules/weather { Season, quarter_of, season_count, weather_in }
 import ./toolbar
+import ./warnings { warnings }
 
 pub view Sidebar() {
   <aside on.pointerdown={toolbar.hold_hint()}>
@@ -56,12 +58,12 @@ view Goals() {
 
 view Coastguard() {
   <div id="coastguard" role="alert">
-    for warning in bulletin.warnings(playback.shown) {
+    for warning in warnings(playback.shown) {
       <p class="threat"><Icon name={icons.triangle_alert}/>{warning}</p>
     }
   </div>
-  if playback.shown.ending() is none and bulletin.advice(playback.shown) is some(advice) {
-    <p id="advice"><Icon name={icons.lightbulb}/>{advice}</p>
+  if playback.shown.ending() is none and advice(playback.shown) is some(words) {
+    <p id="advice"><Icon name={icons.lightbulb}/>{words}</p>
   }
 }
 
@@ -76,7 +78,7 @@ view News() {
       for i, before in last_press.in_the_news key i {
         <p>
           if @count > 1 { <b>"{quarter_of(before.season).title}: "</b> }
-          {bulletin.news(before).join(" ")}
+          {news(before).join(" ")}
         </p>
       }
     </section>

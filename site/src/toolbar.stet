@@ -1,10 +1,10 @@
 import icons { Icon }
-import ./bulletin
 import ./controls { Hint }
 import ./one_press { is_first_click }
 import ./playback
 import ./session
 import ./tools { Tool }
+import ./warnings
 
 // A finger's click comes within this long of its lifting, if it comes at all.
 const click_delay = 500ms
@@ -40,7 +40,7 @@ pub view Toolbar() {
 // The button counts the warnings, since in a small window they and the red signs can be out of
 // sight.
 view EndSeason() {
-  live toll = bulletin.toll(playback.shown)
+  live toll = warnings.toll(playback.shown)
 
   <button
     class="primary"
@@ -58,7 +58,7 @@ view EndSeason() {
 view WaitOutTheYear() {
   <button
     class="wait"
-    aria-description={bulletin.toll(playback.shown)}
+    aria-description={warnings.toll(playback.shown)}
     aria-busy={one_press.pass.running}
     disabled={session.game.ending() is not none}
     on.click={if is_first_click(event) { controls.wait_out_the_year() }}

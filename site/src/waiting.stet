@@ -1,16 +1,16 @@
 // How far one press of Wait out the year goes.
-import ./bulletin
 import ./rules/game { Game }
 import ./rules/weather { quarter_of }
+import ./warnings
 
 // Whether the player has to see this season before it ends.
 fn has_warning(game: Game) -> Bool {
   spec is_threatened = any plot, _ in game.village.buildings { game.cliff.is_cracked(plot) }
   claim if game.ending() is none {
-    result == (is_threatened or bulletin.notice(game) is not none)
+    result == (is_threatened or warnings.notice(game) is not none)
   }
 
-  not game.falling().is_empty() or bulletin.is_chapel_at_risk(game)
+  not game.falling().is_empty() or warnings.is_chapel_at_risk(game)
 }
 
 // The seasons that a press ends, each as the game stands before it does. The first is always tried,
@@ -41,7 +41,7 @@ pub fn seasons_to_end(game: Game) -> List<Game> {
 
   // Nor is their chapel doomed, unless they pressed under its notice.
   claim if result[result.size - 1].after(:end_season) is some(end) {
-    if end.is_chapel_on_crack() and end.season < 24 { bulletin.notice(game) is not none }
+    if end.is_chapel_on_crack() and end.season < 24 { warnings.notice(game) is not none }
   }
 
   var seasons: List<Game> = [game]
